@@ -1,0 +1,8 @@
+// How many of each thing the party has. Everything is known by its number, so that the rules can be
+// kept in whole numbers and proved.
+
+pub const guest_count = 400
+pub const circle_count = guest_count / 2
+
+pub type GuestId = Int where 0 <= it < guest_count
+pub type CircleId = Int where 0 <= it < circle_count
