@@ -1,0 +1,23 @@
+fn wide_window() -> Viewpoint {
+  var viewpoint = Viewpoint()
+  viewpoint.resize(1400.0, 840.0)
+  viewpoint
+}
+
+test "a wide window shows the whole room, in the middle" {
+  expect wide_window().camera() == Camera2d { top_left: vec2(-35, -21), size: vec2(70, 42) }
+}
+
+test "zooming in keeps the same place under the pointer" {
+  var viewpoint = wide_window()
+  viewpoint.follow(Motion { x: 900.0, y: 220.0, scale: 4.0 })
+  expect viewpoint.place_under(900.0, 220.0) == vec2(10, -10)
+  expect viewpoint.camera().size == vec2(17.5, 10.5)
+}
+
+test "the room can't be dragged out of sight" {
+  var viewpoint = wide_window()
+  viewpoint.follow(Motion { x: 700.0, y: 420.0, scale: 2.0 })
+  viewpoint.follow(Motion { x: 0.0, y: 0.0, dx: 9000.0, dy: 9000.0 })
+  expect viewpoint.camera().top_left == vec2(-30, -21)
+}

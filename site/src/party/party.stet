@@ -1,0 +1,43 @@
+// The whole party. The modules beside this one each move a part of it on.
+import ../rules/circles { Circles }
+import ../rules/ids { circle_count }
+import ../rules/stories { Lore }
+import ./dice { Dice }
+import ./guest { Guest }
+import ./opening
+import ./ring { Ring }
+import ./seating
+import ./walking
+
+// Bodies move at every step, but guests only listen and make up their minds once in each beat.
+pub const beat_seconds: F32 = 0.25
+
+pub data Party {
+  circles: Circles = Circles(),
+  lore: Lore = Lore(),
+  guests: List<Guest> = [],
+  rings: List<Ring> = List.filled(circle_count, Ring {}),
+  dice: Dice,
+  time: F64 = 0.0,
+  since_beat: F32 = 0,
+}
+
+pub fn Party.new(seed: Int) -> Party {
+  var party = Party { dice: Dice(seed) }
+  opening.fill_room(edit party)
+  party
+}
+
+// A step may be as long as a beat, but no longer.
+pub fn Party.step(edit self, seconds: F32) {
+  @time += seconds
+  @since_beat += seconds
+  if @since_beat >= beat_seconds {
+    @since_beat -= beat_seconds
+    @beat()
+  }
+
+  walking.step(edit self, seconds)
+}
+
+fn Party.beat(edit self) { seating.arrange(edit self) }

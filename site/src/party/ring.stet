@@ -1,0 +1,12 @@
+// Where a circle stands on the floor. The rules keep its members, under the same number.
+import shading { Vec2 }
+
+// A guest's gown spreads this far out behind them.
+pub const petal_length: F32 = 1.2
+
+pub data Ring { center: Vec2 = Vec2.zero(), radius: F32 = 0.5 }
+
+// A ring widens to make room, so the far side of a large one is hard to hear.
+pub fn radius_for(members: Size) -> F32 { 0.25 + F32(members) * 0.075 }
+
+pub fn Ring.outer_radius(self) -> F32 { @radius + petal_length }
