@@ -27,7 +27,7 @@ pub fn fill_room(edit party: Party) {
 fn gather(edit party: Party, id: CircleId, size: Size) {
   (column, row) = (F32(id % columns) + F32(id / columns % 2) * 0.5, F32(id / columns))
   center = vec2((column - 4.25) * 5.9, (row - 3) * 5.4) + party.dice.heading() * 0.7
-  party.rings[id] = Ring { center, radius: radius_for(size) }
+  party.rings[id] = Ring { center, radius: radius_for(size), turn_left: party.dice.between(-2, 1) }
 
   turn = party.dice.between(0, tau)
   for place in 0..size {
@@ -39,6 +39,8 @@ fn gather(edit party: Party, id: CircleId, size: Size) {
       facing: -seat,
       seat,
       wearing: story,
+      chattiness: party.dice.between(0.5, 1.5),
+      urge: party.dice.between(0, 0.6),
     })
 
     party.lore.admit(guest, story)

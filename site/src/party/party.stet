@@ -2,11 +2,14 @@
 import ../rules/circles { Circles }
 import ../rules/ids { circle_count }
 import ../rules/stories { Lore }
+import ./acoustics { Voice }
 import ./dice { Dice }
 import ./guest { Guest }
+import ./listening
 import ./opening
 import ./ring { Ring }
 import ./seating
+import ./talk
 import ./walking
 
 // Bodies move at every step, but guests only listen and make up their minds once in each beat.
@@ -17,6 +20,7 @@ pub data Party {
   lore: Lore = Lore(),
   guests: List<Guest> = [],
   rings: List<Ring> = List.filled(circle_count, Ring {}),
+  voices: List<Voice> = [],
   dice: Dice,
   time: F64 = 0.0,
   since_beat: F32 = 0,
@@ -40,4 +44,10 @@ pub fn Party.step(edit self, seconds: F32) {
   walking.step(edit self, seconds)
 }
 
-fn Party.beat(edit self) { seating.arrange(edit self) }
+fn Party.beat(edit self) {
+  seating.arrange(edit self)
+  talk.take_turns(edit self)
+  @voices = talk.voices(self)
+  listening.listen(edit self)
+  talk.adjust_voices(edit self)
+}

@@ -11,8 +11,8 @@ pub const room_hum = 4000
 
 pub type Parts = Int where 0 <= it <= parts_per_story
 
-// One voice, as loud as it is when it reaches one listener.
-pub data Sound { teller: GuestId, story: StoryId, loudness: u32 }
+// One voice, as loud as it is when it reaches one listener. Small talk has no story.
+pub data Sound { teller: GuestId, story: StoryId?, loudness: u32 }
 
 pub fn total_loudness(sounds: [Sound]) -> Int {
   room_hum + sounds.sum(sound => Int(sound.loudness))
@@ -50,6 +50,11 @@ pub fn Lore.knows(self, guest: GuestId, story: StoryId) -> Bool {
   @parts_heard(guest, story) == parts_per_story
 }
 
+// For each story, whether it would be news to this guest.
+pub fn Lore.unknown_to(self, guest: GuestId) -> List<Bool> {
+  @heard[guest].map(parts => parts < parts_per_story)
+}
+
 pub fn Lore.count_who_know(self, story: StoryId) -> Size {
   @heard.count(parts => parts[story] == parts_per_story)
 }
@@ -61,26 +66,31 @@ pub fn Lore.listen(edit self, guest: GuestId, sounds: [Sound]) -> Sound? {
   claim every other in 0..guest_count {
     every story in 0..story_count {
       @parts_heard(other, story) == old @parts_heard(other, story)
-        or (other == guest and any sound in sounds {
-          sound.story == story and stands_out(sound, sounds) and old @knows(sound.teller, story)
-        })
+        or (other == guest and is_told_clearly(old self, story, sounds))
     }
   }
 
   // What's heard above the noise does sink in, a part at a time.
-  claim if result is some(sound) and old @knows(sound.teller, sound.story) {
-    @parts_heard(guest, sound.story)
-      == min(old @parts_heard(guest, sound.story) + 1, parts_per_story)
+  claim every story in 0..story_count {
+    if is_told_clearly(old self, story, sounds) {
+      @parts_heard(guest, story) == min(old @parts_heard(guest, story) + 1, parts_per_story)
+    }
   }
 
   claim result == clearest(sounds)
 
   sound = try clearest(sounds)
-  if @knows(sound.teller, sound.story) and not @knows(guest, sound.story) {
-    @heard[guest][sound.story] += 1
+  if sound.story is some(story) and @knows(sound.teller, story) and not @knows(guest, story) {
+    @heard[guest][story] += 1
   }
 
   sound
+}
+
+spec fn is_told_clearly(lore: Lore, story: StoryId, sounds: [Sound]) -> Bool {
+  any sound in sounds {
+    sound.story == story and stands_out(sound, sounds) and lore.knows(sound.teller, story)
+  }
 }
 
 // A newcomer takes over the number of a guest who has gone home, and knows just the one story.

@@ -1,0 +1,25 @@
+// How voices carry across the room.
+import shading { Vec2 }
+import ../rules/ids { GuestId, StoryId }
+import ../rules/stories { Sound }
+
+// The crowd and the carpet soak up half of a sound in this many meters.
+const soak_distance: F32 = 15
+
+// A `power` of 1 is an ordinary voice.
+pub data Voice { teller: GuestId, story: StoryId?, at: Vec2, power: F32 }
+
+// The share of a sound that reaches one place from another.
+pub fn carry(from: Vec2, to: Vec2) -> F32 {
+  square = (to - from).length_squared()
+  1 / ((1 + square) * (1 + square / (soak_distance * soak_distance)))
+}
+
+// Every voice in the room, as it reaches this ear. The rules count loudness in millionths.
+pub fn sounds_at(ear: Vec2, voices: [Voice]) -> List<Sound> {
+  voices.map(voice => Sound {
+    teller: voice.teller,
+    story: voice.story,
+    loudness: u32((voice.power * carry(voice.at, ear) * 1e6).to_int_clamped(0, 1_000_000_000)),
+  })
+}

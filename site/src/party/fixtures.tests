@@ -1,0 +1,30 @@
+// Small parties for the other tests, in which only a few guests matter.
+import math { tau }
+import shading { Vec2, direction, vec2 }
+import ../rules/ids { CircleId, GuestId, guest_count }
+import ./dice { Dice }
+import ./guest { Guest }
+import ./party { Party, beat_seconds }
+import ./ring { Ring, radius_for }
+
+// Everyone stands alone in one corner, and knows no stories.
+pub fn empty_floor() -> Party {
+  Party { dice: Dice(1), guests: List.filled(guest_count, Guest { at: vec2(-28, -19) }) }
+}
+
+// Stands `size` guests in a circle, beginning with the guest numbered `first` on its right.
+pub fn add_circle(edit party: Party, first: GuestId, size: Size, center: Vec2) -> CircleId {
+  id = party.circles.vacant() else panic("no test needs that many circles")
+  party.rings[id] = Ring { center, radius: radius_for(size) }
+  for place in 0..size {
+    seat = direction(tau * F32(place) / F32(size))
+    party.guests[first + place] = Guest { at: center + seat * radius_for(size), seat }
+    _ = party.circles.join(first + place, id)
+  }
+
+  id
+}
+
+pub fn run_for(edit party: Party, seconds: Int) {
+  for _ in 0..seconds * 4 { party.step(beat_seconds) }
+}

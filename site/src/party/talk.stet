@@ -1,0 +1,74 @@
+// Who speaks in each circle, what they tell, and how loudly.
+import shading { clamp }
+import ../rules/ids { CircleId, GuestId, StoryId, story_count }
+import ./acoustics { Voice }
+import ./party { Party, beat_seconds }
+
+pub const softest_voice: F32 = 0.6
+pub const loudest_voice: F32 = 6
+
+pub fn take_turns(edit party: Party) {
+  for id in party.circles.occupied() {
+    party.rings[id].turn_left -= beat_seconds
+    if party.rings[id].turn_left > 0 { continue }
+    if party.circles.all[id].speaker is none {
+      begin_turn(edit party, id)
+    } else {
+      party.circles.fall_silent(id)
+      party.rings[id].turn_left = party.dice.between(0.5, 2.5)
+    }
+  }
+}
+
+// The floor goes to whoever most wants it, though a guest with news may cut in.
+fn begin_turn(edit party: Party, id: CircleId) {
+  members = party.circles.all[id].members
+  speaker = members.max_by(member => claim_to_floor(party, member, members)) else return
+  party.rings[id].story = best_story(party, speaker, members)
+  party.rings[id].turn_left = party.dice.between(6, 9)
+  party.circles.give_floor(speaker)
+}
+
+fn claim_to_floor(party: Party, guest: GuestId, audience: [GuestId]) -> F32 {
+  story = best_story(party, guest, audience) else return party.guests[guest].urge
+  party.guests[guest].urge + 0.3 * F32(count_new_to(party, story, audience)) / F32(audience.size)
+}
+
+// A guest tells the story that they're wearing if it's new to anyone here. Otherwise they think of
+// the one that's new to the most people.
+pub fn best_story(party: Party, teller: GuestId, audience: [GuestId]) -> StoryId? {
+  var best = party.guests[teller].wearing, most = 0
+  if best is some(worn) and count_new_to(party, worn, audience) > 0 { return worn }
+  for story in 0..story_count {
+    if not party.lore.knows(teller, story) { continue }
+    new_to = count_new_to(party, story, audience)
+    if new_to > most { (best, most) = (story, new_to) }
+  }
+
+  best
+}
+
+fn count_new_to(party: Party, story: StoryId, audience: [GuestId]) -> Size {
+  audience.count(listener => not party.lore.knows(listener, story))
+}
+
+// Only a circle's speaker makes any sound.
+pub fn voices(party: Party) -> List<Voice> {
+  party.circles.occupied().filter_map(id => {
+    teller = try party.circles.all[id].speaker
+    ring = party.rings[id]
+    Voice { teller, story: ring.story, at: party.guests[teller].at, power: ring.power }
+  })
+}
+
+// A speaker gets louder while the circle can't hear, and softer while it can. The neighbors then do
+// the same, which is how a murmur grows into a roar.
+pub fn adjust_voices(edit party: Party) {
+  for id in party.circles.occupied() {
+    members = party.circles.all[id].members
+    drowned = members.count(member => party.guests[member].hearing is :drowned)
+    growth: F32 = if drowned * 5 > members.size { 0.3 } else { -0.2 }
+    edit ring = party.rings[id]
+    ring.power = clamp(ring.power * (1 + growth * beat_seconds), softest_voice, loudest_voice)
+  }
+}
