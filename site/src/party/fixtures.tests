@@ -7,9 +7,11 @@ import ./guest { Guest }
 import ./party { Party, beat_seconds }
 import ./ring { Ring, radius_for }
 
-// Everyone stands alone in one corner, and knows no stories.
+// Everyone knows no stories, and waits in one corner on a stroll that never ends.
 pub fn empty_floor() -> Party {
-  Party { dice: Dice(1), guests: List.filled(guest_count, Guest { at: vec2(-28, -19) }) }
+  corner = vec2(-28, -19)
+  waiting = Guest { at: corner, errand: :stroll(corner * 2), settled: -1000 }
+  Party { dice: Dice(1), guests: List.filled(guest_count, waiting) }
 }
 
 // Stands `size` guests in a circle, beginning with the guest numbered `first` on its right.

@@ -1,6 +1,7 @@
 // One guest's body and mind. Their circle, their stories and their snack are kept by the rules.
 import shading { Vec2, vec2 }
-import ../rules/ids { GuestId, StoryId }
+import ../rules/ids { CircleId, GuestId, StoryId }
+import ./wants { Wants }
 
 pub data Guest {
   at: Vec2,
@@ -15,10 +16,14 @@ pub data Guest {
   hearing: Hearing = :nothing,
   // How quickly the urge to speak comes back, where 1 is usual.
   chattiness: F32 = 1,
-  // These run from 0 to 1. Strain comes of being unable to hear one's own circle.
-  urge: F32 = 0,
-  strain: F32 = 0,
+  wants: Wants = Wants {},
+  errand: Errand = :stroll(Vec2.zero()),
+  // The seconds since they joined their circle or began their errand.
+  settled: F32 = 0,
 }
+
+// Where a guest is going while they're in no circle.
+pub type Errand = stroll(to: Vec2) | join(circle: CircleId)
 
 // What a guest made out in the last beat. It's `drowned` if their own circle's speaker was lost in
 // the noise, and `nothing` if there was nobody to listen to.

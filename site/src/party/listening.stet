@@ -1,20 +1,15 @@
 // Each guest listens to the whole room, and makes out at most one voice in it.
-import shading { mix, saturate }
 import ../rules/ids { GuestId, guest_count }
 import ./acoustics
 import ./guest { Hearing }
-import ./party { Party, beat_seconds }
+import ./party { Party }
 
 pub fn listen(edit party: Party) {
   for id in 0..guest_count {
-    is_speaking = party.circles.is_speaking(id)
-    hearing = if is_speaking { Hearing.nothing } else { hear(edit party, id) }
+    hearing = if party.circles.is_speaking(id) { Hearing.nothing } else { hear(edit party, id) }
 
     edit guest = party.guests[id]
     guest.hearing = hearing
-    guest.strain = mix(guest.strain, if hearing is :drowned { 1 } else { 0 }, beat_seconds / 4)
-    urge_per_second: F32 = if is_speaking { -0.2 } else { guest.chattiness / 90 }
-    guest.urge = saturate(guest.urge + urge_per_second * beat_seconds)
     if hearing is :news(_, story) {
       is_known = party.lore.knows(id, story)
       guest.learning = if is_known { none } else { story }

@@ -6,6 +6,7 @@ import ./guest { Guest }
 import ./party { Party }
 import ./ring { Ring, radius_for }
 import ./room { distance }
+import ./wants { Wants }
 
 const columns = 9
 const rows = 7
@@ -40,7 +41,8 @@ fn gather(edit party: Party, id: CircleId, size: Size) {
       seat,
       wearing: story,
       chattiness: party.dice.between(0.5, 1.5),
-      urge: party.dice.between(0, 0.6),
+      wants: Wants { news: party.dice.between(0, 0.9), turn: party.dice.between(0, 0.8) },
+      settled: party.dice.between(0, 20),
     })
 
     party.lore.admit(guest, story)

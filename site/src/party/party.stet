@@ -6,11 +6,13 @@ import ./acoustics { Voice }
 import ./dice { Dice }
 import ./guest { Guest }
 import ./listening
+import ./mingling
 import ./opening
 import ./ring { Ring }
 import ./seating
 import ./talk
 import ./walking
+import ./wants
 
 // Bodies move at every step, but guests only listen and make up their minds once in each beat.
 pub const beat_seconds: F32 = 0.25
@@ -45,9 +47,11 @@ pub fn Party.step(edit self, seconds: F32) {
 }
 
 fn Party.beat(edit self) {
+  mingling.mingle(edit self)
   seating.arrange(edit self)
   talk.take_turns(edit self)
   @voices = talk.voices(self)
   listening.listen(edit self)
   talk.adjust_voices(edit self)
+  wants.grow(edit self)
 }

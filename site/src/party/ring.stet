@@ -20,3 +20,6 @@ pub data Ring {
 pub fn radius_for(members: Size) -> F32 { 0.25 + F32(members) * 0.075 }
 
 pub fn Ring.outer_radius(self) -> F32 { @radius + petal_length }
+
+// How much floor there is between the ring's petals and this place. It's negative among them.
+pub fn Ring.gap_to(self, at: Vec2) -> F32 { (at - @center).length() - @outer_radius() }

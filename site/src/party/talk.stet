@@ -30,8 +30,9 @@ fn begin_turn(edit party: Party, id: CircleId) {
 }
 
 fn claim_to_floor(party: Party, guest: GuestId, audience: [GuestId]) -> F32 {
-  story = best_story(party, guest, audience) else return party.guests[guest].urge
-  party.guests[guest].urge + 0.3 * F32(count_new_to(party, story, audience)) / F32(audience.size)
+  story = best_story(party, guest, audience) else return party.guests[guest].wants.turn
+  party.guests[guest].wants.turn
+    + 0.3 * F32(count_new_to(party, story, audience)) / F32(audience.size)
 }
 
 // A guest tells the story that they're wearing if it's new to anyone here. Otherwise they think of

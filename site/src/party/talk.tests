@@ -2,6 +2,7 @@ import shading { vec2 }
 import ./acoustics
 import ./fixtures { add_circle, empty_floor }
 import ./listening
+import ./wants
 
 // Everyone talks and listens, but nobody moves.
 fn chat(edit party: Party, seconds: Int) {
@@ -9,6 +10,7 @@ fn chat(edit party: Party, seconds: Int) {
     take_turns(edit party)
     party.voices = voices(party)
     listening.listen(edit party)
+    wants.grow(edit party)
     adjust_voices(edit party)
   }
 }
@@ -42,7 +44,7 @@ test "large circles that stand too close shout each other down" {
   ids = [add_circle(edit party, 0, 12, vec2(0, 0)), add_circle(edit party, 12, 12, vec2(-2.6, 0))]
   chat(edit party, 6)
   expect party.rings[ids[0]].power > 2
-  expect party.guests[..24].any(guest => guest.strain > 0.5)
+  expect party.guests[..24].any(guest => guest.wants.quiet > 0.5)
 }
 
 test "a guest tells what they wear, unless everyone here has heard it" {

@@ -1,7 +1,7 @@
 // Moves the rings and the guests across the floor.
-import shading { Vec2, exp, mix }
-import ../rules/ids { guest_count }
-import ./guest { Guest }
+import shading { Vec2, direction, exp, mix }
+import ../rules/ids { CircleId, GuestId, guest_count }
+import ./guest { Errand, Guest }
 import ./party { Party }
 import ./ring { Ring, radius_for }
 import ./room { keep_inside, limit }
@@ -15,10 +15,49 @@ pub fn step(edit party: Party, seconds: F32) {
     ring.radius = mix(ring.radius, radius_for(party.circles.size_of(id)), ease(seconds, 2))
   }
 
+  circles = party.circles.occupied()
+  wanderers = party.circles.wanderers()
   for id in 0..guest_count {
-    circle = party.circles.circle_of(id) else continue
-    take_seat(edit party.guests[id], party.rings[circle], seconds)
+    if party.circles.circle_of(id) is some(circle) {
+      take_seat(edit party.guests[id], party.rings[circle], seconds)
+    } else {
+      velocity = steer(party, id, circles, wanderers)
+      walk(edit party.guests[id], velocity, velocity, seconds)
+    }
   }
+}
+
+// A guest on an errand heads for its end, and swerves around whatever is in the way.
+fn steer(party: Party, id: GuestId, circles: [CircleId], wanderers: [GuestId]) -> Vec2 {
+  guest = party.guests[id]
+  ahead = limit(destination(party, guest.errand) - guest.at, 1)
+  var swerve = Vec2.zero()
+  for circle in circles {
+    if guest.errand == :join(circle) { continue }
+    ring = party.rings[circle]
+    swerve += avoid(guest.at - ring.center, ring.outer_radius() + 0.8, ahead)
+  }
+
+  for other in wanderers {
+    swerve += avoid(guest.at - party.guests[other].at, 1.1, ahead) * 0.6
+  }
+
+  limit(ahead + swerve, 1) * walking_speed
+}
+
+fn destination(party: Party, errand: Errand) -> Vec2 {
+  match errand {
+    :stroll(to) => to
+    :join(circle) => party.rings[circle].center
+  }
+}
+
+// A push away from an obstacle, and along its edge so that a guest who meets it head on gets past.
+fn avoid(offset: Vec2, radius: F32, ahead: Vec2) -> Vec2 {
+  if offset.length_squared() > radius * radius { return Vec2.zero() }
+  away = offset.normalize_or_zero()
+  around = away.perpendicular() * (if away.perpendicular().dot(ahead) < 0 { -1 } else { 1 })
+  (away + around * max(-away.dot(ahead), 0)) * min((radius - offset.length()) * 1.6, 1.5)
 }
 
 // The share of a gap that closes in this time. A higher rate closes it sooner.
@@ -33,5 +72,5 @@ fn walk(edit guest: Guest, velocity: Vec2, look: Vec2, seconds: F32) {
   guest.velocity = guest.velocity.mix(velocity, ease(seconds, 6))
   guest.at = keep_inside(guest.at + guest.velocity * seconds, 0.4)
   turn = guest.facing.cross(look).atan2(guest.facing.dot(look))
-  guest.facing = guest.facing.rotate(shading.direction(turn * ease(seconds, 4))).normalize_or_zero()
+  guest.facing = guest.facing.rotate(direction(turn * ease(seconds, 4))).normalize_or_zero()
 }

@@ -52,6 +52,16 @@ pub fn Circles.occupied(self) -> List<CircleId> {
   ids
 }
 
+// The guests who are in no circle.
+pub fn Circles.wanderers(self) -> List<GuestId> {
+  var ids = List<GuestId>()
+  for id in 0..guest_count {
+    if @places[id] is none { ids.push(id) }
+  }
+
+  ids
+}
+
 // A speaker who leaves gives up the floor.
 pub fn Circles.leave(edit self, guest: GuestId) {
   claim @circle_of(guest) is none

@@ -1,0 +1,120 @@
+// Guests leave circles that don't suit them, look for better ones, and start their own.
+import shading { Vec2, smoothstep }
+import ../rules/circles { most_members }
+import ../rules/ids { CircleId, GuestId, guest_count }
+import ./guest { Errand }
+import ./party { Party, beat_seconds }
+import ./ring { Ring, radius_for }
+import ./room { distance, keep_inside }
+import ./wants { friends_of }
+
+// It would be rude to walk off any sooner than this many seconds after arriving.
+const polite_stay: F32 = 8
+
+pub fn mingle(edit party: Party) {
+  for id in 0..guest_count {
+    party.guests[id].settled += beat_seconds
+    match party.circles.circle_of(id) {
+      some(circle) => if wants_to_leave(edit party, id, circle) { walk_off(edit party, id) }
+      none => wander(edit party, id)
+    }
+  }
+}
+
+fn wants_to_leave(edit party: Party, id: GuestId, circle: CircleId) -> Bool {
+  if party.circles.size_of(circle) == 1 { return true }
+  guest = party.guests[id]
+  if guest.settled < polite_stay or party.circles.is_speaking(id) { return false }
+  restlessness = smoothstep(0.55, 1, guest.wants.strongest())
+  party.dice.chance(restlessness * 0.12 * beat_seconds)
+}
+
+// A guest takes a few steps away before they look around, so that they seldom turn straight back.
+pub fn walk_off(edit party: Party, id: GuestId) {
+  party.circles.leave(id)
+  edit guest = party.guests[id]
+  guest.errand = :stroll(keep_inside(guest.at + guest.seat * 3, 2))
+  guest.settled = 0
+}
+
+fn wander(edit party: Party, id: GuestId) {
+  guest = party.guests[id]
+  is_done = match guest.errand {
+    :stroll(to) => distance(guest.at, to) < 1 or guest.settled > 6
+    :join(circle) => guest.settled > 15 or not has_room(party, circle)
+  }
+
+  if is_done {
+    party.guests[id].errand = choose_errand(edit party, id)
+    party.guests[id].settled = 0
+  } else if guest.errand is :join(circle) and party.rings[circle].gap_to(guest.at) < 0 {
+    take_part(edit party, id, circle)
+  } else if companion_for(party, id) is some(other) {
+    _ = start_circle(edit party, [id, other])
+  }
+}
+
+fn has_room(party: Party, circle: CircleId) -> Bool {
+  0 < party.circles.size_of(circle) < most_members
+}
+
+// Fresh faces are a relief in themselves, so a guest gives a new circle a fair chance.
+pub fn take_part(edit party: Party, id: GuestId, circle: CircleId) {
+  if not party.circles.join(id, circle) { return }
+  edit guest = party.guests[id]
+  guest.seat = (guest.at - party.rings[circle].center).normalize_or_zero()
+  guest.settled = 0
+  guest.wants.news *= 0.5
+  guest.wants.friend *= 0.7
+  guest.wants.quiet *= 0.3
+}
+
+pub fn start_circle(edit party: Party, members: [GuestId]) -> CircleId? {
+  id = try party.circles.vacant()
+  var center = Vec2.zero()
+  for member in members { center += party.guests[member].at / F32(members.size) }
+  party.rings[id] = Ring { center, radius: radius_for(members.size), turn_left: 1.5 }
+  for member in members { take_part(edit party, member, id) }
+  id
+}
+
+// Two guests who meet on open floor stop to talk, unless one has only just set off.
+fn companion_for(party: Party, id: GuestId) -> GuestId? {
+  at = party.guests[id].at
+  if party.circles.occupied().any(circle => party.rings[circle].gap_to(at) < 1.5) { return none }
+  for other, guest in party.guests {
+    is_free = other != id and party.circles.circle_of(other) is none and guest.settled > 1
+    if is_free and distance(guest.at, at) < 2 { return other }
+  }
+
+  none
+}
+
+fn choose_errand(edit party: Party, id: GuestId) -> Errand {
+  at = party.guests[id].at
+  var best = Errand.stroll(keep_inside(at + party.dice.heading() * 7, 3)), most: F32 = -0.2
+  for circle in party.circles.occupied() {
+    if not has_room(party, circle) { continue }
+    appeal = appeal_of(party, id, circle) + party.dice.between(0, 0.3)
+    if appeal > most { (best, most) = (:join(circle), appeal) }
+  }
+
+  best
+}
+
+// A guest judges a circle by what can be seen of it: its colors, its faces, its size and its din.
+pub fn appeal_of(party: Party, id: GuestId, circle: CircleId) -> F32 {
+  (guest, ring, members) =
+    (party.guests[id], party.rings[circle], party.circles.all[circle].members)
+  has_news = members.any(member => {
+    party.guests[member].wearing is some(story) and not party.lore.knows(id, story)
+  })
+
+  has_friend = friends_of(id).any(friend => party.circles.circle_of(friend) == circle)
+
+  (if has_news { 0.2 + guest.wants.news } else { 0 })
+    + (if has_friend { 0.2 + guest.wants.friend * 1.5 } else { 0 })
+    + guest.wants.turn * (1 - F32(members.size) / 7)
+    - ring.power * (0.03 + guest.wants.quiet * 0.2)
+    - distance(guest.at, ring.center) / 13
+}
