@@ -3,16 +3,18 @@ import shading { Vec2 }
 import ../rules/ids { GuestId, StoryId }
 import ../rules/stories { Sound }
 
-// The crowd and the carpet soak up half of a sound in this many meters.
-const soak_distance: F32 = 15
+// The crowd and the carpet soak up half of a sound in this many meters. The whole evening turns on
+// this: at 8 the room stays a murmur, at 17 it's always a roar, and in between it swells and ebbs.
+const soak_distance: F32 = 11.5
 
 // A `power` of 1 is an ordinary voice.
 pub data Voice { teller: GuestId, story: StoryId?, at: Vec2, power: F32 }
 
-// The share of a sound that reaches one place from another.
+// The share of a sound that reaches one place from another. The ceiling throws some of it back, so
+// it fades more slowly than it would outdoors.
 pub fn carry(from: Vec2, to: Vec2) -> F32 {
   square = (to - from).length_squared()
-  1 / ((1 + square) * (1 + square / (soak_distance * soak_distance)))
+  1 / ((1 + square).pow(0.75) * (1 + square / (soak_distance * soak_distance)))
 }
 
 // Every voice in the room, as it reaches this ear. The rules count loudness in millionths.

@@ -28,7 +28,12 @@ pub fn fill_room(edit party: Party) {
 fn gather(edit party: Party, id: CircleId, size: Size) {
   (column, row) = (F32(id % columns) + F32(id / columns % 2) * 0.5, F32(id / columns))
   center = vec2((column - 4.25) * 5.9, (row - 3) * 5.4) + party.dice.heading() * 0.7
-  party.rings[id] = Ring { center, radius: radius_for(size), turn_left: party.dice.between(-2, 1) }
+  party.rings[id] = Ring {
+    center,
+    radius: radius_for(size),
+    age: party.dice.between(0, 10),
+    turn_left: party.dice.between(-2, 1),
+  }
 
   turn = party.dice.between(0, tau)
   for place in 0..size {

@@ -3,7 +3,9 @@ import ../rules/circles { Circles }
 import ../rules/ids { circle_count }
 import ../rules/stories { Lore }
 import ./acoustics { Voice }
+import ./budding
 import ./dice { Dice }
+import ./drifting
 import ./guest { Guest }
 import ./listening
 import ./mingling
@@ -48,6 +50,8 @@ pub fn Party.step(edit self, seconds: F32) {
 
 fn Party.beat(edit self) {
   mingling.mingle(edit self)
+  budding.bud_and_merge(edit self)
+  drifting.drift(edit self)
   seating.arrange(edit self)
   talk.take_turns(edit self)
   @voices = talk.voices(self)

@@ -8,6 +8,9 @@ pub const petal_length: F32 = 1.2
 pub data Ring {
   center: Vec2 = Vec2.zero(),
   radius: F32 = 0.5,
+  drift: Vec2 = Vec2.zero(),
+  // The seconds since it started, budded or merged.
+  age: F32 = 0,
   // What's being told, or was told last. Small talk has no story.
   story: StoryId? = none,
   // How loudly the circle speaks, where 1 is an ordinary voice.

@@ -62,13 +62,13 @@ pub fn voices(party: Party) -> List<Voice> {
   })
 }
 
-// A speaker gets louder while the circle can't hear, and softer while it can. The neighbors then do
-// the same, which is how a murmur grows into a roar.
+// A speaker gets louder while anyone in the circle can't hear, and softer otherwise. The neighbors
+// then do the same, which is how a murmur grows into a roar.
 pub fn adjust_voices(edit party: Party) {
   for id in party.circles.occupied() {
     members = party.circles.all[id].members
     drowned = members.count(member => party.guests[member].hearing is :drowned)
-    growth: F32 = if drowned * 5 > members.size { 0.3 } else { -0.2 }
+    growth: F32 = if drowned > 0 { 0.35 } else { -0.15 }
     edit ring = party.rings[id]
     ring.power = clamp(ring.power * (1 + growth * beat_seconds), softest_voice, loudest_voice)
   }

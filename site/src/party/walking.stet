@@ -12,6 +12,7 @@ const walking_speed: F32 = 1.7
 pub fn step(edit party: Party, seconds: F32) {
   for id in party.circles.occupied() {
     edit ring = party.rings[id]
+    ring.center += ring.drift * seconds
     ring.radius = mix(ring.radius, radius_for(party.circles.size_of(id)), ease(seconds, 2))
   }
 
@@ -65,7 +66,12 @@ pub fn ease(seconds: F32, rate: F32) -> F32 { 1 - exp(-seconds * rate) }
 
 fn take_seat(edit guest: Guest, ring: Ring, seconds: F32) {
   to_seat = ring.center + guest.seat * ring.radius - guest.at
-  walk(edit guest, limit(to_seat * 2.5, walking_speed), ring.center - guest.at, seconds)
+  walk(
+    edit guest,
+    limit(to_seat * 2.5 + ring.drift, walking_speed),
+    ring.center - guest.at,
+    seconds,
+  )
 }
 
 fn walk(edit guest: Guest, velocity: Vec2, look: Vec2, seconds: F32) {

@@ -6,7 +6,7 @@ import ./party { Party, beat_seconds }
 import ./room { distance }
 
 // A friend who's within this many meters counts as near.
-pub const friendly_distance: F32 = 6
+pub const friendly_distance: F32 = 4.5
 
 // Each runs from 0 to 1.
 pub data Wants { news: F32 = 0, turn: F32 = 0, friend: F32 = 0, quiet: F32 = 0 }
@@ -35,7 +35,7 @@ pub fn grow(edit party: Party) {
     edit wants = guest.wants
     wants.news = drift(wants.news, if guest.hearing is :news(_, _) { -0.15 } else { 0.017 })
     wants.turn = drift(wants.turn, if is_speaking { -0.2 } else { guest.chattiness / 90 })
-    wants.friend = drift(wants.friend, if has_friend_near { -0.08 } else { 0.014 })
+    wants.friend = drift(wants.friend, if has_friend_near { -0.05 } else { 0.02 })
     wants.quiet = mix(wants.quiet, if guest.hearing is :drowned { 1 } else { 0 }, beat_seconds / 4)
   }
 }

@@ -1,0 +1,41 @@
+// Circles shuffle across the floor as one, away from what crowds them and toward what tempts them.
+import shading { Vec2, smoothstep }
+import ../rules/ids { CircleId }
+import ./budding { gap_between, suitor_of }
+import ./party { Party, beat_seconds }
+import ./room { keep_inside, limit }
+
+// In meters a second.
+const shuffling_speed: F32 = 0.9
+
+pub fn drift(edit party: Party) {
+  circles = party.circles.occupied()
+  for id in circles {
+    push = among_neighbors(party, id, circles) + off_walls(party, id)
+    party.rings[id].drift = limit(push, shuffling_speed)
+    party.rings[id].age += beat_seconds
+  }
+}
+
+// Every circle keeps a little elbow room, and one that has to shout edges away from loud neighbors.
+fn among_neighbors(party: Party, id: CircleId, circles: [CircleId]) -> Vec2 {
+  ring = party.rings[id]
+  suitor = suitor_of(party, id)
+  var push = Vec2.zero()
+  for other in circles {
+    gap = gap_between(party, id, other)
+    if other == id or gap > 4 { continue }
+    away = (ring.center - party.rings[other].center).normalize_or_zero()
+    elbows = smoothstep(1.2, -0.6, gap) * 1.3
+    din = smoothstep(4, 0, gap) * smoothstep(1, 4, ring.power) * party.rings[other].power * 0.05
+    is_courting = suitor == other or (gap < 1.2 and suitor_of(party, other) == id)
+    push += away * (if is_courting { -0.4 } else { elbows + din })
+  }
+
+  push
+}
+
+fn off_walls(party: Party, id: CircleId) -> Vec2 {
+  ring = party.rings[id]
+  (keep_inside(ring.center, ring.outer_radius() + 0.7) - ring.center) * 2.5
+}
