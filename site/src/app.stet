@@ -3,9 +3,12 @@ import browser
 import gpu
 import graphics
 import extra/gestures
-import ./draw/scene
+import ./draw/scene { Scene }
 import ./page/viewpoint { Viewpoint }
 import ./party/party { Party }
+
+// Steps are all the same length, so that the evening goes the same way at any frame rate.
+const step_seconds = 1.0 / 60.0
 
 var screen: HTMLCanvasElement? = none
 var has_gpu: Bool? = none
@@ -29,19 +32,25 @@ task find_gpu {
 task play {
   run while @screen is some(canvas)
 
-  var party = Party(1)
-  var last_frame = await Window.next_frame()
+  var party = Party(1), scene = Scene(party)
+  var last_frame = await Window.next_frame(), unspent = step_seconds / 4.0
   loop {
     now = await Window.next_frame()
 
     // A hidden tab gets no frames, so the gap is limited.
-    seconds = F32(min((now - last_frame) / 1000.0, 0.25))
+    seconds = min((now - last_frame) / 1000.0, 0.25)
     last_frame = now
     if @has_gpu != true { continue }
 
     graphics.resize_to_display(canvas)
     @viewpoint.resize(F64(canvas.client_width), F64(canvas.client_height))
-    party.step(seconds)
+    unspent += seconds
+    while unspent >= step_seconds {
+      party.step(F32(step_seconds))
+      unspent -= step_seconds
+    }
+
+    scene.follow(party, F32(seconds))
     scene.draw(canvas, party, @viewpoint.camera())
   }
 }

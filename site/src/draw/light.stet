@@ -39,3 +39,9 @@ pub fn wedge(at: Vec2, count: F32) -> Vec2 {
   angle = modulo(at.y.atan2(at.x) + tau / count / 2, tau / count) - tau / count / 2
   shading.direction(angle) * at.length()
 }
+
+// The distance to a line segment, and how far along it the nearest point is, from 0 to 1.
+pub fn to_segment(at: Vec2, from: Vec2, to: Vec2) -> (F32, F32) {
+  along = saturate((at - from).dot(to - from) / max((to - from).length_squared(), 1e-6))
+  ((at - from.mix(to, along)).length(), along)
+}

@@ -1,35 +1,70 @@
 // The guests. From the ceiling, each is a head with a gown spread out behind it like a petal.
 import shading {
-  Quad, Rgb, Rgba, Vec2, black, cos, random, saturate, sin, smoothstep, srgb, vec2, white,
+  Quad, Rgb, Rgba, Vec2, black, cos, mix, random, saturate, smoothstep, srgb, vec2, white,
 }
 import ../party/party { Party }
 import ../party/ring { petal_length }
-import ../rules/ids { GuestId, guest_count }
+import ../party/walking { ease }
+import ../rules/ids { GuestId }
+import ../rules/stories { parts_per_story }
 import ./light { Shot, lamplight, shadow_slant }
 import ./palette
 
 const half_width: F32 = 0.4
 const head_radius: F32 = 0.15
 
-const hair_colors: List<Rgb> =
-  [0x2b1a14, 0x5a3220, 0x17141a, 0xb98a4a, 0x8a3c1e, 0xb9b4b0].map(hex => srgb(u32(hex)))
+const hair_hexes: [u32; 6] = [0x3a241a, 0x6a3c24, 0x221d28, 0xc99a54, 0x9a4420, 0xc4bfba]
 
-// `back` points from the head to the hem.
-pub data Petal { at: Vec2, back: Vec2, color: Rgb, hair: Rgb, size: F32, sway: F32 }
+pub data Petal {
+  at: Vec2 = Vec2.zero(),
+  // This points from the head to the hem.
+  back: Vec2 = vec2(1, 0),
+  size: F32 = 1,
+  sway: F32 = 0,
+  hair: Rgb,
+  color: Rgb,
+  // A new story's color soaks down the gown, as `soaked` goes from 0 to 1.
+  dye: Rgb = black,
+  soaked: F32 = 0,
+  // These run from 0 to 1. A speaker's petal opens, one that can't hear furls, and one that has
+  // just learned a story flushes.
+  open: F32 = 0,
+  furl: F32 = 0,
+  flush: F32 = 0,
+}
 
-pub fn of(party: Party) -> List<Petal> { List.filled_by(guest_count, id => petal_of(party, id)) }
+pub fn Petal.new(party: Party, id: GuestId) -> Petal {
+  hair = srgb(hair_hexes[(random(id) * 6).to_int_clamped(0, 5)])
+  Petal { hair, color: palette.color_of(party.guests[id].wearing) }
+}
 
-fn petal_of(party: Party, id: GuestId) -> Petal {
+// The party changes in beats, and a petal eases after it.
+pub fn Petal.follow(edit self, party: Party, id: GuestId, seconds: F32) {
   guest = party.guests[id]
-  swing = F32((party.time * (2.0 + F64(random(id))) + F64(id)).sin())
-  Petal {
-    at: guest.at,
-    back: -guest.facing,
-    color: palette.color_of(guest.wearing),
-    hair: hair_colors[id * 7 % hair_colors.size],
-    size: 0.94 + random(id + 999) * 0.12,
-    sway: swing * (0.025 + guest.velocity.length() * 0.08),
+  (@at, @back) = (guest.at, -guest.facing)
+  @open = mix(@open, if party.circles.is_speaking(id) { 1 } else { 0 }, ease(seconds, 4))
+  @furl = mix(@furl, smoothstep(0.15, 0.7, guest.wants.quiet), ease(seconds, 3))
+  @flush *= 1 - ease(seconds, 1.5)
+  @size = 0.94 + random(id + 999) * 0.12 + @open * 0.2 + @flush * 0.12
+
+  swing = F32((party.time * (3.0 + F64(random(id))) + F64(id)).sin())
+  @sway = swing * (0.02 + @open * 0.04 + guest.velocity.length() * 0.08)
+  @soak(party, id, seconds)
+}
+
+fn Petal.soak(edit self, party: Party, id: GuestId, seconds: F32) {
+  guest = party.guests[id]
+  worn = palette.color_of(guest.wearing)
+  var goal: F32 = 0
+  if @color != worn {
+    (@dye, goal) = (worn, 1.2)
+  } else if guest.learning is some(story) {
+    @dye = palette.color_of(story)
+    goal = F32(party.lore.parts_heard(id, story)) / F32(parts_per_story)
   }
+
+  @soaked = mix(@soaked, goal, ease(seconds, 5))
+  if @soaked >= 1 { (@color, @soaked, @flush) = (worn, 0, 1) }
 }
 
 pub fn Petal.quad(self) -> Quad {
@@ -44,7 +79,10 @@ pub fn Petal.quad(self) -> Quad {
 fn Petal.local(self, at: Vec2) -> Vec2 {
   offset = (at - @at) / @size
   along = offset.dot(@back)
-  vec2(along, offset.cross(@back) - @sway * along * along)
+  vec2(
+    along,
+    (offset.cross(@back) - @sway * along * along) * (1 + @furl * 0.9 * saturate(along * 2)),
+  )
 }
 
 // How wide the gown is, as `along` goes from 0 at the shoulders to 1 at the hem.
@@ -82,7 +120,10 @@ fn Petal.silk(self, local: Vec2, shot: Shot) -> Rgb {
   across = local.y / max(gown_width(along), 0.02)
   pleats = cos(across * 9) * smoothstep(0.1, 0.5, along) * smoothstep(0.07, 0.02, shot.pixel)
   fullness = 1 - across * across * 0.4 + pleats * 0.1
-  trim = shot.line(gown_distance(local) + 0.02, 0.025)
-  dyed = @color.mix(white, smoothstep(0.45, 0, along) * 0.45) * (1.05 - along * 0.35)
-  (dyed * fullness).mix(@color.mix(white, 0.4), trim * 0.7)
+  trim = shot.line(gown_distance(local) + 0.02, 0.025 + @open * 0.03)
+  tide = @soaked * 1.2 - 0.1 - across * across * 0.08 + pleats * 0.015
+  color = @color.mix(@dye, smoothstep(0.05, -0.05, along - tide))
+  pallor = smoothstep(0.45, 0, along) * (0.3 + @open * 0.4) + @flush * 0.45
+  body = color.mix(white, pallor) * (0.95 - along * 0.3 + @open * 0.3 - @furl * 0.4)
+  (body * fullness).mix(color.mix(white, 0.3 + @open * 0.7), trim * (0.6 + @open * 0.4))
 }

@@ -4,27 +4,70 @@ import gpu
 import graphics { Frame, RenderPass }
 import shading { Camera2d }
 import ../party/party { Party }
+import ../rules/ids { circle_count, guest_count }
 import ./floor
 import ./light { Shot }
-import ./petals
+import ./petals { Petal }
+import ./screens
+import ./sparks
+import ./voices { Glow }
 
-pub fn draw(canvas: HTMLCanvasElement, party: Party, camera: Camera2d) {
+// The things that fade in and out, and so have to be kept from frame to frame.
+pub type Scene { petals: List<Petal>, glows: List<Glow> }
+
+pub fn Scene.new(party: Party) -> Scene {
+  Scene {
+    petals: List.filled_by(guest_count, id => Petal(party, id)),
+    glows: List.filled(circle_count, Glow {}),
+  }
+}
+
+pub fn Scene.follow(edit self, party: Party, seconds: F32) {
+  for id in 0..guest_count { @petals[id].follow(party, id, seconds) }
+  for id in 0..circle_count { @glows[id].follow(party, id, seconds) }
+}
+
+pub fn Scene.draw(self, canvas: HTMLCanvasElement, party: Party, camera: Camera2d) {
   var frame = Frame.new(canvas)
 
   // An F32 would lose its fractions over a long evening, so the shaders' clock starts over hourly.
-  shot = Shot { camera, pixel: camera.size.y / F32(frame.height), time: F32(party.time % 3600.0) }
+  time = F32(party.time % 3600.0)
+  shot = Shot { camera, pixel: camera.size.y / F32(frame.height), time }
   frame.render_to_screen(floor.darkness, (edit pass) => {
     pass.camera = camera
     pass.fill(pixel => floor.color_at(pixel.position_2d(), shot))
-    draw_guests(edit pass, party, shot)
+    @draw_crowd(edit pass, party, shot)
+    draw_furniture(edit pass, party, shot)
   })
 }
 
-fn draw_guests(edit pass: RenderPass, party: Party, shot: Shot) {
+fn Scene.draw_crowd(self, edit pass: RenderPass, party: Party, shot: Shot) {
+  standing = party.screens
   pass.draw_quads(
-    gpu.Buffer.of(petals.of(party)),
+    gpu.Buffer.of(@glows.filter(glow => glow.presence > 0.01)),
+    :add,
+    glow => glow.quad(),
+    (pixel, glow) => glow.light_at(pixel.position_2d(), standing, shot),
+  )
+  pass.draw_quads(
+    gpu.Buffer.of(@petals),
     :premultiplied,
     petal => petal.quad(),
     (pixel, petal) => petal.color_at(pixel.position_2d(), shot),
+  )
+  pass.draw_quads(
+    gpu.Buffer.of(sparks.of(party, shot.time)),
+    :add,
+    spark => spark.quad(),
+    (pixel, spark) => spark.light_at(pixel.position_2d(), shot),
+  )
+}
+
+fn draw_furniture(edit pass: RenderPass, party: Party, shot: Shot) {
+  pass.draw_quads(
+    gpu.Buffer.of(party.screens),
+    :premultiplied,
+    screen => screens.quad(screen),
+    (pixel, screen) => screens.color_at(screen, pixel.position_2d(), shot),
   )
 }

@@ -2,6 +2,7 @@
 import shading { Vec2 }
 import ../rules/ids { GuestId, StoryId }
 import ../rules/stories { Sound }
+import ./screen { Screen, muffling }
 
 // The crowd and the carpet soak up half of a sound in this many meters. The whole evening turns on
 // this: at 8 the room stays a murmur, at 17 it's always a roar, and in between it swells and ebbs.
@@ -17,11 +18,16 @@ pub fn carry(from: Vec2, to: Vec2) -> F32 {
   1 / ((1 + square).pow(0.75) * (1 + square / (soak_distance * soak_distance)))
 }
 
+// How loud the voice is at this ear, where an ordinary voice from right beside it is 1.
+pub fn Voice.level_at(self, ear: Vec2, screens: [Screen]) -> F32 {
+  @power * carry(@at, ear) * muffling(screens, @at, ear)
+}
+
 // Every voice in the room, as it reaches this ear. The rules count loudness in millionths.
-pub fn sounds_at(ear: Vec2, voices: [Voice]) -> List<Sound> {
+pub fn sounds_at(ear: Vec2, voices: [Voice], screens: [Screen]) -> List<Sound> {
   voices.map(voice => Sound {
     teller: voice.teller,
     story: voice.story,
-    loudness: u32((voice.power * carry(voice.at, ear) * 1e6).to_int_clamped(0, 1_000_000_000)),
+    loudness: u32((voice.level_at(ear, screens) * 1e6).to_int_clamped(0, 1_000_000_000)),
   })
 }

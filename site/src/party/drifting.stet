@@ -11,7 +11,7 @@ const shuffling_speed: F32 = 0.9
 pub fn drift(edit party: Party) {
   circles = party.circles.occupied()
   for id in circles {
-    push = among_neighbors(party, id, circles) + off_walls(party, id)
+    push = among_neighbors(party, id, circles) + off_furniture(party, id)
     party.rings[id].drift = limit(push, shuffling_speed)
     party.rings[id].age += beat_seconds
   }
@@ -35,7 +35,14 @@ fn among_neighbors(party: Party, id: CircleId, circles: [CircleId]) -> Vec2 {
   push
 }
 
-fn off_walls(party: Party, id: CircleId) -> Vec2 {
+fn off_furniture(party: Party, id: CircleId) -> Vec2 {
   ring = party.rings[id]
-  (keep_inside(ring.center, ring.outer_radius() + 0.7) - ring.center) * 2.5
+  clearance = ring.outer_radius() + 0.7
+  var push = keep_inside(ring.center, clearance) - ring.center
+  for screen in party.screens {
+    offset = screen.offset_of(ring.center)
+    push += offset.normalize_or_zero() * max(clearance - offset.length(), 0)
+  }
+
+  push * 2.5
 }

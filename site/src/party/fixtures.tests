@@ -6,12 +6,15 @@ import ./dice { Dice }
 import ./guest { Guest }
 import ./party { Party, beat_seconds }
 import ./ring { Ring, radius_for }
+import ./screen
 
-// Everyone knows no stories, and waits in one corner on a stroll that never ends.
+// Everyone knows no stories, and waits in one corner on a stroll that never ends. The screens
+// are stacked in the opposite corner.
 pub fn empty_floor() -> Party {
   corner = vec2(-28, -19)
   waiting = Guest { at: corner, errand: :stroll(corner * 2), settled: -1000 }
-  Party { dice: Dice(1), guests: List.filled(guest_count, waiting) }
+  screens = [screen.standing(25, 19.5, 0); screen.screen_count]
+  Party { dice: Dice(1), guests: List.filled(guest_count, waiting), screens }
 }
 
 // Stands `size` guests in a circle, beginning with the guest numbered `first` on its right.

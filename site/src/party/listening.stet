@@ -21,7 +21,8 @@ pub fn listen(edit party: Party) {
 // The voice that stands out needn't be in the guest's own circle, so stories can be overheard.
 fn hear(edit party: Party, id: GuestId) -> Hearing {
   unknown = party.lore.unknown_to(id)
-  heard = party.lore.listen(id, acoustics.sounds_at(party.guests[id].at, party.voices))
+  sounds = acoustics.sounds_at(party.guests[id].at, party.voices, party.screens)
+  heard = party.lore.listen(id, sounds)
   if heard is some(sound) and sound.story is some(story) and unknown[story] {
     return :news(sound.teller, story)
   }

@@ -22,11 +22,15 @@ pub fn mingle(edit party: Party) {
 }
 
 fn wants_to_leave(edit party: Party, id: GuestId, circle: CircleId) -> Bool {
-  if party.circles.size_of(circle) == 1 { return true }
   guest = party.guests[id]
+  if party.circles.size_of(circle) == 1 or is_cut_off(party, guest.at, circle) { return true }
   if guest.settled < polite_stay or party.circles.is_speaking(id) { return false }
   restlessness = smoothstep(0.55, 1, guest.wants.strongest())
   party.dice.chance(restlessness * 0.12 * beat_seconds)
+}
+
+fn is_cut_off(party: Party, at: Vec2, circle: CircleId) -> Bool {
+  party.screens.any(screen => screen.blocks(at, party.rings[circle].center))
 }
 
 // A guest takes a few steps away before they look around, so that they seldom turn straight back.
@@ -47,11 +51,15 @@ fn wander(edit party: Party, id: GuestId) {
   if is_done {
     party.guests[id].errand = choose_errand(edit party, id)
     party.guests[id].settled = 0
-  } else if guest.errand is :join(circle) and party.rings[circle].gap_to(guest.at) < 0 {
+  } else if guest.errand is :join(circle) and has_reached(party, guest.at, circle) {
     take_part(edit party, id, circle)
   } else if companion_for(party, id) is some(other) {
     _ = start_circle(edit party, [id, other])
   }
+}
+
+fn has_reached(party: Party, at: Vec2, circle: CircleId) -> Bool {
+  party.rings[circle].gap_to(at) < 0 and not is_cut_off(party, at, circle)
 }
 
 fn has_room(party: Party, circle: CircleId) -> Bool {
@@ -84,7 +92,8 @@ fn companion_for(party: Party, id: GuestId) -> GuestId? {
   if party.circles.occupied().any(circle => party.rings[circle].gap_to(at) < 1.5) { return none }
   for other, guest in party.guests {
     is_free = other != id and party.circles.circle_of(other) is none and guest.settled > 1
-    if is_free and distance(guest.at, at) < 2 { return other }
+    if not is_free or distance(guest.at, at) > 2 { continue }
+    if not party.screens.any(screen => screen.blocks(at, guest.at)) { return other }
   }
 
   none

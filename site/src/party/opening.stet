@@ -1,4 +1,4 @@
-// The party as the viewer finds it, with everyone already standing in circles.
+// The start of the party, with everyone already standing in circles.
 import math { tau }
 import shading { Vec2, direction, vec2 }
 import ../rules/ids { CircleId, GuestId, StoryId, guest_count, story_count }
@@ -32,7 +32,7 @@ fn gather(edit party: Party, id: CircleId, size: Size) {
     center,
     radius: radius_for(size),
     age: party.dice.between(0, 10),
-    turn_left: party.dice.between(-2, 1),
+    turn_left: party.dice.between(0, 7),
   }
 
   turn = party.dice.between(0, tau)

@@ -11,6 +11,7 @@ import ./listening
 import ./mingling
 import ./opening
 import ./ring { Ring }
+import ./screen { Screen, screen_count }
 import ./seating
 import ./talk
 import ./walking
@@ -19,12 +20,16 @@ import ./wants
 // Bodies move at every step, but guests only listen and make up their minds once in each beat.
 pub const beat_seconds: F32 = 0.25
 
+// The party is well under way by the time that the viewer arrives.
+const beats_before_opening = 120
+
 pub data Party {
   circles: Circles = Circles(),
   lore: Lore = Lore(),
   guests: List<Guest> = [],
   rings: List<Ring> = List.filled(circle_count, Ring {}),
   voices: List<Voice> = [],
+  screens: [Screen; screen_count] = screen.at_first(),
   dice: Dice,
   time: F64 = 0.0,
   since_beat: F32 = 0,
@@ -33,6 +38,7 @@ pub data Party {
 pub fn Party.new(seed: Int) -> Party {
   var party = Party { dice: Dice(seed) }
   opening.fill_room(edit party)
+  for _ in 0..beats_before_opening { party.step(beat_seconds) }
   party
 }
 

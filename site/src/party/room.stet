@@ -9,6 +9,9 @@ pub fn keep_inside(at: Vec2, margin: F32) -> Vec2 {
   vec2(clamp(at.x, -x, x), clamp(at.y, -y, y))
 }
 
+// The distance to the nearest wall, which is negative outside the room.
+pub fn inset(at: Vec2) -> F32 { min(half_size.x - at.x.abs(), half_size.y - at.y.abs()) }
+
 pub fn distance(a: Vec2, b: Vec2) -> F32 { (a - b).length() }
 
 // The same vector, shortened if it's longer than `most`.

@@ -24,7 +24,9 @@ pub fn take_turns(edit party: Party) {
 fn begin_turn(edit party: Party, id: CircleId) {
   members = party.circles.all[id].members
   speaker = members.max_by(member => claim_to_floor(party, member, members)) else return
-  party.rings[id].story = best_story(party, speaker, members)
+  story = best_story(party, speaker, members)
+  party.rings[id].story = story
+  party.guests[speaker].wearing = story
   party.rings[id].turn_left = party.dice.between(6, 9)
   party.circles.give_floor(speaker)
 }

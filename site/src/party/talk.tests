@@ -57,7 +57,7 @@ test "a guest tells what they wear, unless everyone here has heard it" {
 
   told = [Voice { teller: 1, story: 4, at: vec2(0, 0), power: 1 }]
   for _ in 0..20 {
-    _ = party.lore.listen(0, acoustics.sounds_at(vec2(1, 0), told))
+    _ = party.lore.listen(0, acoustics.sounds_at(vec2(1, 0), told, []))
   }
 
   party.guests[0].wearing = 4

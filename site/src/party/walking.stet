@@ -4,7 +4,8 @@ import ../rules/ids { CircleId, GuestId, guest_count }
 import ./guest { Errand, Guest }
 import ./party { Party }
 import ./ring { Ring, radius_for }
-import ./room { keep_inside, limit }
+import ./room { distance, keep_inside, limit }
+import ./screen { Screen, half_length }
 
 // In meters a second.
 const walking_speed: F32 = 1.7
@@ -25,13 +26,15 @@ pub fn step(edit party: Party, seconds: F32) {
       velocity = steer(party, id, circles, wanderers)
       walk(edit party.guests[id], velocity, velocity, seconds)
     }
+
+    stand_clear(edit party.guests[id], party.screens)
   }
 }
 
 // A guest on an errand heads for its end, and swerves around whatever is in the way.
 fn steer(party: Party, id: GuestId, circles: [CircleId], wanderers: [GuestId]) -> Vec2 {
   guest = party.guests[id]
-  ahead = limit(destination(party, guest.errand) - guest.at, 1)
+  ahead = limit(way_around(party.screens, guest.at, destination(party, guest.errand)) - guest.at, 1)
   var swerve = Vec2.zero()
   for circle in circles {
     if guest.errand == :join(circle) { continue }
@@ -50,6 +53,29 @@ fn destination(party: Party, errand: Errand) -> Vec2 {
   match errand {
     :stroll(to) => to
     :join(circle) => party.rings[circle].center
+  }
+}
+
+// If a screen is in the way, the way lies past whichever of its ends makes the shorter walk.
+fn way_around(screens: [Screen], from: Vec2, to: Vec2) -> Vec2 {
+  in_the_way = screens.filter(screen => screen.blocks(from, to))
+  screen = in_the_way.min_by(screen => screen.offset_of(from).length()) else return to
+  (one, other) = (screen.point(half_length + 1), screen.point(-half_length - 1))
+  if distance(from, one) + distance(one, to) < distance(from, other) + distance(other, to) {
+    one
+  } else {
+    other
+  }
+}
+
+// A screen is solid, and one that's moved sweeps guests along.
+fn stand_clear(edit guest: Guest, screens: [Screen]) {
+  for screen in screens {
+    offset = screen.offset_of(guest.at)
+    overlap = 0.55 - offset.length()
+    if overlap > 0 {
+      guest.at = keep_inside(guest.at + offset.normalize_or_zero() * overlap, 0.4)
+    }
   }
 }
 
