@@ -6,6 +6,7 @@ import shading { Camera2d }
 import ../party/party { Party }
 import ../rules/ids { circle_count, guest_count }
 import ./floor
+import ./food
 import ./light { Shot }
 import ./petals { Petal }
 import ./screens
@@ -37,7 +38,8 @@ pub fn Scene.draw(self, canvas: HTMLCanvasElement, party: Party, camera: Camera2
     pass.camera = camera
     pass.fill(pixel => floor.color_at(pixel.position_2d(), shot))
     @draw_crowd(edit pass, party, shot)
-    draw_furniture(edit pass, party, shot)
+    draw_screens(edit pass, party, shot)
+    draw_food(edit pass, party, shot)
   })
 }
 
@@ -63,7 +65,29 @@ fn Scene.draw_crowd(self, edit pass: RenderPass, party: Party, shot: Shot) {
   )
 }
 
-fn draw_furniture(edit pass: RenderPass, party: Party, shot: Shot) {
+fn draw_food(edit pass: RenderPass, party: Party, shot: Shot) {
+  platters = gpu.Buffer.of(food.platters(party))
+  pass.draw_quads(
+    platters,
+    :add,
+    platter => platter.scent_quad(),
+    (pixel, platter) => platter.scent_at(pixel.position_2d(), shot),
+  )
+  pass.draw_quads(
+    platters,
+    :premultiplied,
+    platter => platter.quad(),
+    (pixel, platter) => platter.color_at(pixel.position_2d(), shot),
+  )
+  pass.draw_quads(
+    gpu.Buffer.of(food.snacks(party)),
+    :premultiplied,
+    snack => snack.quad(),
+    (pixel, snack) => snack.color_at(pixel.position_2d(), shot),
+  )
+}
+
+fn draw_screens(edit pass: RenderPass, party: Party, shot: Shot) {
   pass.draw_quads(
     gpu.Buffer.of(party.screens),
     :premultiplied,

@@ -62,9 +62,7 @@ fn can_merge(party: Party, id: CircleId, other: CircleId, largest: Size) -> Bool
   other != id
     and is_settled(party, other)
     and party.circles.size_of(id) + party.circles.size_of(other) <= largest
-    and not party.screens.any(
-      screen => screen.blocks(party.rings[id].center, party.rings[other].center)
-    )
+    and not party.is_screened(party.rings[id].center, party.rings[other].center)
 }
 
 // The floor between two circles' petals, which is negative if they overlap.

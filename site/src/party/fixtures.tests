@@ -1,20 +1,22 @@
 // Small parties for the other tests, in which only a few guests matter.
 import math { tau }
 import shading { Vec2, direction, vec2 }
-import ../rules/ids { CircleId, GuestId, guest_count }
+import ../rules/ids { CircleId, GuestId, guest_count, tray_count }
 import ./dice { Dice }
 import ./guest { Guest }
 import ./party { Party, beat_seconds }
 import ./ring { Ring, radius_for }
 import ./screen
+import ./trays { Tray }
 
 // Everyone knows no stories, and waits in one corner on a stroll that never ends. The screens
-// are stacked in the opposite corner.
+// and the empty trays are stacked in the opposite corner.
 pub fn empty_floor() -> Party {
   corner = vec2(-28, -19)
   waiting = Guest { at: corner, errand: :stroll(corner * 2), settled: -1000 }
   screens = [screen.standing(25, 19.5, 0); screen.screen_count]
-  Party { dice: Dice(1), guests: List.filled(guest_count, waiting), screens }
+  trays = List.filled(tray_count, Tray { at: -corner, goal: -corner })
+  Party { trays, dice: Dice(1), guests: List.filled(guest_count, waiting), screens }
 }
 
 // Stands `size` guests in a circle, beginning with the guest numbered `first` on its right.

@@ -1,6 +1,6 @@
 // One guest's body and mind. Their circle, their stories and their snack are kept by the rules.
 import shading { Vec2, vec2 }
-import ../rules/ids { CircleId, GuestId, StoryId }
+import ../rules/ids { CircleId, GuestId, StoryId, TrayId }
 import ./wants { Wants }
 
 pub data Guest {
@@ -20,10 +20,17 @@ pub data Guest {
   errand: Errand = :stroll(Vec2.zero()),
   // The seconds since they joined their circle or began their errand.
   settled: F32 = 0,
+  // This runs from 0 to 1.
+  appetite: F32 = 0,
+  // Where and when they last took a snack.
+  snack_from: Vec2 = Vec2.zero(),
+  snack_time: F64 = 0.0,
 }
 
+pub fn Guest.since_snack(self, now: F64) -> F32 { F32(now - @snack_time) }
+
 // Where a guest is going while they're in no circle.
-pub type Errand = stroll(to: Vec2) | join(circle: CircleId)
+pub type Errand = stroll(to: Vec2) | join(circle: CircleId) | fetch(tray: TrayId)
 
 // What a guest made out in the last beat. It's `drowned` if their own circle's speaker was lost in
 // the noise, and `nothing` if there was nobody to listen to.

@@ -6,6 +6,7 @@ import ./guest { Errand }
 import ./party { Party, beat_seconds }
 import ./ring { Ring, radius_for }
 import ./room { distance, keep_inside }
+import ./trays { scent, tempting }
 import ./wants { friends_of }
 
 // It would be rude to walk off any sooner than this many seconds after arriving.
@@ -26,11 +27,12 @@ fn wants_to_leave(edit party: Party, id: GuestId, circle: CircleId) -> Bool {
   if party.circles.size_of(circle) == 1 or is_cut_off(party, guest.at, circle) { return true }
   if guest.settled < polite_stay or party.circles.is_speaking(id) { return false }
   restlessness = smoothstep(0.55, 1, guest.wants.strongest())
-  party.dice.chance(restlessness * 0.12 * beat_seconds)
+  temptation = if tempting(party, id) is some(tray) { scent(party, tray, guest.at) } else { 0 }
+  party.dice.chance((restlessness * 0.12 + temptation * 0.025) * beat_seconds)
 }
 
 fn is_cut_off(party: Party, at: Vec2, circle: CircleId) -> Bool {
-  party.screens.any(screen => screen.blocks(at, party.rings[circle].center))
+  party.is_screened(at, party.rings[circle].center)
 }
 
 // A guest takes a few steps away before they look around, so that they seldom turn straight back.
@@ -46,9 +48,13 @@ fn wander(edit party: Party, id: GuestId) {
   is_done = match guest.errand {
     :stroll(to) => distance(guest.at, to) < 1 or guest.settled > 6
     :join(circle) => guest.settled > 15 or not has_room(party, circle)
+    :fetch(_) => true
   }
 
-  if is_done {
+  if tempting(party, id) is some(tray) {
+    party.guests[id].errand = :fetch(tray)
+    party.guests[id].settled = 0
+  } else if is_done {
     party.guests[id].errand = choose_errand(edit party, id)
     party.guests[id].settled = 0
   } else if guest.errand is :join(circle) and has_reached(party, guest.at, circle) {
@@ -93,7 +99,7 @@ fn companion_for(party: Party, id: GuestId) -> GuestId? {
   for other, guest in party.guests {
     is_free = other != id and party.circles.circle_of(other) is none and guest.settled > 1
     if not is_free or distance(guest.at, at) > 2 { continue }
-    if not party.screens.any(screen => screen.blocks(at, guest.at)) { return other }
+    if not party.is_screened(at, guest.at) { return other }
   }
 
   none
@@ -102,6 +108,12 @@ fn companion_for(party: Party, id: GuestId) -> GuestId? {
 fn choose_errand(edit party: Party, id: GuestId) -> Errand {
   at = party.guests[id].at
   var best = Errand.stroll(keep_inside(at + party.dice.heading() * 7, 3)), most: F32 = -0.2
+
+  // A guest with a snack lingers near the tray, which is how new circles form around one.
+  if party.snacks.in_hand[id] and party.guests[id].since_snack(party.time) < 4 {
+    return :stroll(keep_inside(at + (at - party.guests[id].snack_from).normalize_or_zero() * 3, 2))
+  }
+
   for circle in party.circles.occupied() {
     if not has_room(party, circle) { continue }
     appeal = appeal_of(party, id, circle) + party.dice.between(0, 0.3)

@@ -47,6 +47,7 @@ fn gather(edit party: Party, id: CircleId, size: Size) {
       wearing: story,
       chattiness: party.dice.between(0.5, 1.5),
       wants: Wants { news: party.dice.between(0, 0.9), turn: party.dice.between(0, 0.8) },
+      appetite: party.dice.between(0, 1),
       settled: party.dice.between(0, 20),
     })
 

@@ -1,6 +1,8 @@
 // The whole party. The modules beside this one each move a part of it on.
+import shading { Vec2 }
 import ../rules/circles { Circles }
 import ../rules/ids { circle_count }
+import ../rules/snacks { Snacks }
 import ../rules/stories { Lore }
 import ./acoustics { Voice }
 import ./budding
@@ -14,6 +16,7 @@ import ./ring { Ring }
 import ./screen { Screen, screen_count }
 import ./seating
 import ./talk
+import ./trays { Tray }
 import ./walking
 import ./wants
 
@@ -26,10 +29,12 @@ const beats_before_opening = 120
 pub data Party {
   circles: Circles = Circles(),
   lore: Lore = Lore(),
+  snacks: Snacks = Snacks(),
   guests: List<Guest> = [],
   rings: List<Ring> = List.filled(circle_count, Ring {}),
   voices: List<Voice> = [],
   screens: [Screen; screen_count] = screen.at_first(),
+  trays: List<Tray> = trays.at_first(),
   dice: Dice,
   time: F64 = 0.0,
   since_beat: F32 = 0,
@@ -39,6 +44,7 @@ pub fn Party.new(seed: Int) -> Party {
   var party = Party { dice: Dice(seed) }
   opening.fill_room(edit party)
   for _ in 0..beats_before_opening { party.step(beat_seconds) }
+  party.snacks.refill(0)
   party
 }
 
@@ -55,6 +61,7 @@ pub fn Party.step(edit self, seconds: F32) {
 }
 
 fn Party.beat(edit self) {
+  trays.serve_and_eat(edit self)
   mingling.mingle(edit self)
   budding.bud_and_merge(edit self)
   drifting.drift(edit self)
@@ -64,4 +71,8 @@ fn Party.beat(edit self) {
   listening.listen(edit self)
   talk.adjust_voices(edit self)
   wants.grow(edit self)
+}
+
+pub fn Party.is_screened(self, from: Vec2, to: Vec2) -> Bool {
+  @screens.any(screen => screen.blocks(from, to))
 }

@@ -20,10 +20,12 @@ pub fn take_turns(edit party: Party) {
   }
 }
 
-// The floor goes to whoever most wants it, though a guest with news may cut in.
+// The floor goes to whoever most wants it, though a guest with news may cut in. Nobody starts to
+// speak with their mouth full.
 fn begin_turn(edit party: Party, id: CircleId) {
   members = party.circles.all[id].members
-  speaker = members.max_by(member => claim_to_floor(party, member, members)) else return
+  able = members.filter(member => not party.snacks.in_hand[member])
+  speaker = able.max_by(member => claim_to_floor(party, member, members)) else return
   story = best_story(party, speaker, members)
   party.rings[id].story = story
   party.guests[speaker].wearing = story

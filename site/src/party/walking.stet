@@ -6,6 +6,7 @@ import ./party { Party }
 import ./ring { Ring, radius_for }
 import ./room { distance, keep_inside, limit }
 import ./screen { Screen, half_length }
+import ./trays { tray_radius }
 
 // In meters a second.
 const walking_speed: F32 = 1.7
@@ -46,6 +47,10 @@ fn steer(party: Party, id: GuestId, circles: [CircleId], wanderers: [GuestId]) -
     swerve += avoid(guest.at - party.guests[other].at, 1.1, ahead) * 0.6
   }
 
+  for tray in party.trays {
+    swerve += avoid(guest.at - tray.at, tray_radius + 1.1, ahead)
+  }
+
   limit(ahead + swerve, 1) * walking_speed
 }
 
@@ -53,6 +58,7 @@ fn destination(party: Party, errand: Errand) -> Vec2 {
   match errand {
     :stroll(to) => to
     :join(circle) => party.rings[circle].center
+    :fetch(tray) => party.trays[tray].at
   }
 }
 

@@ -18,6 +18,11 @@ pub fn Wants.contentment(self) -> F32 {
   (1 - @news.powi(2)) * (1 - @turn.powi(2)) * (1 - @friend.powi(2)) * (1 - @quiet.powi(2))
 }
 
+// Food makes up for nearly anything, but it doesn't help anyone to hear.
+fn Wants.soothe(edit self) {
+  (@news, @turn, @friend) = (drift(@news, -0.06), drift(@turn, -0.05), drift(@friend, -0.06))
+}
+
 // Friendship goes both ways, and everyone's friends have other friends, so no clique is complete.
 pub fn friends_of(guest: GuestId) -> List<GuestId> {
   [1, -1, 57, -57].map(offset => GuestId((guest + offset).floor_mod(guest_count)))
@@ -30,6 +35,7 @@ pub fn grow(edit party: Party) {
     })
 
     is_speaking = party.circles.is_speaking(id)
+    is_eating = party.snacks.in_hand[id]
 
     edit guest = party.guests[id]
     edit wants = guest.wants
@@ -37,6 +43,7 @@ pub fn grow(edit party: Party) {
     wants.turn = drift(wants.turn, if is_speaking { -0.2 } else { guest.chattiness / 90 })
     wants.friend = drift(wants.friend, if has_friend_near { -0.05 } else { 0.02 })
     wants.quiet = mix(wants.quiet, if guest.hearing is :drowned { 1 } else { 0 }, beat_seconds / 4)
+    if is_eating { wants.soothe() }
   }
 }
 

@@ -2,7 +2,7 @@
 // module can make one appear or vanish.
 import ./ids { GuestId, TrayId, guest_count, tray_count }
 
-pub const snacks_per_tray = 19
+pub const snacks_per_tray = 36
 
 pub type Trayful = Int where 0 <= it <= snacks_per_tray
 

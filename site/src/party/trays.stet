@@ -1,0 +1,87 @@
+// Trays of snacks. They draw hungry guests and whole circles across the room, and a guest whose
+// mouth is full is content, and quiet.
+import shading { Vec2, saturate, smoothstep, vec2 }
+import ../rules/ids { GuestId, TrayId, guest_count, tray_count }
+import ./party { Party, beat_seconds }
+import ./room { distance }
+
+// These are in meters.
+pub const tray_radius: F32 = 1.05
+pub const scent_range: F32 = 11
+const arms_reach: F32 = 3.6
+
+pub const eating_seconds: F32 = 12
+
+// A tray glides to its `goal`, which is where the viewer is holding it or last set it down.
+pub data Tray { at: Vec2, goal: Vec2 }
+
+pub fn at_first() -> List<Tray> {
+  [vec2(-8, -7), vec2(0, 17.8), vec2(-26.5, 17.5), vec2(26.5, -17.5)].map(at => Tray {
+    at,
+    goal: at,
+  })
+}
+
+pub fn Tray.has_arrived(self) -> Bool { distance(@at, @goal) < 2 }
+
+pub fn is_hungry(party: Party, guest: GuestId) -> Bool {
+  party.guests[guest].appetite > 0.5 and not party.snacks.in_hand[guest]
+}
+
+// How strongly a tray can be smelled from here, from 0 to 1.
+pub fn scent(party: Party, tray: TrayId, at: Vec2) -> F32 {
+  if party.snacks.on_tray[tray] == 0 or not party.trays[tray].has_arrived() { return 0 }
+  smoothstep(scent_range, scent_range * 0.4, distance(at, party.trays[tray].at))
+}
+
+// The tray that this guest would most like to go to.
+pub fn tempting(party: Party, guest: GuestId) -> TrayId? {
+  if not is_hungry(party, guest) { return none }
+  var best: TrayId? = none, strongest: F32 = 0
+  for tray in 0..tray_count {
+    strength = scent(party, tray, party.guests[guest].at)
+    if strength > strongest { (best, strongest) = (tray, strength) }
+  }
+
+  best
+}
+
+pub fn serve_and_eat(edit party: Party) {
+  for tray in 0..tray_count {
+    if party.trays[tray].has_arrived() and party.dice.chance(1.4 * beat_seconds) {
+      hand_one_out(edit party, tray)
+    }
+  }
+
+  for id in 0..guest_count {
+    edit guest = party.guests[id]
+    guest.appetite = saturate(guest.appetite + beat_seconds / 90)
+    if party.snacks.in_hand[id] and guest.since_snack(party.time) > eating_seconds {
+      party.snacks.eat(id)
+      guest.appetite = 0
+    }
+  }
+}
+
+// The nearest hungry guest helps themselves, unless a screen is in the way.
+fn hand_one_out(edit party: Party, tray: TrayId) {
+  from = party.trays[tray].at
+  var taker: GuestId? = none, nearest = arms_reach
+  for id, guest in party.guests {
+    gap = distance(nearest_hand(party, id, from), from)
+    if gap < nearest and is_hungry(party, id) and not party.is_screened(from, guest.at) {
+      (taker, nearest) = (id, gap)
+    }
+  }
+
+  if taker is some(id) and party.snacks.offer(tray, id) {
+    party.guests[id].snack_from = from
+    party.guests[id].snack_time = party.time
+  }
+}
+
+// In a circle, snacks are passed around from whichever side is nearest.
+fn nearest_hand(party: Party, guest: GuestId, tray_at: Vec2) -> Vec2 {
+  ring = party.rings[party.circles.circle_of(guest) else return party.guests[guest].at]
+  ring.center + (tray_at - ring.center).normalize_or_zero() * ring.radius
+}

@@ -1,0 +1,103 @@
+// What the page's tests share. To know where to look in the picture, a test runs a twin of the
+// page's party, from the same seed and in the same steps.
+import shading { Vec2, Vec3, direction, vec2, vec3 }
+import test_tabs { BrowserTab, TestColor, css, open_blank_tab, wait }
+import ./draw/palette
+import ./party/guest { Guest }
+import ./party/party { Party }
+
+pub data Watch { tab: BrowserTab, twin: Party }
+
+// The GPU is slow in a test, so the page gets a frame for each beat, and draws only when asked.
+pub fn Watch.new() -> Watch {
+  tab = open_blank_tab()
+  tab.add_gpu()
+  tab.resize(900, 630)
+  tab.set_frame_rate(4)
+  tab.visit("/")
+  tab.set_gpu_drawing(false)
+  wait(10ms)
+  Watch { tab, twin: Party(1) }
+}
+
+pub fn Watch.run(edit self, beats: Int) {
+  wait(250ms * beats)
+  for _ in 0..beats * 15 { @twin.step(F32(1.0 / 60.0)) }
+}
+
+// Runs one more beat, and draws it.
+pub fn Watch.draw(edit self) {
+  @tab.set_gpu_drawing(true)
+  @run(1)
+  @tab.set_gpu_drawing(false)
+}
+
+// The room and its margin are 60 meters by 42, which just fill the canvas.
+fn on_canvas(place: Vec2) -> (F64, F64) {
+  (450.0 + F64(place.x) * 15.0, 315.0 + F64(place.y) * 15.0)
+}
+
+pub fn Watch.color_at(self, place: Vec2) -> TestColor {
+  (x, y) = on_canvas(place)
+  @tab.color_at(css("canvas"), x, y)
+}
+
+pub fn Watch.brightness_at(self, place: Vec2) -> Int {
+  color = @color_at(place)
+  color.r + color.g + color.b
+}
+
+// The story whose color is most like the one at this place, however brightly it's lit.
+pub fn Watch.story_at(self, place: Vec2) -> Int? {
+  color = @color_at(place)
+  likeness = palette.story_hexes.map(hex => {
+    dye = hue(hex >> 16, (hex >> 8) & 255, hex & 255)
+    (dye.dot(hue(color.r, color.g, color.b)) * 10_000).to_int_clamped()
+  })
+
+  likeness.find(try likeness.max())
+}
+
+// A color without its white, at a standard strength.
+fn hue(r: Int, g: Int, b: Int) -> Vec3 {
+  white = min(r, min(g, b))
+  vec3(F32(r - white), F32(g - white), F32(b - white)).normalize_or_zero()
+}
+
+// A screen's paper is a warm cream, which no gown or carpet is.
+pub fn Watch.has_paper_at(self, place: Vec2) -> Bool {
+  color = @color_at(place)
+  color.r > color.g > color.b > 90 and color.r - color.b < 90
+}
+
+// A snack is only a few pixels wide, and only its rim is pastry.
+pub fn Watch.has_pastry_near(self, place: Vec2) -> Bool {
+  List
+    .filled_by(8, turn => @color_at(place + direction(F32(turn) * 0.785) * 0.13))
+    .any(color => color.r > 180 and color.r > color.g > color.b and color.r - color.b > 80)
+}
+
+pub fn gown_of(guest: Guest) -> Vec2 { guest.at - guest.facing * 0.75 }
+
+// The guests who are standing still in one color, with nobody else's gown over theirs.
+pub fn Watch.plain_guests(self) -> List<Guest> {
+  @twin.guests.filter(guest => {
+    guest.learning is none
+      and guest.hearing is :familiar
+      and guest.wants.quiet < 0.1
+      and @twin.guests.count(other => (gown_of(other) - gown_of(guest)).length() < 0.8) == 1
+  })
+}
+
+// Whether nothing stands on or near this part of the carpet.
+pub fn Watch.is_bare(self, place: Vec2) -> Bool {
+  @twin.guests.all(guest => (guest.at - place).length() > 1.8)
+    and @twin.trays.all(tray => (tray.at - place).length() > 4)
+    and @twin.screens.all(screen => screen.offset_of(place).length() > 1.2)
+}
+
+pub fn Watch.bare_places(self) -> List<Vec2> {
+  List
+    .filled_by(60, k => vec2(F32(k % 10) * 5 - 22.5, F32(k / 10) * 6 - 15))
+    .filter(at => @is_bare(at))
+}
