@@ -1,19 +1,17 @@
-// The page: it steps the party, and draws it on each frame.
+// The page: it passes the viewer's acts to the party, steps it, and draws it on each frame.
 import browser
 import gpu
 import graphics
-import extra/gestures
 import ./draw/scene { Scene }
-import ./page/viewpoint { Viewpoint }
+import ./page/stage { Stage }
+import ./page/tools { Toolbar }
+import ./party/host
 import ./party/party { Party }
 
 // Steps are all the same length, so that the evening goes the same way at any frame rate.
 const step_seconds = 1.0 / 60.0
 
-var screen: HTMLCanvasElement? = none
 var has_gpu: Bool? = none
-var viewpoint = Viewpoint()
-var pointers = gestures.Pointers.new()
 
 // A browser may take its GPU away, as after a long sleep, and then have none for a while.
 task find_gpu {
@@ -30,7 +28,7 @@ task find_gpu {
 
 // The party keeps nothing on the GPU, so it outlasts the loss of one.
 task play {
-  run while @screen is some(canvas)
+  run while stage.canvas is some(canvas)
 
   var party = Party(1), scene = Scene(party)
   var last_frame = await Window.next_frame(), unspent = step_seconds / 4.0
@@ -40,33 +38,29 @@ task play {
     // A hidden tab gets no frames, so the gap is limited.
     seconds = min((now - last_frame) / 1000.0, 0.25)
     last_frame = now
+    acts = stage.take_acts()
     if @has_gpu != true { continue }
 
-    graphics.resize_to_display(canvas)
-    @viewpoint.resize(F64(canvas.client_width), F64(canvas.client_height))
+    for act in acts { host.perform(edit party, act) }
     unspent += seconds
     while unspent >= step_seconds {
       party.step(F32(step_seconds))
       unspent -= step_seconds
     }
 
+    graphics.resize_to_display(canvas)
     scene.follow(party, F32(seconds))
-    scene.draw(canvas, party, @viewpoint.camera())
+    scene.draw(canvas, party, stage.camera_for(canvas))
   }
 }
 
 view Page() {
-  <main>
-    <canvas
-      role="img"
-      aria-label="A ballroom seen from the ceiling, where guests stand in rings like petals."
-      on.mount={@screen = element}
-      on.pointerdown={@pointers.press(event)}
-      on.pointermove={if @pointers.move(event) is some(motion) { @viewpoint.follow(motion) }}
-      on.pointerup={@pointers.lift(event)}
-      on.pointercancel={@pointers.cancel(event)}
-      on.wheel.prevent={@viewpoint.follow(gestures.wheel(event, always_zooms: true))}
-    ></canvas>
-    if @has_gpu == false { <p>"This page needs WebGPU."</p> }
+  <main class="dark" on.keydown={stage.steer_by_key(event)}>
+    <Stage/>
+    <aside>
+      <h1>"The Endless Party"</h1>
+    </aside>
+    <footer><Toolbar/></footer>
+    if @has_gpu == false { <p class="no-gpu" role="alert">"This page needs WebGPU."</p> }
   </main>
 }

@@ -1,7 +1,7 @@
 // These tests open the page in a tab that has a GPU, and look at what it draws. A tab takes a while
 // to compile the shaders, so each test looks at several things.
 import shading { vec2 }
-import test_tabs { wait }
+import test_tabs { css, wait }
 import ./draw/food
 import ./watching { Watch, gown_of }
 
@@ -56,6 +56,20 @@ fn expect_food(watch: Watch) {
     else panic("one tray starts out full")
   expect watch.has_pastry_near(eater.at + eater.facing.perpendicular() * 0.27)
   expect food.snacks(twin).size == twin.snacks.held()
+}
+
+test "the viewer carries a tray, and moves a screen" {
+  set_time_limit(5m)
+  var watch = Watch()
+  watch.drag(vec2(4, 4), vec2(12, 2), :take_tray(vec2(4, 4)))
+  watch.tab.click("Screens")
+  expect watch.tab.has_text(css(".hint"), "Drag a screen")
+  watch.drag(vec2(0, 0), vec2(-6, 6), :take_screen(vec2(0, 0)))
+  watch.draw()
+  expect watch.has_pastry_near(vec2(12, 2))
+  expect watch.twin.screens[6].center == vec2(-6, 6)
+  expect watch.has_paper_at(watch.twin.screens[6].point(0.22))
+  expect not watch.has_paper_at(watch.twin.screens[6].along * 0.22)
 }
 
 test "the party waits for a lost GPU, and is drawn again when it comes back" {

@@ -4,6 +4,7 @@ import shading { Vec2, Vec3, direction, vec2, vec3 }
 import test_tabs { BrowserTab, TestColor, css, open_blank_tab, wait }
 import ./draw/palette
 import ./party/guest { Guest }
+import ./party/host { Act }
 import ./party/party { Party }
 
 pub data Watch { tab: BrowserTab, twin: Party }
@@ -12,7 +13,7 @@ pub data Watch { tab: BrowserTab, twin: Party }
 pub fn Watch.new() -> Watch {
   tab = open_blank_tab()
   tab.add_gpu()
-  tab.resize(900, 630)
+  tab.resize(1200, 694)
   tab.set_frame_rate(4)
   tab.visit("/")
   tab.set_gpu_drawing(false)
@@ -32,9 +33,25 @@ pub fn Watch.draw(edit self) {
   @tab.set_gpu_drawing(false)
 }
 
-// The room and its margin are 60 meters by 42, which just fill the canvas.
+// The room and its margin are 60 meters by 42, which just fill a canvas of 900 by 630.
 fn on_canvas(place: Vec2) -> (F64, F64) {
   (450.0 + F64(place.x) * 15.0, 315.0 + F64(place.y) * 15.0)
+}
+
+pub fn Watch.point_at(self, place: Vec2) {
+  (x, y) = on_canvas(place)
+  @tab.point_at(css("canvas"), x, y)
+}
+
+// Drags the pointer on the page, and does the same to the twin.
+pub fn Watch.drag(edit self, from: Vec2, to: Vec2, taking: Act) {
+  @point_at(from)
+  @tab.pointer_down()
+  @point_at(to)
+  for act in [taking, :move_to(to)] { host.perform(edit @twin, act) }
+  @run(4)
+  @tab.pointer_up()
+  host.perform(edit @twin, :let_go)
 }
 
 pub fn Watch.color_at(self, place: Vec2) -> TestColor {

@@ -9,6 +9,7 @@ import ./budding
 import ./dice { Dice }
 import ./drifting
 import ./guest { Guest }
+import ./host { Hand }
 import ./listening
 import ./mingling
 import ./opening
@@ -35,6 +36,7 @@ pub data Party {
   voices: List<Voice> = [],
   screens: [Screen; screen_count] = screen.at_first(),
   trays: List<Tray> = trays.at_first(),
+  hand: Hand = Hand {},
   dice: Dice,
   time: F64 = 0.0,
   since_beat: F32 = 0,
@@ -57,6 +59,7 @@ pub fn Party.step(edit self, seconds: F32) {
     @beat()
   }
 
+  host.step(edit self, seconds)
   walking.step(edit self, seconds)
 }
 

@@ -1,0 +1,87 @@
+// The canvas. It turns the pointer into the host's acts, or into moves of the viewpoint.
+import browser
+import shading { Camera2d }
+import extra/gestures
+import ../party/host { Act }
+import ./tools
+import ./viewpoint { Viewpoint }
+
+pub var canvas: HTMLCanvasElement? = none
+
+var viewpoint = Viewpoint()
+var pointers = gestures.Pointers.new()
+var is_holding = false
+
+// What the viewer has done since the last frame.
+var acts: List<Act> = []
+
+pub fn take_acts() -> List<Act> { replace(edit @acts, []) }
+
+pub fn camera_for(element: HTMLCanvasElement) -> Camera2d {
+  @viewpoint.resize(F64(element.client_width), F64(element.client_height))
+  @viewpoint.camera()
+}
+
+// A second finger puts down whatever the first was holding, so that the two can pinch.
+fn press(event: PointerEvent) {
+  @pointers.press(event)
+  let_go()
+  if @pointers.count() > 1 or event.button != 0 { return }
+
+  at = @viewpoint.place_under(event.x, event.y)
+  match tools.chosen {
+    :tray => hold(:take_tray(at))
+    :screen => hold(:take_screen(at))
+    :look => {}
+  }
+}
+
+fn hold(act: Act) {
+  @acts.push(act)
+  @is_holding = true
+}
+
+fn let_go() {
+  if replace(edit @is_holding, false) { @acts.push(:let_go) }
+}
+
+fn move(event: PointerEvent) {
+  motion = @pointers.move(event)
+  if @is_holding {
+    @acts.push(:move_to(@viewpoint.place_under(event.x, event.y)))
+  } else if motion is some(drag) {
+    @viewpoint.follow(drag)
+  }
+}
+
+fn lift(event: PointerEvent) {
+  let_go()
+  @pointers.lift(event)
+}
+
+fn cancel(event: PointerEvent) {
+  let_go()
+  @pointers.cancel(event)
+}
+
+// The arrow keys pan, and + and - zoom.
+pub fn steer_by_key(event: KeyEvent) {
+  element = @canvas else return
+  motion = gestures.key(event, F64(element.client_width), F64(element.client_height)) else return
+  @viewpoint.follow(motion)
+}
+
+pub view Stage() {
+  <canvas
+    role="img"
+    aria-label="A ballroom seen from the ceiling, where guests stand in rings like petals."
+    class="tool-{tools.chosen.name}"
+    class.holding={@is_holding}
+    on.mount={@canvas = element}
+    on.pointerdown={press(event)}
+    on.pointermove={move(event)}
+    on.pointerup={lift(event)}
+    on.pointercancel={cancel(event)}
+    on.wheel.prevent={@viewpoint.follow(gestures.wheel(event, always_zooms: true))}
+  ></canvas>
+}

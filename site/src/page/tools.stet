@@ -1,0 +1,28 @@
+// The things that the viewer can take in hand, and the buttons that choose among them.
+import icons { Icon }
+
+pub table Tool | label: Str | hint: Str {
+  tray         | "Snacks"   | "Press to set down a full tray, or drag it and hungry guests will follow."
+  screen       | "Screens"  | "Drag a screen between loud circles. Hold it by an end to turn it."
+  look         | "Look"     | "Drag to move about the ceiling, and scroll or pinch to look closer."
+}
+
+pub var chosen = Tool.tray
+
+pub fn choose(tool: Tool) { @chosen = tool }
+
+pub view Toolbar() {
+  <div class="tools" role="group" aria-label="What you're holding">
+    for tool in Tool.all {
+      <button aria-pressed={@chosen == tool} on.click={choose(tool)}>
+        match tool {
+          :tray => <Icon name={icons.hand_platter}/>
+          :screen => <Icon name={icons.map}/>
+          :look => <Icon name={icons.eye}/>
+        }
+        {tool.label}
+      </button>
+    }
+  </div>
+  <p class="hint">{@chosen.hint}</p>
+}

@@ -1,0 +1,55 @@
+// The viewer's hand in the room, and what it does there.
+import shading { Vec2 }
+import ../rules/ids { TrayId, tray_count }
+import ./party { Party }
+import ./room { distance, keep_inside }
+import ./screen { screen_count }
+import ./trays { tray_radius }
+import ./walking { ease }
+
+// In meters a second. A screen that moved much faster would jump over guests and not sweep them.
+const screen_speed: F32 = 20
+
+pub type Act = take_tray(at: Vec2) | take_screen(at: Vec2) | move_to(at: Vec2) | let_go
+
+pub type Holding = nothing | tray(TrayId) | screen(id: Size, grip: F32)
+
+pub data Hand { at: Vec2 = Vec2.zero(), holding: Holding = :nothing }
+
+pub fn perform(edit party: Party, act: Act) {
+  match act {
+    :take_tray(at) => take_tray(edit party, at)
+    :take_screen(at) => take_screen(edit party, at)
+    :move_to(at) => party.hand.at = at
+    :let_go => party.hand.holding = :nothing
+  }
+
+  if party.hand.holding is :tray(tray) {
+    party.trays[tray].goal = keep_inside(party.hand.at, tray_radius + 0.2)
+  }
+}
+
+// The hand picks up the tray that's under it, or else sends for the emptiest. Either is filled.
+fn take_tray(edit party: Party, at: Vec2) {
+  all = List.filled_by(tray_count, tray => TrayId(tray))
+  nearest_first = all.sorted_by(tray => distance(party.trays[tray].at, at))
+  is_under_hand = distance(party.trays[nearest_first[0]].at, at) < tray_radius + 0.5
+  emptiest = nearest_first.min_by(tray => party.snacks.on_tray[tray]) else return
+  tray = if is_under_hand { nearest_first[0] } else { emptiest }
+  party.snacks.refill(tray)
+  party.hand = Hand { at, holding: :tray(tray) }
+}
+
+// The hand takes the nearest part of the nearest screen, however far away that is.
+fn take_screen(edit party: Party, at: Vec2) {
+  all = List.filled_by(screen_count, id => id)
+  id = all.min_by(id => party.screens[id].offset_of(at).length()) else return
+  party.hand = Hand { at, holding: :screen(id, party.screens[id].grip_near(at)) }
+}
+
+pub fn step(edit party: Party, seconds: F32) {
+  for edit tray in party.trays { tray.at = tray.at.mix(tray.goal, ease(seconds, 12)) }
+  if party.hand.holding is :screen(id, grip) {
+    party.screens[id].pull(grip, party.hand.at, screen_speed * seconds)
+  }
+}

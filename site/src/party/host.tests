@@ -1,0 +1,46 @@
+import shading { vec2 }
+import ./fixtures { empty_floor, run_for }
+import ./guest { Guest }
+import ./screen
+
+test "each press on open floor brings another full tray, and a press on a tray takes that one" {
+  var party = empty_floor()
+  for x in [F32(0), 10] {
+    perform(edit party, :take_tray(vec2(x, 0)))
+    perform(edit party, :let_go)
+    run_for(edit party, 1)
+  }
+
+  expect party.snacks.on_tray == [36, 36, 0, 0]
+  expect distance(party.trays[1].at, vec2(10, 0)) < 0.01
+
+  perform(edit party, :take_tray(vec2(0.5, 0)))
+  perform(edit party, :move_to(vec2(0, -99)))
+  run_for(edit party, 1)
+  expect party.snacks.served == 72
+  expect distance(party.trays[0].at, vec2(0, -18.75)) < 0.01
+}
+
+test "a hungry guest follows a tray that's carried" {
+  var party = empty_floor()
+  party.guests[7] = Guest { at: vec2(-6, 0), appetite: 1 }
+  perform(edit party, :take_tray(vec2(0, 0)))
+  for beat in 0..40 {
+    perform(edit party, :move_to(vec2(F32(beat) * 0.42, 0)))
+    party.step(0.25)
+  }
+
+  expect party.guests[7].at.x > 8 and party.guests[7].errand == :fetch(0)
+}
+
+test "a screen moves only while it's held" {
+  var party = empty_floor()
+  party.screens[3] = screen.standing(0, 0, 0)
+  perform(edit party, :take_screen(vec2(0, 0.2)))
+  perform(edit party, :move_to(vec2(5, -5)))
+  run_for(edit party, 1)
+  perform(edit party, :let_go)
+  perform(edit party, :move_to(vec2(-9, 9)))
+  run_for(edit party, 1)
+  expect party.screens[3] == screen.standing(5, -5, 0)
+}
