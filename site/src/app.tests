@@ -3,6 +3,7 @@
 import shading { vec2 }
 import test_tabs { css, wait }
 import ./draw/food
+import ./party/host
 import ./watching { Watch, gown_of }
 
 with test_tabs
@@ -70,6 +71,30 @@ test "the viewer carries a tray, and moves a screen" {
   expect watch.twin.screens[6].center == vec2(-6, 6)
   expect watch.has_paper_at(watch.twin.screens[6].point(0.22))
   expect not watch.has_paper_at(watch.twin.screens[6].along * 0.22)
+}
+
+test "a tapped glass pales the floor around it, and puts out the hearts of the rings there" {
+  set_time_limit(5m)
+  var watch = Watch()
+  at = vec2(10, 2)
+  watch.draw()
+  floor =
+    watch.bare_places().min_by(place => (place - at).length()) else panic("there's bare floor")
+  before = watch.color_at(floor)
+
+  watch.tab.click("Glass")
+  watch.tap(at)
+  host.perform(edit watch.twin, :tap_glass(at))
+  watch.run(12)
+  watch.draw()
+  wine = watch.color_at(at + vec2(1.1, -0.9))
+  expect wine.r > wine.b and wine.g > 170
+  expect watch.color_at(floor).b > before.b + 15
+
+  (circles, rings) = (watch.twin.circles, watch.twin.rings)
+  hushed = circles.occupied().filter(id => 9 < (rings[id].center - at).length() < 15)
+  expect hushed.size > 5 and hushed.all(id => circles.all[id].speaker is none)
+  expect hushed.count(id => watch.brightness_at(rings[id].center) < 260) > hushed.size / 2
 }
 
 test "the party waits for a lost GPU, and is drawn again when it comes back" {

@@ -54,6 +54,12 @@ pub fn Watch.drag(edit self, from: Vec2, to: Vec2, taking: Act) {
   host.perform(edit @twin, :let_go)
 }
 
+pub fn Watch.tap(self, place: Vec2) {
+  @point_at(place)
+  @tab.pointer_down()
+  @tab.pointer_up()
+}
+
 pub fn Watch.color_at(self, place: Vec2) -> TestColor {
   (x, y) = on_canvas(place)
   @tab.color_at(css("canvas"), x, y)

@@ -7,6 +7,7 @@ import ../party/party { Party }
 import ../rules/ids { circle_count, guest_count }
 import ./floor
 import ./food
+import ./glass
 import ./light { Shot }
 import ./petals { Petal }
 import ./screens
@@ -37,9 +38,11 @@ pub fn Scene.draw(self, canvas: HTMLCanvasElement, party: Party, camera: Camera2
   frame.render_to_screen(floor.darkness, (edit pass) => {
     pass.camera = camera
     pass.fill(pixel => floor.color_at(pixel.position_2d(), shot))
+    draw_hush(edit pass, party, shot)
     @draw_crowd(edit pass, party, shot)
     draw_screens(edit pass, party, shot)
     draw_food(edit pass, party, shot)
+    draw_glass(edit pass, party, shot)
   })
 }
 
@@ -93,5 +96,23 @@ fn draw_screens(edit pass: RenderPass, party: Party, shot: Shot) {
     :premultiplied,
     screen => screens.quad(screen),
     (pixel, screen) => screens.color_at(screen, pixel.position_2d(), shot),
+  )
+}
+
+fn draw_hush(edit pass: RenderPass, party: Party, shot: Shot) {
+  pass.draw_quads(
+    gpu.Buffer.of(glass.of(party.toast)),
+    :add,
+    tapped => tapped.hush_quad(),
+    (pixel, tapped) => tapped.hush_at(pixel.position_2d(), shot),
+  )
+}
+
+fn draw_glass(edit pass: RenderPass, party: Party, shot: Shot) {
+  pass.draw_quads(
+    gpu.Buffer.of(glass.of(party.toast)),
+    :premultiplied,
+    tapped => tapped.quad(),
+    (pixel, tapped) => tapped.color_at(pixel.position_2d(), shot),
   )
 }

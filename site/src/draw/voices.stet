@@ -6,6 +6,7 @@ import ../party/party { Party }
 import ../party/room
 import ../party/screen { Screen, muffling }
 import ../party/talk { loudest_voice }
+import ../party/toast { toast_power }
 import ../party/walking { ease }
 import ../rules/ids { CircleId }
 import ./light { Shot }
@@ -49,10 +50,10 @@ pub fn Glow.light_at(self, at: Vec2, screens: [Screen], shot: Shot) -> Rgba {
   light.with_alpha(@presence * muffling(screens, @mouth, at) * shot.cover(-room.inset(at)))
 }
 
-// A raised voice makes jagged ripples.
+// A raised voice makes jagged ripples. A toast is louder still, but it rings out clearly.
 fn Glow.ripples_at(self, at: Vec2, shot: Shot) -> F32 {
   offset = at - @mouth
-  shout = smoothstep(2, loudest_voice, @power)
+  shout = smoothstep(2, loudest_voice, @power) * smoothstep(toast_power / 2, loudest_voice, @power)
   distance = offset.length() + sin(offset.y.atan2(offset.x) * 22) * shout * 0.025 * offset.length()
   wavelength: F32 = 1.1
   to_crest = (fract(distance / wavelength - shot.time * 0.9 + @phase) - 0.5) * wavelength

@@ -32,7 +32,7 @@ fn press(event: PointerEvent) {
   match tools.chosen {
     :tray => hold(:take_tray(at))
     :screen => hold(:take_screen(at))
-    :look => {}
+    :glass | :look => {}
   }
 }
 
@@ -56,7 +56,10 @@ fn move(event: PointerEvent) {
 
 fn lift(event: PointerEvent) {
   let_go()
-  @pointers.lift(event)
+  is_tap = @pointers.lift(event) and event.button == 0
+  if is_tap and tools.chosen == :glass {
+    @acts.push(:tap_glass(@viewpoint.place_under(event.x, event.y)))
+  }
 }
 
 fn cancel(event: PointerEvent) {

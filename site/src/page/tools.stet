@@ -4,6 +4,7 @@ import icons { Icon }
 pub table Tool | label: Str | hint: Str {
   tray         | "Snacks"   | "Press to set down a full tray, or drag it and hungry guests will follow."
   screen       | "Screens"  | "Drag a screen between loud circles. Hold it by an end to turn it."
+  glass        | "Glass"    | "Tap beside a guest to hush the room, and their story becomes a toast."
   look         | "Look"     | "Drag to move about the ceiling, and scroll or pinch to look closer."
 }
 
@@ -18,6 +19,7 @@ pub view Toolbar() {
         match tool {
           :tray => <Icon name={icons.hand_platter}/>
           :screen => <Icon name={icons.map}/>
+          :glass => <Icon name={icons.wine}/>
           :look => <Icon name={icons.eye}/>
         }
         {tool.label}

@@ -3,6 +3,7 @@ import ../rules/circles { most_members }
 import ../rules/ids { CircleId }
 import ./mingling { start_circle, take_part }
 import ./party { Party }
+import ./toast { is_hushed }
 
 // A circle that has just budded or merged is left as it is for this many seconds.
 const settling_time: F32 = 10
@@ -22,7 +23,8 @@ pub fn bud_and_merge(edit party: Party) {
 }
 
 fn is_settled(party: Party, id: CircleId) -> Bool {
-  party.circles.size_of(id) > 0 and party.rings[id].age > settling_time
+  ring = party.rings[id]
+  party.circles.size_of(id) > 0 and ring.age > settling_time and not is_hushed(party, ring.center)
 }
 
 fn is_straining(party: Party, id: CircleId) -> Bool {

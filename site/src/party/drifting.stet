@@ -4,6 +4,7 @@ import ../rules/ids { CircleId }
 import ./budding { gap_between, suitor_of }
 import ./party { Party, beat_seconds }
 import ./room { keep_inside, limit }
+import ./toast { is_hushed }
 import ./trays { scent, tempting, tray_radius }
 
 // In meters a second.
@@ -13,7 +14,8 @@ pub fn drift(edit party: Party) {
   circles = party.circles.occupied()
   for id in circles {
     push = among_neighbors(party, id, circles) + off_furniture(party, id) + toward_food(party, id)
-    party.rings[id].drift = limit(push, shuffling_speed)
+    is_still = is_hushed(party, party.rings[id].center)
+    party.rings[id].drift = if is_still { Vec2.zero() } else { limit(push, shuffling_speed) }
     party.rings[id].age += beat_seconds
   }
 }

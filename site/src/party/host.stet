@@ -4,13 +4,19 @@ import ../rules/ids { TrayId, tray_count }
 import ./party { Party }
 import ./room { distance, keep_inside }
 import ./screen { screen_count }
+import ./toast { Toast }
 import ./trays { tray_radius }
 import ./walking { ease }
 
 // In meters a second. A screen that moved much faster would jump over guests and not sweep them.
 const screen_speed: F32 = 20
 
-pub type Act = take_tray(at: Vec2) | take_screen(at: Vec2) | move_to(at: Vec2) | let_go
+pub type Act =
+  | take_tray(at: Vec2)
+  | take_screen(at: Vec2)
+  | move_to(at: Vec2)
+  | let_go
+  | tap_glass(at: Vec2)
 
 pub type Holding = nothing | tray(TrayId) | screen(id: Size, grip: F32)
 
@@ -22,6 +28,7 @@ pub fn perform(edit party: Party, act: Act) {
     :take_screen(at) => take_screen(edit party, at)
     :move_to(at) => party.hand.at = at
     :let_go => party.hand.holding = :nothing
+    :tap_glass(at) => party.toast = Toast { at: keep_inside(at, 0) }
   }
 
   if party.hand.holding is :tray(tray) {

@@ -1,5 +1,5 @@
 // Each guest listens to the whole room, and makes out at most one voice in it.
-import ../rules/ids { GuestId, guest_count }
+import ../rules/ids { GuestId, StoryId, guest_count }
 import ./acoustics
 import ./guest { Hearing }
 import ./party { Party }
@@ -8,14 +8,21 @@ pub fn listen(edit party: Party) {
   for id in 0..guest_count {
     hearing = if party.circles.is_speaking(id) { Hearing.nothing } else { hear(edit party, id) }
 
-    edit guest = party.guests[id]
-    guest.hearing = hearing
-    if hearing is :news(_, story) {
-      is_known = party.lore.knows(id, story)
-      guest.learning = if is_known { none } else { story }
-      if is_known { guest.wearing = story }
-    }
+    party.guests[id].hearing = hearing
+    if hearing is :news(teller, story) { take_in(edit party, id, teller, story) }
   }
+}
+
+// A guest who has heard a story to its end puts on its color.
+fn take_in(edit party: Party, id: GuestId, teller: GuestId, story: StoryId) {
+  edit guest = party.guests[id]
+  if not party.lore.knows(id, story) {
+    guest.learning = story
+    return
+  }
+
+  (guest.wearing, guest.learning) = (story, none)
+  if edit party.toast is some(toast) and toast.giver == teller { toast.learners += 1 }
 }
 
 // The voice that stands out needn't be in the guest's own circle, so stories can be overheard.

@@ -6,6 +6,7 @@ import ./guest { Errand }
 import ./party { Party, beat_seconds }
 import ./ring { Ring, radius_for }
 import ./room { distance, keep_inside }
+import ./toast { is_hushed }
 import ./trays { scent, tempting }
 import ./wants { friends_of }
 
@@ -14,6 +15,7 @@ const polite_stay: F32 = 8
 
 pub fn mingle(edit party: Party) {
   for id in 0..guest_count {
+    if is_hushed(party, party.guests[id].at) { continue }
     party.guests[id].settled += beat_seconds
     match party.circles.circle_of(id) {
       some(circle) => if wants_to_leave(edit party, id, circle) { walk_off(edit party, id) }

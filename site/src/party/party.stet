@@ -17,6 +17,7 @@ import ./ring { Ring }
 import ./screen { Screen, screen_count }
 import ./seating
 import ./talk
+import ./toast { Toast }
 import ./trays { Tray }
 import ./walking
 import ./wants
@@ -37,6 +38,7 @@ pub data Party {
   screens: [Screen; screen_count] = screen.at_first(),
   trays: List<Tray> = trays.at_first(),
   hand: Hand = Hand {},
+  toast: Toast? = none,
   dice: Dice,
   time: F64 = 0.0,
   since_beat: F32 = 0,
@@ -60,6 +62,7 @@ pub fn Party.step(edit self, seconds: F32) {
   }
 
   host.step(edit self, seconds)
+  toast.step(edit self, seconds)
   walking.step(edit self, seconds)
 }
 
@@ -70,6 +73,7 @@ fn Party.beat(edit self) {
   drifting.drift(edit self)
   seating.arrange(edit self)
   talk.take_turns(edit self)
+  toast.keep_silence(edit self)
   @voices = talk.voices(self)
   listening.listen(edit self)
   talk.adjust_voices(edit self)

@@ -3,6 +3,7 @@ import shading { clamp }
 import ../rules/ids { CircleId, GuestId, StoryId, story_count }
 import ./acoustics { Voice }
 import ./party { Party, beat_seconds }
+import ./toast { is_hushed }
 
 pub const softest_voice: F32 = 0.6
 pub const loudest_voice: F32 = 6
@@ -70,6 +71,7 @@ pub fn voices(party: Party) -> List<Voice> {
 // then do the same, which is how a murmur grows into a roar.
 pub fn adjust_voices(edit party: Party) {
   for id in party.circles.occupied() {
+    if is_hushed(party, party.rings[id].center) { continue }
     members = party.circles.all[id].members
     drowned = members.count(member => party.guests[member].hearing is :drowned)
     growth: F32 = if drowned > 0 { 0.35 } else { -0.15 }

@@ -6,6 +6,7 @@ import ./party { Party }
 import ./ring { Ring, radius_for }
 import ./room { distance, keep_inside, limit }
 import ./screen { Screen, half_length }
+import ./toast { center_of_attention }
 import ./trays { tray_radius }
 
 // In meters a second.
@@ -21,7 +22,9 @@ pub fn step(edit party: Party, seconds: F32) {
   circles = party.circles.occupied()
   wanderers = party.circles.wanderers()
   for id in 0..guest_count {
-    if party.circles.circle_of(id) is some(circle) {
+    if center_of_attention(party, id) is some(place) {
+      attend(edit party, id, place, seconds)
+    } else if party.circles.circle_of(id) is some(circle) {
       take_seat(edit party.guests[id], party.rings[circle], seconds)
     } else {
       velocity = steer(party, id, circles, wanderers)
@@ -95,6 +98,20 @@ fn avoid(offset: Vec2, radius: F32, ahead: Vec2) -> Vec2 {
 
 // The share of a gap that closes in this time. A higher rate closes it sooner.
 pub fn ease(seconds: F32, rate: F32) -> F32 { 1 - exp(-seconds * rate) }
+
+// In a hush, a guest turns to look, and steps back from their ring to make room for their gown.
+fn attend(edit party: Party, id: GuestId, place: Vec2, seconds: F32) {
+  edit guest = party.guests[id]
+  var velocity = Vec2.zero()
+  if party.circles.circle_of(id) is some(circle) {
+    ring = party.rings[circle]
+    toward = (place - ring.center).normalize_or_zero()
+    spot = ring.center + guest.seat * (ring.radius + 0.55) + toward * 0.55
+    velocity = limit((spot - guest.at) * 2.5, walking_speed)
+  }
+
+  walk(edit guest, velocity, place - guest.at, seconds)
+}
 
 fn take_seat(edit guest: Guest, ring: Ring, seconds: F32) {
   to_seat = ring.center + guest.seat * ring.radius - guest.at

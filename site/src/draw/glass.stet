@@ -1,0 +1,60 @@
+// A glass of champagne where the viewer tapped, and the hush that spreads from it.
+import shading { Quad, Rgba, Vec2, direction, exp, fract, random, smoothstep, srgb, vec2, white }
+import ../party/room
+import ../party/toast { Toast, hush_end, hush_radius, hush_speed }
+import ./light { Shot, shadow_slant }
+
+const moonlight = srgb(0x8fb0ff)
+const champagne = srgb(0xf2cf6b)
+const rim_radius: F32 = 0.55
+
+pub data Glass { at: Vec2, age: F32 }
+
+// The glass stands a little to one side of the tap, so that it doesn't hide whoever gives the
+// toast.
+const aside = vec2(0.9, -0.9)
+
+pub fn of(toast: Toast?) -> List<Glass> {
+  current = toast else return []
+  [Glass { at: current.at, age: current.age }]
+}
+
+fn Glass.presence(self) -> F32 {
+  smoothstep(0, 0.12, @age) * smoothstep(hush_end, hush_end - 1.2, @age)
+}
+
+pub fn Glass.hush_quad(self) -> Quad { Quad.square(@at, hush_radius + 0.5) }
+
+// Three chimes run out to the edge of the hush, and leave a pale light on the floor inside it.
+pub fn Glass.hush_at(self, at: Vec2, shot: Shot) -> Rgba {
+  distance = (at - @at).length()
+  var glow: F32 = 0
+  for chime in 0..3 {
+    front = min((@age - F32(chime) * 0.22) * hush_speed, hush_radius)
+    wake = exp(min(distance - front, 0) * 1.2) * shot.cover(distance - front)
+    glow += (shot.line(distance - front, 0.07) + wake * 0.12) * (1.1 - front / hush_radius)
+  }
+
+  still = shot.cover(distance - min(@age * hush_speed, hush_radius))
+  pool = still * (0.012 + exp(-distance / 4.5) * 0.16)
+  moonlight.with_alpha((glow + pool) * @presence() * shot.cover(-room.inset(at)))
+}
+
+pub fn Glass.quad(self) -> Quad { Quad.square(@at + aside, rim_radius * 2) }
+
+pub fn Glass.color_at(self, at: Vec2, shot: Shot) -> Rgba {
+  offset = at - @at - aside
+  shiver = (@age * 50).sin() * exp(-@age * 3) * 0.05
+  edge = offset.length() - rim_radius - shiver
+  shadow = smoothstep(0.3, -0.2, (offset - shadow_slant).length() - rim_radius) * 0.5
+  var sparkle = shot.line(edge + 0.02, 0.05) + shot.line(offset.length() - 0.14, 0.02) * 0.4
+  for bubble in 0..9 {
+    risen = fract(@age * 0.5 + random(bubble))
+    place = direction(F32(bubble) * 2.4) * (risen * rim_radius * 0.75)
+    sparkle += shot.cover((offset - place).length() - 0.035 * risen)
+  }
+
+  wine = (moonlight * 0.3).mix(champagne * (1.1 - offset.length()), shot.cover(edge + 0.11))
+  body = shot.cover(edge)
+  (wine.mix(white, min(sparkle, 1)) * body).with_alpha(body + shadow * (1 - body)) * @presence()
+}

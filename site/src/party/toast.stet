@@ -1,0 +1,76 @@
+// A tapped glass. Silence spreads out from it, and the nearest guest seizes the chance to give a
+// toast. That's only another voice, but with nothing to drown it, it carries to many circles.
+import shading { Vec2 }
+import ../rules/ids { GuestId, StoryId }
+import ./party { Party }
+import ./room { distance }
+import ./talk { softest_voice }
+
+pub const hush_radius: F32 = 16
+pub const toast_power: F32 = 16
+
+// In meters a second.
+pub const hush_speed: F32 = 14
+
+// These are in seconds from the tap.
+pub const speech_start: F32 = 1.4
+pub const speech_end: F32 = 8
+pub const hush_end: F32 = 9
+
+pub data Toast {
+  at: Vec2,
+  age: F32 = 0,
+  giver: GuestId? = none,
+  story: StoryId? = none,
+  // How many guests have learned the story from it.
+  learners: Int = 0,
+}
+
+pub fn is_hushed(party: Party, at: Vec2) -> Bool {
+  toast = party.toast else return false
+  distance(at, toast.at) < min(toast.age * hush_speed, hush_radius)
+}
+
+// What this guest has turned to look at, if they're in the hush.
+pub fn center_of_attention(party: Party, guest: GuestId) -> Vec2? {
+  toast = try party.toast
+  if toast.giver == guest or not is_hushed(party, party.guests[guest].at) { return none }
+  party.guests[toast.giver else return toast.at].at
+}
+
+pub fn step(edit party: Party, seconds: F32) {
+  if edit party.toast is some(toast) { toast.age += seconds }
+  if party.toast is some(toast) and toast.age > hush_end { party.toast = none }
+}
+
+// The hush takes the heat out of a shouting match, since every circle starts again softly.
+pub fn keep_silence(edit party: Party) {
+  toast = copy party.toast else return
+  for id in party.circles.occupied() {
+    if not is_hushed(party, party.rings[id].center) { continue }
+    party.circles.fall_silent(id)
+    party.rings[id].power = softest_voice
+    party.rings[id].turn_left = party.dice.between(0.5, 3)
+  }
+
+  if speech_start < toast.age < speech_end { speak(edit party, toast) }
+}
+
+fn speak(edit party: Party, toast: Toast) {
+  giver = toast.giver else (nearest_in_a_circle(party, toast.at) else return)
+  circle = party.circles.circle_of(giver) else return
+  story = if toast.giver is none { party.guests[giver].wearing } else { toast.story }
+  party.circles.give_floor(giver)
+  party.rings[circle].story = story
+  party.rings[circle].power = toast_power
+  party.toast = Toast { ..toast, giver, story }
+}
+
+fn nearest_in_a_circle(party: Party, at: Vec2) -> GuestId? {
+  members = party.circles.all.flat_map(circle => circle.members)
+  members
+    .filter(
+      member => is_hushed(party, party.guests[member].at) and not party.snacks.in_hand[member]
+    )
+    .min_by(member => distance(party.guests[member].at, at))
+}

@@ -1,0 +1,49 @@
+import shading { vec2 }
+import ./fixtures { add_circle, empty_floor, run_for }
+import ./host
+
+// Guest 0 has a story, and there are circles at 7 and 24 meters from theirs.
+fn three_circles() -> Party {
+  var party = empty_floor()
+  for place, x in [F32(-4), 3, 20] { _ = add_circle(edit party, place * 10, 7, vec2(x, 0)) }
+  party.lore.admit(0, 2)
+  party.guests[0].wearing = 2
+  party
+}
+
+test "a glass silences the circles near it, and they start again afterward" {
+  var party = three_circles()
+  party.rings[1].power = 5
+  run_for(edit party, 1)
+  expect party.voices.size == 3
+
+  host.perform(edit party, :tap_glass(party.guests[0].at))
+  run_for(edit party, 1)
+  expect party.voices.map(voice => party.circles.circle_of(voice.teller)) == [some(2)]
+  expect party.rings[1].power == softest_voice
+
+  run_for(edit party, 12)
+  expect party.toast is none and party.circles.all[1].speaker is not none
+}
+
+test "a toast carries its story to the next circle, but not to one that's still talking" {
+  var party = three_circles()
+  host.perform(edit party, :tap_glass(party.guests[0].at))
+  run_for(edit party, 8)
+  expect party.lore.knows(13, 2) and not party.lore.knows(23, 2)
+  expect party.toast?.learners == party.lore.count_who_know(2) - 1
+}
+
+test "without a toast, the story stays in its own circle" {
+  var party = three_circles()
+  run_for(edit party, 8)
+  expect party.lore.count_who_know(2) == 7
+}
+
+test "a glass in an empty part of the room gets no toast" {
+  var party = empty_floor()
+  _ = add_circle(edit party, 0, 7, vec2(-20, 0))
+  host.perform(edit party, :tap_glass(vec2(20, 0)))
+  run_for(edit party, 5)
+  expect party.toast is some(toast) and toast.giver is none
+}
