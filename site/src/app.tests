@@ -1,6 +1,6 @@
 // These tests open the page in a tab that has a GPU, and look at what it draws. A tab takes a while
 // to compile the shaders, so each test looks at several things.
-import shading { vec2 }
+import shading { direction, vec2 }
 import test_tabs { css, wait }
 import ./draw/food
 import ./party/host
@@ -95,6 +95,25 @@ test "a tapped glass pales the floor around it, and puts out the hearts of the r
   hushed = circles.occupied().filter(id => 9 < (rings[id].center - at).length() < 15)
   expect hushed.size > 5 and hushed.all(id => circles.all[id].speaker is none)
   expect hushed.count(id => watch.brightness_at(rings[id].center) < 260) > hushed.size / 2
+}
+
+test "later on, the carpet has rosettes where circles stood, and a newcomer has a halo" {
+  set_time_limit(5m)
+  var watch = Watch()
+  watch.drag(vec2(10, 4), vec2(10, 5), :take_tray(vec2(10, 4)))
+  watch.run(250)
+  watch.draw()
+  left = watch.twin.carpet.filter(rosette => rosette.growth > 0.3 and watch.is_bare(rosette.center))
+  expect left.size >= 3
+  for rosette in left { expect watch.has_thread_near(rosette.center) }
+
+  (newcomer, story) = watch.twin.doors.newcomer else panic("someone arrives in the first minute")
+  guest = watch.twin.guests[newcomer]
+  rim = List.filled_by(
+    12,
+    hour => guest.at - guest.facing * 0.5 + direction(F32(hour) * 0.52) * 1.3,
+  )
+  expect rim.count(at => watch.brightness_at(at) > 280 and watch.story_at(at) == story) >= 7
 }
 
 test "the party waits for a lost GPU, and is drawn again when it comes back" {

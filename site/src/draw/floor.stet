@@ -1,13 +1,14 @@
 // The ballroom itself: a carpet, the parquet around it, and the walls.
-import shading { Rgb, Vec2, floor, fract, noise, random, smoothstep, srgb, vec2 }
+import shading { Rgb, Vec2, exp, floor, fract, noise, random, smoothstep, srgb, vec2 }
 import ../party/room
 import ./light { Shot, gold, lamplight, tile, wedge }
 
-const wool = srgb(0x1c1733)
+pub const wool = srgb(0x1c1733)
 const pale_wool = srgb(0x2a2248)
 const border_wool = srgb(0x3f1428)
 const oak = srgb(0x4a2c1c)
 const plaster = srgb(0x7d6f66)
+const hall_light = srgb(0xffc878)
 pub const darkness = srgb(0x0b0912)
 
 // These are measured in from the walls.
@@ -15,11 +16,17 @@ const carpet_edge: F32 = 1
 const border_edge: F32 = 2.3
 const wall_thickness: F32 = 0.5
 
+const door_half_width: F32 = 1.5
+
 pub fn color_at(at: Vec2, shot: Shot) -> Rgb {
   gaps = room.half_size - at.abs()
   inset = min(gaps.x, gaps.y)
   along_wall = if gaps.x < gaps.y { at.y } else { at.x }
   if inset < 0 { return wall(vec2(along_wall, inset), shot) }
+
+  // There's a door in the middle of each wall, and light from the hall spills through it.
+  spill =
+    smoothstep(0.5, -0.5, along_wall.abs() - door_half_width - inset * 0.35) * exp(-inset * 0.4)
 
   color = if inset < carpet_edge {
     parquet(vec2(along_wall, inset), shot)
@@ -31,6 +38,7 @@ pub fn color_at(at: Vec2, shot: Shot) -> Rgb {
 
   piping = shot.line(inset - carpet_edge, 0.1) + shot.line(inset - border_edge, 0.06)
   color.mix(gold * 0.3, piping) * lamplight(at) * (0.4 + 0.6 * smoothstep(0, 0.8, inset))
+    + hall_light * hall_light * (spill * spill * 0.4)
 }
 
 // A lattice with a small flower in each diamond, which is kept faint so that the guests stand out.
@@ -57,5 +65,10 @@ fn parquet(at: Vec2, shot: Shot) -> Rgb {
 fn wall(at: Vec2, shot: Shot) -> Rgb {
   molding = shot.line(at.y + 0.06, 0.08) + shot.line(at.y + wall_thickness - 0.06, 0.05)
   stone = (plaster * 0.3).mix(gold * 0.45, molding)
-  darkness.mix(stone, shot.cover(-at.y - wall_thickness))
+  doorway = darkness.mix(hall_light * 0.7, smoothstep(-1, -0.1, at.y).powi(2))
+  jamb = shot.cover(vec2(at.x.abs() - door_half_width, at.y + 0.28).length() - 0.28)
+  darkness
+    .mix(stone, shot.cover(-at.y - wall_thickness))
+    .mix(doorway, shot.cover(at.x.abs() - door_half_width))
+    .mix(gold * 0.5, jamb)
 }

@@ -2,6 +2,7 @@
 import shading {
   Quad, Rgb, Rgba, Vec2, black, cos, mix, random, saturate, smoothstep, srgb, vec2, white,
 }
+import ../party/doors
 import ../party/party { Party }
 import ../party/ring { petal_length }
 import ../party/walking { ease }
@@ -46,6 +47,11 @@ pub fn Petal.follow(edit self, party: Party, id: GuestId, seconds: F32) {
   @furl = mix(@furl, smoothstep(0.15, 0.7, guest.wants.quiet), ease(seconds, 3))
   @flush *= 1 - ease(seconds, 1.5)
   @size = 0.94 + random(id + 999) * 0.12 + @open * 0.2 + @flush * 0.12
+
+  // A guest dwindles into a doorway, and the newcomer grows out of it.
+  for door in doors.places {
+    @size *= 0.02 + 0.98 * smoothstep(0.9, 1.9, (guest.at - door).length())
+  }
 
   swing = F32((party.time * (3.0 + F64(random(id))) + F64(id)).sin())
   @sway = swing * (0.02 + @open * 0.04 + guest.velocity.length() * 0.08)

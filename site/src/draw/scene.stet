@@ -8,8 +8,10 @@ import ../rules/ids { circle_count, guest_count }
 import ./floor
 import ./food
 import ./glass
+import ./halos
 import ./light { Shot }
 import ./petals { Petal }
+import ./rosettes
 import ./screens
 import ./sparks
 import ./voices { Glow }
@@ -38,12 +40,22 @@ pub fn Scene.draw(self, canvas: HTMLCanvasElement, party: Party, camera: Camera2
   frame.render_to_screen(floor.darkness, (edit pass) => {
     pass.camera = camera
     pass.fill(pixel => floor.color_at(pixel.position_2d(), shot))
+    draw_rosettes(edit pass, party, shot)
     draw_hush(edit pass, party, shot)
     @draw_crowd(edit pass, party, shot)
     draw_screens(edit pass, party, shot)
     draw_food(edit pass, party, shot)
     draw_glass(edit pass, party, shot)
   })
+}
+
+fn draw_rosettes(edit pass: RenderPass, party: Party, shot: Shot) {
+  pass.draw_quads(
+    gpu.Buffer.of(party.carpet.map(rosettes.of)),
+    :premultiplied,
+    rosette => rosette.quad(),
+    (pixel, rosette) => rosette.color_at(pixel.position_2d(), shot),
+  )
 }
 
 fn Scene.draw_crowd(self, edit pass: RenderPass, party: Party, shot: Shot) {
@@ -59,6 +71,12 @@ fn Scene.draw_crowd(self, edit pass: RenderPass, party: Party, shot: Shot) {
     :premultiplied,
     petal => petal.quad(),
     (pixel, petal) => petal.color_at(pixel.position_2d(), shot),
+  )
+  pass.draw_quads(
+    gpu.Buffer.of(halos.of(party)),
+    :add,
+    halo => halo.quad(),
+    (pixel, halo) => halo.light_at(pixel.position_2d(), shot),
   )
   pass.draw_quads(
     gpu.Buffer.of(sparks.of(party, shot.time)),

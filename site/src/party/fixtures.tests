@@ -3,6 +3,7 @@ import math { tau }
 import shading { Vec2, direction, vec2 }
 import ../rules/ids { CircleId, GuestId, guest_count, tray_count }
 import ./dice { Dice }
+import ./doors { Doors }
 import ./guest { Guest }
 import ./party { Party, beat_seconds }
 import ./ring { Ring, radius_for }
@@ -16,7 +17,13 @@ pub fn empty_floor() -> Party {
   waiting = Guest { at: corner, errand: :stroll(corner * 2), settled: -1000 }
   screens = [screen.standing(25, 19.5, 0); screen.screen_count]
   trays = List.filled(tray_count, Tray { at: -corner, goal: -corner })
-  Party { trays, dice: Dice(1), guests: List.filled(guest_count, waiting), screens }
+  Party {
+    trays,
+    doors: Doors { next_farewell: 1e9 },
+    dice: Dice(1),
+    guests: List.filled(guest_count, waiting),
+    screens,
+  }
 }
 
 // Stands `size` guests in a circle, beginning with the guest numbered `first` on its right.

@@ -4,6 +4,8 @@ import ../rules/ids { CircleId, GuestId, StoryId, TrayId }
 import ./wants { Wants }
 
 pub data Guest {
+  // This counts all the guests of the evening, and gives them their name.
+  number: Size = 0,
   at: Vec2,
   velocity: Vec2 = Vec2.zero(),
   facing: Vec2 = vec2(1, 0),
@@ -30,7 +32,11 @@ pub data Guest {
 pub fn Guest.since_snack(self, now: F64) -> F32 { F32(now - @snack_time) }
 
 // Where a guest is going while they're in no circle.
-pub type Errand = stroll(to: Vec2) | join(circle: CircleId) | fetch(tray: TrayId)
+pub type Errand =
+  | stroll(to: Vec2)
+  | join(circle: CircleId)
+  | fetch(tray: TrayId)
+  | go_home(door: Vec2)
 
 // What a guest made out in the last beat. It's `drowned` if their own circle's speaker was lost in
 // the noise, and `nothing` if there was nobody to listen to.

@@ -27,10 +27,10 @@ fn take_in(edit party: Party, id: GuestId, teller: GuestId, story: StoryId) {
 
 // The voice that stands out needn't be in the guest's own circle, so stories can be overheard.
 fn hear(edit party: Party, id: GuestId) -> Hearing {
-  unknown = party.lore.unknown_to(id)
+  known = party.lore.known_to(id)
   sounds = acoustics.sounds_at(party.guests[id].at, party.voices, party.screens)
   heard = party.lore.listen(id, sounds)
-  if heard is some(sound) and sound.story is some(story) and unknown[story] {
+  if heard is some(sound) and sound.story is some(story) and not known.has(story) {
     return :news(sound.teller, story)
   }
 

@@ -2,6 +2,7 @@
 import shading { Vec2, smoothstep }
 import ../rules/circles { most_members }
 import ../rules/ids { CircleId, GuestId, guest_count }
+import ./carpet { inviting_spot }
 import ./guest { Errand }
 import ./party { Party, beat_seconds }
 import ./ring { Ring, radius_for }
@@ -51,6 +52,7 @@ fn wander(edit party: Party, id: GuestId) {
     :stroll(to) => distance(guest.at, to) < 1 or guest.settled > 6
     :join(circle) => guest.settled > 15 or not has_room(party, circle)
     :fetch(_) => true
+    :go_home(_) => return
   }
 
   if tempting(party, id) is some(tray) {
@@ -99,7 +101,10 @@ fn companion_for(party: Party, id: GuestId) -> GuestId? {
   at = party.guests[id].at
   if party.circles.occupied().any(circle => party.rings[circle].gap_to(at) < 1.5) { return none }
   for other, guest in party.guests {
-    is_free = other != id and party.circles.circle_of(other) is none and guest.settled > 1
+    is_free = other != id
+      and party.circles.circle_of(other) is none
+      and guest.errand is not :go_home(_)
+      and guest.settled > 1
     if not is_free or distance(guest.at, at) > 2 { continue }
     if not party.is_screened(at, guest.at) { return other }
   }
@@ -108,14 +113,16 @@ fn companion_for(party: Party, id: GuestId) -> GuestId? {
 }
 
 fn choose_errand(edit party: Party, id: GuestId) -> Errand {
-  at = party.guests[id].at
-  var best = Errand.stroll(keep_inside(at + party.dice.heading() * 7, 3)), most: F32 = -0.2
+  guest = copy party.guests[id]
 
   // A guest with a snack lingers near the tray, which is how new circles form around one.
-  if party.snacks.in_hand[id] and party.guests[id].since_snack(party.time) < 4 {
-    return :stroll(keep_inside(at + (at - party.guests[id].snack_from).normalize_or_zero() * 3, 2))
+  if party.snacks.in_hand[id] and guest.since_snack(party.time) < 4 {
+    return :stroll(keep_inside(guest.at + (guest.at - guest.snack_from).normalize_or_zero() * 3, 2))
   }
 
+  // If no circle appeals, they try a spot that the carpet remembers, or else go anywhere.
+  anywhere = keep_inside(guest.at + party.dice.heading() * 7, 3)
+  var best = Errand.stroll(inviting_spot(party, guest.at) else anywhere), most: F32 = 0.05
   for circle in party.circles.occupied() {
     if not has_room(party, circle) { continue }
     appeal = appeal_of(party, id, circle) + party.dice.between(0, 0.3)

@@ -41,6 +41,7 @@ fn gather(edit party: Party, id: CircleId, size: Size) {
     guest: GuestId = party.guests.size
     story = story_near(center + party.dice.heading() * party.dice.between(0, 11))
     party.guests.push(Guest {
+      number: guest,
       at: center + seat * radius_for(size),
       facing: -seat,
       seat,

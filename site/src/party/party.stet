@@ -6,7 +6,9 @@ import ../rules/snacks { Snacks }
 import ../rules/stories { Lore }
 import ./acoustics { Voice }
 import ./budding
+import ./carpet { Rosette }
 import ./dice { Dice }
+import ./doors { Doors }
 import ./drifting
 import ./guest { Guest }
 import ./host { Hand }
@@ -39,6 +41,8 @@ pub data Party {
   trays: List<Tray> = trays.at_first(),
   hand: Hand = Hand {},
   toast: Toast? = none,
+  carpet: List<Rosette> = [],
+  doors: Doors = Doors {},
   dice: Dice,
   time: F64 = 0.0,
   since_beat: F32 = 0,
@@ -67,6 +71,7 @@ pub fn Party.step(edit self, seconds: F32) {
 }
 
 fn Party.beat(edit self) {
+  doors.come_and_go(edit self)
   trays.serve_and_eat(edit self)
   mingling.mingle(edit self)
   budding.bud_and_merge(edit self)
@@ -78,6 +83,7 @@ fn Party.beat(edit self) {
   listening.listen(edit self)
   talk.adjust_voices(edit self)
   wants.grow(edit self)
+  carpet.remember(edit self)
 }
 
 pub fn Party.is_screened(self, from: Vec2, to: Vec2) -> Bool {

@@ -1,6 +1,6 @@
 // Who speaks in each circle, what they tell, and how loudly.
 import shading { clamp }
-import ../rules/ids { CircleId, GuestId, StoryId, story_count }
+import ../rules/ids { CircleId, GuestId, StoryId }
 import ./acoustics { Voice }
 import ./party { Party, beat_seconds }
 import ./toast { is_hushed }
@@ -40,18 +40,12 @@ fn claim_to_floor(party: Party, guest: GuestId, audience: [GuestId]) -> F32 {
     + 0.3 * F32(count_new_to(party, story, audience)) / F32(audience.size)
 }
 
-// A guest tells the story that they're wearing if it's new to anyone here. Otherwise they think of
-// the one that's new to the most people.
+// A guest tells whichever story is new to the most people here. Of those that tie, they prefer the
+// freshest, and if nothing is new to anyone they repeat the one that they're wearing.
 pub fn best_story(party: Party, teller: GuestId, audience: [GuestId]) -> StoryId? {
-  var best = party.guests[teller].wearing, most = 0
-  if best is some(worn) and count_new_to(party, worn, audience) > 0 { return worn }
-  for story in 0..story_count {
-    if not party.lore.knows(teller, story) { continue }
-    new_to = count_new_to(party, story, audience)
-    if new_to > most { (best, most) = (story, new_to) }
-  }
-
-  best
+  news = party.lore.known_to(teller).filter(story => count_new_to(party, story, audience) > 0)
+  news.max_by(story => (count_new_to(party, story, audience), party.doors.tales[story].number))
+    else return party.guests[teller].wearing
 }
 
 fn count_new_to(party: Party, story: StoryId, audience: [GuestId]) -> Size {

@@ -47,7 +47,7 @@ test "large circles that stand too close shout each other down" {
   expect party.guests[..24].any(guest => guest.wants.quiet > 0.5)
 }
 
-test "a guest tells what they wear, unless everyone here has heard it" {
+test "a guest tells what's new to the most people, and the fresher of two that tie" {
   var party = empty_floor()
   party.lore.admit(0, 1)
   party.lore.admit(1, 4)
@@ -61,6 +61,8 @@ test "a guest tells what they wear, unless everyone here has heard it" {
   }
 
   party.guests[0].wearing = 4
-  expect best_story(party, 0, [1, 2]) == 4
+  expect best_story(party, 0, [1, 2]) == 1
+  expect best_story(party, 0, [2, 3]) == 4
+  expect best_story(party, 0, [0]) == 4
   expect best_story(party, 0, [1]) == 1
 }

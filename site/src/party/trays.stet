@@ -16,7 +16,7 @@ pub const eating_seconds: F32 = 12
 pub data Tray { at: Vec2, goal: Vec2 }
 
 pub fn at_first() -> List<Tray> {
-  [vec2(-8, -7), vec2(0, 17.8), vec2(-26.5, 17.5), vec2(26.5, -17.5)].map(at => Tray {
+  [vec2(-8, -7), vec2(26.5, 17.5), vec2(-26.5, 17.5), vec2(26.5, -17.5)].map(at => Tray {
     at,
     goal: at,
   })
@@ -25,7 +25,8 @@ pub fn at_first() -> List<Tray> {
 pub fn Tray.has_arrived(self) -> Bool { distance(@at, @goal) < 2 }
 
 pub fn is_hungry(party: Party, guest: GuestId) -> Bool {
-  party.guests[guest].appetite > 0.5 and not party.snacks.in_hand[guest]
+  is_leaving = party.guests[guest].errand is :go_home(_)
+  party.guests[guest].appetite > 0.5 and not party.snacks.in_hand[guest] and not is_leaving
 }
 
 // How strongly a tray can be smelled from here, from 0 to 1.

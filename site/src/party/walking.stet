@@ -59,7 +59,7 @@ fn steer(party: Party, id: GuestId, circles: [CircleId], wanderers: [GuestId]) -
 
 fn destination(party: Party, errand: Errand) -> Vec2 {
   match errand {
-    :stroll(to) => to
+    :stroll(to) | :go_home(to) => to
     :join(circle) => party.rings[circle].center
     :fetch(tray) => party.trays[tray].at
   }

@@ -50,9 +50,8 @@ pub fn Lore.knows(self, guest: GuestId, story: StoryId) -> Bool {
   @parts_heard(guest, story) == parts_per_story
 }
 
-// For each story, whether it would be news to this guest.
-pub fn Lore.unknown_to(self, guest: GuestId) -> List<Bool> {
-  @heard[guest].map(parts => parts < parts_per_story)
+pub fn Lore.known_to(self, guest: GuestId) -> List<StoryId> {
+  List.filled_by(story_count, story => StoryId(story)).filter(story => @knows(guest, story))
 }
 
 pub fn Lore.count_who_know(self, story: StoryId) -> Size {

@@ -1,0 +1,105 @@
+// Why the party never ends. Now and then a weary guest goes home, and a newcomer walks in at the
+// same door with a fresh story, which takes over the color of the oldest.
+import shading { Vec2, vec2 }
+import ../rules/ids { GuestId, StoryId, guest_count, story_count }
+import ./guest { Guest }
+import ./party { Party }
+import ./room { distance, half_size }
+import ./wants { Wants }
+
+pub const places = [
+  vec2(0, -half_size.y),
+  vec2(half_size.x, 0),
+  vec2(0, half_size.y),
+  vec2(-half_size.x, 0),
+]
+
+// These are in seconds. Nobody goes home while they're wearing a young story.
+const between_farewells = 40.0
+const youth = 120.0
+
+// A story's `number` counts all the stories of the evening, and gives it its title.
+pub data Tale { number: Size, since: F64 }
+
+pub data Doors {
+  tales: List<Tale> = List.filled_by(story_count, number => Tale { number, since: -youth }),
+  arrivals: Size = 0,
+  next_farewell: F64 = 35.0,
+  // The last guest to arrive, and the story that they brought.
+  newcomer: (GuestId, StoryId)? = none,
+}
+
+pub fn Doors.age_of(self, story: StoryId, now: F64) -> F64 { now - @tales[story].since }
+
+pub fn come_and_go(edit party: Party) {
+  if party.time > party.doors.next_farewell {
+    party.doors.next_farewell = party.time + between_farewells
+    send_home(edit party, places[party.dice.below(places.size)])
+  }
+
+  for id in 0..guest_count {
+    guest = party.guests[id]
+    if guest.errand is :go_home(door) and distance(guest.at, door) < 1 {
+      welcome(edit party, id, door)
+    }
+  }
+}
+
+// Nobody leaves with a snack, so none is carried out of the room.
+fn send_home(edit party: Party, door: Vec2) {
+  free_to_go = List.filled_by(guest_count, id => GuestId(id)).filter(id => {
+    has_news = party.guests[id].wearing is some(story) and is_young(party, story)
+    not (has_news or party.snacks.in_hand[id] or party.circles.is_speaking(id))
+  })
+
+  weariest = free_to_go.min_by(id => {
+    party.guests[id].wants.contentment() + distance(party.guests[id].at, door) / 10
+  }) else return
+
+  party.circles.leave(weariest)
+  party.guests[weariest].errand = :go_home(door)
+}
+
+fn is_young(party: Party, story: StoryId) -> Bool { party.doors.age_of(story, party.time) < youth }
+
+// The newcomer takes over the number of the guest who left, and with it their friends.
+fn welcome(edit party: Party, id: GuestId, door: Vec2) {
+  story: StoryId = party.doors.arrivals % story_count
+  forget(edit party, story)
+  party.lore.admit(id, story)
+
+  edit doors = party.doors
+  doors.tales[story] = Tale { number: story_count + doors.arrivals, since: party.time }
+  inward = -door.normalize_or_zero()
+  party.guests[id] = Guest {
+    number: guest_count + doors.arrivals,
+    at: door + inward * 0.4,
+    facing: inward,
+    wearing: story,
+    chattiness: 1.5,
+    wants: Wants { turn: 0.7 },
+    errand: :stroll(door + inward * 4),
+  }
+
+  doors.arrivals += 1
+  doors.newcomer = (id, story)
+}
+
+// Its wearers change into the freshest story that they have left, and its tellers make small talk.
+fn forget(edit party: Party, stale: StoryId) {
+  party.lore.forget(stale)
+  for id in 0..guest_count {
+    if party.guests[id].wearing == stale { party.guests[id].wearing = freshest_known(party, id) }
+    if party.guests[id].learning == stale { party.guests[id].learning = none }
+  }
+
+  for edit ring in party.rings {
+    if ring.story == stale { ring.story = none }
+  }
+
+  if edit party.toast is some(toast) and toast.story == stale { toast.story = none }
+}
+
+fn freshest_known(party: Party, guest: GuestId) -> StoryId? {
+  party.lore.known_to(guest).max_by(story => party.doors.tales[story].number)
+}

@@ -1,0 +1,52 @@
+import ./fixtures { add_circle, empty_floor, run_for }
+import ./names
+
+// Guest 3 stands near the top door. Every story has a wearer in the far corner.
+fn about_to_leave() -> Party {
+  var party = empty_floor()
+  _ = add_circle(edit party, 0, 6, vec2(0, -15))
+  party.guests[3].wants.news = 0.9
+  for story in 0..story_count {
+    party.lore.admit(100 + story, story)
+    party.guests[100 + story].wearing = story
+  }
+
+  party
+}
+
+test "a weary guest goes home, and a newcomer brings a story that only they know" {
+  var party = about_to_leave()
+  party.lore.admit(3, 1)
+  send_home(edit party, places[0])
+  for _ in 0..40 {
+    if party.doors.arrivals == 0 { party.step(0.25) }
+  }
+
+  expect party.doors.newcomer == some((3, 0)) and party.guests[3].number == 400
+  expect party.lore.known_to(3) == [0] and party.lore.count_who_know(0) == 1
+  expect party.doors.tales[0].number == 8
+
+  run_for(edit party, 30)
+  expect party.lore.count_who_know(0) > 1
+}
+
+test "nobody leaves with a snack" {
+  var party = about_to_leave()
+  party.snacks.refill(0)
+  expect party.snacks.offer(0, 3)
+  send_home(edit party, places[0])
+  expect party.guests[3].errand is not :go_home(_)
+  expect party.guests.count(guest => guest.errand is :go_home(_)) == 1
+}
+
+test "those who wore a forgotten story change into another, or into ivory" {
+  var party = about_to_leave()
+  party.guests[102].wearing = 0
+  forget(edit party, 0)
+  expect party.guests[102].wearing == 2 and party.guests[100].wearing is none
+}
+
+test "no two guests or stories in the room at the start share a name" {
+  expect Set.of(List.filled_by(guest_count, number => names.of_guest(number))).size == guest_count
+  expect Set.of(List.filled_by(story_count, number => names.of_story(number))).size == story_count
+}
