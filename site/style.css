@@ -46,3 +46,48 @@ footer { grid-area: tools; display: flex; align-items: center; gap: 16px; paddin
 .tools button[aria-pressed="true"] { color: var(--night); background: var(--gold); }
 
 .hint { flex: 1; margin: 0; font-size: 0.85rem; line-height: 1.3; color: var(--faint); }
+
+h2 {
+  display: flex;
+  justify-content: space-between;
+  margin: 0 0 4px;
+  font: 600 0.7rem var(--font-sans);
+  letter-spacing: 0.08em;
+  text-transform: uppercase;
+  color: var(--faint);
+}
+
+h2 small { font: inherit; font-weight: 400; }
+
+.gauges { display: grid; grid-template-columns: 1fr 1fr; gap: 14px; margin: 0; }
+.gauges dt { font-size: 0.75rem; color: var(--faint); }
+.gauges dd { margin: 0; font: 1.35rem/1.2 var(--font-heading); }
+.gauges svg { display: block; width: 100%; height: 32px; border-bottom: 1px solid var(--rule); }
+.gauges rect { fill: #a8823c; shape-rendering: crispEdges; }
+.gauges div + div rect { fill: #a8455a; }
+
+.stories ul { margin: 0; padding: 0; list-style: none; }
+
+.stories li {
+  position: relative;
+  display: flex;
+  align-items: center;
+  gap: 9px;
+  margin: 0;
+  padding: 6px 0 7px;
+  font-size: 0.85rem;
+}
+
+.stories .title { flex: 1; font-family: var(--font-heading); font-size: 0.95rem; }
+.stories .number { color: var(--faint); }
+
+.swatch { flex: none; width: 12px; height: 12px; border-radius: 1px 9px 9px; }
+.swatch.reach { position: absolute; left: 0; bottom: 0; height: 2px; opacity: 0.7; transition: width 0.3s; }
+
+.tally { display: grid; margin: auto 0 0; font-size: 0.78rem; color: var(--faint); }
+
+/* A notice lies over the room, so it lets the pointer through. */
+.toasts { --toasts-inset: auto 320px 76px auto; }
+.toasts, .toast { pointer-events: none; }
+.toast button { pointer-events: auto; }
+.toast { border-color: var(--gold); font-family: var(--font-heading); color: var(--ivory); background: #171226ee; }

@@ -2,7 +2,9 @@
 import browser
 import gpu
 import graphics
+import widgets/toasts
 import ./draw/scene { Scene }
+import ./page/panel { Gauges, Stories, Tally }
 import ./page/stage { Stage }
 import ./page/tools { Toolbar }
 import ./party/host
@@ -30,7 +32,7 @@ task find_gpu {
 task play {
   run while stage.canvas is some(canvas)
 
-  var party = Party(1), scene = Scene(party)
+  var party = Party(1), scene = Scene(party), last_report = 0.0
   var last_frame = await Window.next_frame(), unspent = step_seconds / 4.0
   loop {
     now = await Window.next_frame()
@@ -48,6 +50,11 @@ task play {
       unspent -= step_seconds
     }
 
+    if party.time - last_report > 0.2 {
+      last_report = party.time
+      panel.refresh(party)
+    }
+
     graphics.resize_to_display(canvas)
     scene.follow(party, F32(seconds))
     scene.draw(canvas, party, stage.camera_for(canvas))
@@ -59,8 +66,12 @@ view Page() {
     <Stage/>
     <aside>
       <h1>"The Endless Party"</h1>
+      <Gauges/>
+      <Stories/>
+      <Tally/>
     </aside>
     <footer><Toolbar/></footer>
+    <toasts.ToastList/>
     if @has_gpu == false { <p class="no-gpu" role="alert">"This page needs WebGPU."</p> }
   </main>
 }

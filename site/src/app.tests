@@ -3,6 +3,7 @@
 import shading { direction, vec2 }
 import test_tabs { css, wait }
 import ./draw/food
+import ./page/report
 import ./party/host
 import ./watching { Watch, gown_of }
 
@@ -18,6 +19,7 @@ test "the picture shows the guests, their talk, the screens and the food" {
   expect_petals(watch)
   expect_hearts(watch, silent)
   expect_food(watch)
+  expect_panel(watch)
   for screen in watch.twin.screens { expect watch.has_paper_at(screen.point(0.22)) }
 }
 
@@ -59,6 +61,18 @@ fn expect_food(watch: Watch) {
   expect food.snacks(twin).size == twin.snacks.held()
 }
 
+fn expect_panel(watch: Watch) {
+  (tab, twin) = (watch.tab, watch.twin)
+  expect tab.texts(css(".stories .title"))[7] == "The bishop and the goose"
+  expect tab.texts(css(".stories .number"))
+    == List.filled_by(8, row => "{twin.lore.count_who_know(7 - row)}")
+  expect tab.is_visible("400 guests, {twin.circles.occupied().size} circles")
+  expect tab.is_visible("36 snacks served = 36 held + 0 eaten")
+
+  figures = report.of(twin)
+  expect tab.texts(css(".gauges dd")) == ["{figures.cheer}%", "{report.din_word(figures.din)}"]
+}
+
 test "the viewer carries a tray, and moves a screen" {
   set_time_limit(5m)
   var watch = Watch()
@@ -95,6 +109,10 @@ test "a tapped glass pales the floor around it, and puts out the hearts of the r
   hushed = circles.occupied().filter(id => 9 < (rings[id].center - at).length() < 15)
   expect hushed.size > 5 and hushed.all(id => circles.all[id].speaker is none)
   expect hushed.count(id => watch.brightness_at(rings[id].center) < 260) > hushed.size / 2
+
+  watch.run(21)
+  learners = watch.twin.toast?.learners else 0
+  expect learners > 20 and watch.tab.has_text(css(".toasts"), "{learners} guests learned “The ")
 }
 
 test "later on, the carpet has rosettes where circles stood, and a newcomer has a halo" {
@@ -114,6 +132,11 @@ test "later on, the carpet has rosettes where circles stood, and a newcomer has 
     hour => guest.at - guest.facing * 0.5 + direction(F32(hour) * 0.52) * 1.3,
   )
   expect rim.count(at => watch.brightness_at(at) > 280 and watch.story_at(at) == story) >= 7
+
+  snacks = watch.twin.snacks
+  expect snacks.eaten > 36
+  expect watch.tab.is_visible("72 snacks served = {72 - snacks.eaten} held + {snacks.eaten} eaten")
+  expect watch.tab.texts(css(".stories .title"))[0] == "The widow and the ghost"
 }
 
 test "the party waits for a lost GPU, and is drawn again when it comes back" {

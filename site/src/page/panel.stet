@@ -1,0 +1,89 @@
+// The panel beside the room, and the notices that pop up over it.
+import widgets/toasts
+import ../draw/palette
+import ../party/party { Party }
+import ../rules/ids { StoryId, guest_count }
+import ./report { Report, din_word }
+
+// The gauges' graphs have a point for every other second, over this many points.
+const graph_points = 90
+
+var latest = Report {}
+var history: List<Report> = []
+var last_graphed = 0.0
+var last_arrival: Text? = none
+var last_toast: Text? = none
+
+pub fn refresh(party: Party) {
+  @latest = report.of(party)
+  if party.time - @last_graphed >= 2.0 {
+    @last_graphed = party.time
+    @history.push(Report { cheer: @latest.cheer, din: @latest.din })
+    if @history.size > graph_points { _ = @history.remove(0) }
+  }
+
+  announce(edit @last_arrival, report.arrival_news(party))
+  announce(edit @last_toast, report.toast_news(party))
+}
+
+fn announce(edit last: Text?, news: Text?) {
+  if news != last and news is some(text) { toasts.show(text) }
+  last = news
+}
+
+pub view Gauges() {
+  <dl class="gauges">
+    <Gauge label="Good cheer" reading="{@latest.cheer}%" levels={@history.map(past => past.cheer)}/>
+    <Gauge label="Noise" reading={din_word(@latest.din)} levels={@history.map(past => past.din)}/>
+  </dl>
+}
+
+view Gauge(label: Str, reading: Str, levels: [Int]) {
+  <div>
+    <dt>{label}</dt>
+    <dd>
+      {reading}
+      <svg viewBox="0 0 {graph_points} 100" preserveAspectRatio="none" aria-hidden="true">
+        for place, level in levels key place {
+          <rect x={graph_points - levels.size + place} y={100 - level} width="1" height={level}/>
+        }
+      </svg>
+    </dd>
+  </div>
+}
+
+pub view Stories() {
+  <section class="stories">
+    <h2>"Stories going around" <small>"known by"</small></h2>
+    <ul>
+      for line in @latest.stories {
+        <li>
+          <Swatch story={line.story}/>
+          <span class="title">{line.title}</span>
+          <span class="number">{line.known_by}</span>
+          <Swatch
+            story={line.story}
+            class="reach"
+            style.width="{line.known_by * 100 / guest_count}%"
+          />
+        </li>
+      }
+    </ul>
+  </section>
+}
+
+pub view Swatch(story: StoryId, ...i) {
+  hex = palette.story_hexes[story]
+  <i
+    class="swatch"
+    style.background-color="rgb({hex >> 16} {(hex >> 8) & 255} {hex & 255})"
+    ...
+  ></i>
+}
+
+pub view Tally() {
+  <p class="tally">
+    <span>"{guest_count} guests, {@latest.circles} circles"</span>
+    <span>"{@latest.served} snacks served = {@latest.held} held + {@latest.eaten} eaten"</span>
+  </p>
+}

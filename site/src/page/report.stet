@@ -1,0 +1,73 @@
+// What the panel says about the party.
+import ../party/names
+import ../party/party { Party }
+import ../party/talk { loudest_voice }
+import ../party/toast { speech_end }
+import ../rules/ids { StoryId, guest_count, story_count }
+
+pub data StoryLine { key number: Size, story: StoryId, title: Text, known_by: Size }
+
+// `cheer` and `din` are percentages.
+pub data Report {
+  stories: List<StoryLine> = [],
+  circles: Size = 0,
+  cheer: Int = 0,
+  din: Int = 0,
+  served: Int = 0,
+  held: Int = 0,
+  eaten: Int = 0,
+}
+
+pub fn of(party: Party) -> Report {
+  contentment = party.guests.sum(guest => guest.wants.contentment())
+  circles = party.circles.occupied().size
+  power = party.voices.sum(voice => min(voice.power, loudest_voice))
+  Report {
+    stories: story_lines(party),
+    circles,
+    cheer: percent(contentment / F32(guest_count)),
+    din: percent(power / (F32(max(circles, 1)) * loudest_voice * 0.8)),
+    served: party.snacks.served,
+    held: party.snacks.held(),
+    eaten: party.snacks.eaten,
+  }
+}
+
+pub fn percent(share: F32) -> Int { (share * 100).round().to_int_clamped(0, 100) }
+
+// The freshest story comes first.
+fn story_lines(party: Party) -> List<StoryLine> {
+  lines = List.filled_by(story_count, story => StoryLine {
+    number: party.doors.tales[story].number,
+    story,
+    title: title_of(party, story),
+    known_by: party.lore.count_who_know(story),
+  })
+
+  lines.sorted_by(line => -line.number)
+}
+
+pub fn title_of(party: Party, story: StoryId) -> Text {
+  names.of_story(party.doors.tales[story].number)
+}
+
+pub table din_word(din: Int) -> Str {
+  0..=17  => "Murmur"
+  18..=37 => "Chatter"
+  38..=59 => "Clamor"
+  else    => "Roar"
+}
+
+pub fn arrival_news(party: Party) -> Text? {
+  (newcomer, story) = try party.doors.newcomer
+  "{names.of_guest(party.guests[newcomer].number)} arrives with “{title_of(party, story)}”."
+}
+
+// How a toast went, once it's over.
+pub fn toast_news(party: Party) -> Text? {
+  toast = try party.toast
+  if toast.age < speech_end { return none }
+  giver = names.of_guest(party.guests[try toast.giver].number)
+  story = toast.story else return "{giver} had no story to tell."
+  "{toast.learners.with_noun("guest", "guests")} learned “{title_of(party, story)}” from {giver}."
+}

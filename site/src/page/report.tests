@@ -1,0 +1,30 @@
+import shading { vec2 }
+import ../party/acoustics { Voice }
+import ../party/fixtures { add_circle, empty_floor }
+import ../party/toast { Toast }
+
+test "the report's figures are those of the party" {
+  var party = empty_floor()
+  _ = [add_circle(edit party, 0, 4, vec2(0, 0)), add_circle(edit party, 4, 4, vec2(9, 0))]
+  party.voices = [Voice { teller: 0, story: none, at: vec2(0, 0), power: 2.4 }]
+  for id in 0..100 { party.guests[id].wants.news = 1 }
+  for id in 0..3 { party.lore.admit(id, 6) }
+  party.snacks.refill(0)
+  expect party.snacks.offer(0, 1) and party.snacks.offer(0, 2)
+  party.snacks.eat(1)
+
+  report = of(party)
+  expect (report.circles, report.cheer, report.din) == (2, 75, 25)
+  expect (report.served, report.held, report.eaten) == (36, 35, 1)
+  expect report.stories.map(line => line.known_by) == [0, 3, 0, 0, 0, 0, 0, 0]
+  expect report.stories[1].title == "The heiress and the duel"
+}
+
+test "a toast is reported only once it's over" {
+  var party = empty_floor()
+  toast = Toast { at: vec2(0, 0), giver: 5, story: 0, learners: 1 }
+  party.toast = Toast { ..toast, age: 7 }
+  expect toast_news(party) is none
+  party.toast = Toast { ..toast, age: 8.5 }
+  expect toast_news(party) == "1 guest learned “The bishop and the goose” from Lady Ashby."
+}
