@@ -59,6 +59,10 @@ h2 {
 
 h2 small { font: inherit; font-weight: 400; }
 
+.segmented { flex: none; display: flex; background: #171226; }
+.segmented button { flex: 1; color: var(--faint); }
+.segmented button[aria-pressed="true"] { color: var(--ivory); background: var(--rule); }
+
 .gauges { display: grid; grid-template-columns: 1fr 1fr; gap: 14px; margin: 0; }
 .gauges dt { font-size: 0.75rem; color: var(--faint); }
 .gauges dd { margin: 0; font: 1.35rem/1.2 var(--font-heading); }
@@ -68,15 +72,22 @@ h2 small { font: inherit; font-weight: 400; }
 
 .stories ul { margin: 0; padding: 0; list-style: none; }
 
-.stories li {
+.stories li { margin: 0; }
+
+.stories button {
   position: relative;
   display: flex;
   align-items: center;
   gap: 9px;
-  margin: 0;
-  padding: 6px 0 7px;
+  width: 100%;
+  padding: 5px 4px 6px 0;
+  border-radius: 0;
   font-size: 0.85rem;
+  text-align: start;
 }
+
+.stories button:hover { background: #171226; }
+.stories button[aria-pressed="true"] { background: var(--rule); }
 
 .stories .title { flex: 1; font-family: var(--font-heading); font-size: 0.95rem; }
 .stories .number { color: var(--faint); }

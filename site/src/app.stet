@@ -3,7 +3,9 @@ import browser
 import gpu
 import graphics
 import widgets/toasts
+import ./draw/focus { Focus }
 import ./draw/scene { Scene }
+import ./page/lenses { Lenses }
 import ./page/panel { Gauges, Stories, Tally }
 import ./page/stage { Stage }
 import ./page/tools { Toolbar }
@@ -56,7 +58,7 @@ task play {
     }
 
     graphics.resize_to_display(canvas)
-    scene.follow(party, F32(seconds))
+    scene.follow(party, Focus { lens: lenses.lens, story: lenses.story }, F32(seconds))
     scene.draw(canvas, party, stage.camera_for(canvas))
   }
 }
@@ -66,6 +68,7 @@ view Page() {
     <Stage/>
     <aside>
       <h1>"The Endless Party"</h1>
+      <Lenses/>
       <Gauges/>
       <Stories/>
       <Tally/>

@@ -1,10 +1,11 @@
 // These tests open the page in a tab that has a GPU, and look at what it draws. A tab takes a while
 // to compile the shaders, so each test looks at several things.
 import shading { direction, vec2 }
-import test_tabs { css, wait }
+import test_tabs { css, role, wait }
 import ./draw/food
 import ./page/report
 import ./party/host
+import ./rules/ids { StoryId }
 import ./watching { Watch, gown_of }
 
 with test_tabs
@@ -137,6 +138,51 @@ test "later on, the carpet has rosettes where circles stood, and a newcomer has 
   expect snacks.eaten > 36
   expect watch.tab.is_visible("72 snacks served = {72 - snacks.eaten} held + {snacks.eaten} eaten")
   expect watch.tab.texts(css(".stories .title"))[0] == "The widow and the ghost"
+}
+
+test "the lenses show who knows a story, where it's loud, and the carpet alone" {
+  set_time_limit(5m)
+  var watch = Watch()
+  watch.tab.click("Show who knows The duchess and the lost will")
+  watch.run(3)
+  watch.draw()
+  expect_spotlight(watch, 1)
+
+  watch.tab.click("Show who knows The duchess and the lost will")
+  watch.tab.click(role(:button, "Noise"))
+  watch.run(3)
+  watch.draw()
+  expect_noise_map(watch)
+
+  watch.tab.click("Carpet")
+  watch.run(3)
+  watch.draw()
+  for rosette in watch.twin.carpet.filter(rosette => rosette.growth > 0.5)[..8] {
+    expect watch.story_at(rosette.center + vec2(0.1, 0.1)) == rosette.tiers[0]
+  }
+}
+
+fn expect_spotlight(watch: Watch, story: StoryId) {
+  var lit = 0
+  for guest in watch.plain_guests() {
+    gown = gown_of(guest)
+    if watch.twin.lore.knows(guest.number, story) {
+      expect watch.brightness_at(gown) > 300 and watch.story_at(gown) == story
+      lit += 1
+    } else {
+      expect watch.brightness_at(gown) < 220
+    }
+  }
+
+  expect lit > 10
+}
+
+// The map is redder where a guest would hear more noise.
+fn expect_noise_map(watch: Watch) {
+  (voices, screens) = (watch.twin.voices, watch.twin.screens)
+  places = watch.bare_places().sorted_by(at => voices.sum(voice => voice.level_at(at, screens)))
+  (quiet, loud) = (watch.color_at(places[0]), watch.color_at(places[places.size - 1]))
+  expect quiet.b > quiet.r and loud.r > quiet.r + 50
 }
 
 test "the party waits for a lost GPU, and is drawn again when it comes back" {

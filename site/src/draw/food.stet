@@ -1,4 +1,6 @@
 // The silver trays, and every snack that's held, whether on a tray or in a hand.
+import gpu
+import graphics { RenderPass }
 import math { tau }
 import shading { Quad, Rgb, Rgba, Vec2, cos, direction, fract, smoothstep, sqrt, srgb, vec2, white }
 import ../party/guest { Guest }
@@ -17,18 +19,18 @@ const topping_hexes: [u32; 3] = [0xd8203c, 0x5fae3a, 0xfff3d8]
 const golden_angle: F32 = 2.39996
 
 // `fullness` runs from 0 to 1.
-pub data Platter { at: Vec2, fullness: F32 }
+data Platter { at: Vec2, fullness: F32 }
 
-pub fn platters(party: Party) -> List<Platter> {
+fn platters(party: Party) -> List<Platter> {
   List.filled_by(tray_count, tray => Platter {
     at: party.trays[tray].at,
     fullness: F32(party.snacks.on_tray[tray]) / F32(snacks_per_tray),
   })
 }
 
-pub fn Platter.quad(self) -> Quad { Quad.square(@at, tray_radius + 0.7) }
+fn Platter.quad(self) -> Quad { Quad.square(@at, tray_radius + 0.7) }
 
-pub fn Platter.color_at(self, at: Vec2, shot: Shot) -> Rgba {
+fn Platter.color_at(self, at: Vec2, shot: Shot) -> Rgba {
   offset = at - @at
   angle = offset.y.atan2(offset.x)
   edge = offset.length() - tray_radius - (cos(angle * 8).abs() - 0.6) * 0.08
@@ -39,12 +41,12 @@ pub fn Platter.color_at(self, at: Vec2, shot: Shot) -> Rgba {
   (sheen.mix(gold, shot.line(edge + 0.03, 0.06)) * body).with_alpha(body + shadow * (1 - body))
 }
 
-pub fn Platter.scent_quad(self) -> Quad {
+fn Platter.scent_quad(self) -> Quad {
   Quad.square(@at, if @fullness > 0 { scent_range } else { 0 })
 }
 
 // Dotted rings close in on a tray that has food, to show how far its pull reaches.
-pub fn Platter.scent_at(self, at: Vec2, shot: Shot) -> Rgba {
+fn Platter.scent_at(self, at: Vec2, shot: Shot) -> Rgba {
   offset = at - @at
   distance = offset.length()
   to_ring = (fract(distance / 3 + shot.time * 0.25) - 0.5) * 3
@@ -84,13 +86,35 @@ fn in_hand(guest: Guest, time: F64, topping: Rgb) -> Snack {
   Snack { at: guest.snack_from.mix(hand, flight), radius, topping }
 }
 
-pub fn Snack.quad(self) -> Quad { Quad.square(@at, @radius * 1.8) }
+fn Snack.quad(self) -> Quad { Quad.square(@at, @radius * 1.8) }
 
-pub fn Snack.color_at(self, at: Vec2, shot: Shot) -> Rgba {
+fn Snack.color_at(self, at: Vec2, shot: Shot) -> Rgba {
   distance = (at - @at).length()
   body = shot.cover(distance - @radius)
   shadow = smoothstep(@radius * 1.6, @radius * 0.8, distance) * 0.5
   gleam = smoothstep(@radius * 0.35, 0, (at - @at + shadow_slant * @radius).length())
   color = pastry.mix(@topping, shot.cover(distance - @radius * 0.6)).mix(white, gleam * 0.5)
   (color * body).with_alpha(body + shadow * (1 - body))
+}
+
+pub fn draw(edit pass: RenderPass, party: Party, shot: Shot) {
+  silverware = gpu.Buffer.of(platters(party))
+  pass.draw_quads(
+    silverware,
+    :add,
+    platter => platter.scent_quad(),
+    (pixel, platter) => platter.scent_at(pixel.position_2d(), shot),
+  )
+  pass.draw_quads(
+    silverware,
+    :premultiplied,
+    platter => platter.quad(),
+    (pixel, platter) => platter.color_at(pixel.position_2d(), shot),
+  )
+  pass.draw_quads(
+    gpu.Buffer.of(snacks(party)),
+    :premultiplied,
+    snack => snack.quad(),
+    (pixel, snack) => snack.color_at(pixel.position_2d(), shot),
+  )
 }

@@ -1,5 +1,8 @@
 // A glass of champagne where the viewer tapped, and the hush that spreads from it.
+import gpu
+import graphics { RenderPass }
 import shading { Quad, Rgba, Vec2, direction, exp, fract, random, smoothstep, srgb, vec2, white }
+import ../party/party { Party }
 import ../party/room
 import ../party/toast { Toast, hush_end, hush_radius, hush_speed }
 import ./light { Shot, shadow_slant }
@@ -8,13 +11,13 @@ const moonlight = srgb(0x8fb0ff)
 const champagne = srgb(0xf2cf6b)
 const rim_radius: F32 = 0.55
 
-pub data Glass { at: Vec2, age: F32 }
+data Glass { at: Vec2, age: F32 }
 
 // The glass stands a little to one side of the tap, so that it doesn't hide whoever gives the
 // toast.
 const aside = vec2(0.9, -0.9)
 
-pub fn of(toast: Toast?) -> List<Glass> {
+fn of(toast: Toast?) -> List<Glass> {
   current = toast else return []
   [Glass { at: current.at, age: current.age }]
 }
@@ -23,10 +26,10 @@ fn Glass.presence(self) -> F32 {
   smoothstep(0, 0.12, @age) * smoothstep(hush_end, hush_end - 1.2, @age)
 }
 
-pub fn Glass.hush_quad(self) -> Quad { Quad.square(@at, hush_radius + 0.5) }
+fn Glass.hush_quad(self) -> Quad { Quad.square(@at, hush_radius + 0.5) }
 
 // Three chimes run out to the edge of the hush, and leave a pale light on the floor inside it.
-pub fn Glass.hush_at(self, at: Vec2, shot: Shot) -> Rgba {
+fn Glass.hush_at(self, at: Vec2, shot: Shot) -> Rgba {
   distance = (at - @at).length()
   var glow: F32 = 0
   for chime in 0..3 {
@@ -40,9 +43,9 @@ pub fn Glass.hush_at(self, at: Vec2, shot: Shot) -> Rgba {
   moonlight.with_alpha((glow + pool) * @presence() * shot.cover(-room.inset(at)))
 }
 
-pub fn Glass.quad(self) -> Quad { Quad.square(@at + aside, rim_radius * 2) }
+fn Glass.quad(self) -> Quad { Quad.square(@at + aside, rim_radius * 2) }
 
-pub fn Glass.color_at(self, at: Vec2, shot: Shot) -> Rgba {
+fn Glass.color_at(self, at: Vec2, shot: Shot) -> Rgba {
   offset = at - @at - aside
   shiver = (@age * 50).sin() * exp(-@age * 3) * 0.05
   edge = offset.length() - rim_radius - shiver
@@ -57,4 +60,22 @@ pub fn Glass.color_at(self, at: Vec2, shot: Shot) -> Rgba {
   wine = (moonlight * 0.3).mix(champagne * (1.1 - offset.length()), shot.cover(edge + 0.11))
   body = shot.cover(edge)
   (wine.mix(white, min(sparkle, 1)) * body).with_alpha(body + shadow * (1 - body)) * @presence()
+}
+
+pub fn draw_hush(edit pass: RenderPass, party: Party, shot: Shot) {
+  pass.draw_quads(
+    gpu.Buffer.of(of(party.toast)),
+    :add,
+    glass => glass.hush_quad(),
+    (pixel, glass) => glass.hush_at(pixel.position_2d(), shot),
+  )
+}
+
+pub fn draw(edit pass: RenderPass, party: Party, shot: Shot) {
+  pass.draw_quads(
+    gpu.Buffer.of(of(party.toast)),
+    :premultiplied,
+    glass => glass.quad(),
+    (pixel, glass) => glass.color_at(pixel.position_2d(), shot),
+  )
 }

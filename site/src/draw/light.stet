@@ -1,6 +1,6 @@
 // What every shader shares: the light in the room, and a few shapes.
 import math { tau }
-import shading { Camera2d, Rgb, Vec2, exp, modulo, rgb, saturate, srgb, vec2 }
+import shading { Rgb, Vec2, exp, modulo, rgb, saturate, srgb, vec2 }
 
 pub const gold = srgb(0xd9a94e)
 pub const ivory = srgb(0xefe6d5)
@@ -11,8 +11,14 @@ pub const shadow_slant = vec2(0.1, 0.16)
 // The chandeliers hang this far apart.
 pub const chandelier_spacing = vec2(18, 18)
 
-// `pixel` is the width of one of the picture's pixels, in meters.
-pub data Shot { camera: Camera2d, pixel: F32, time: F32 }
+// `pixel` is the width of one of the picture's pixels, in meters. The lenses run from 0 to 1.
+pub data Shot { pixel: F32, time: F32, noise_lens: F32, carpet_lens: F32 }
+
+// The guests fade to ghosts when the viewer looks at the carpet.
+pub fn Shot.crowd_opacity(self) -> F32 { 1 - @carpet_lens * 0.96 }
+
+// Their talk is hidden by either lens.
+pub fn Shot.talk_opacity(self) -> F32 { 1 - max(@carpet_lens, @noise_lens) }
 
 // How much of a pixel a shape covers, given the distance to its outline, which is negative inside.
 pub fn Shot.cover(self, distance: F32) -> F32 { saturate(0.5 - distance / @pixel) }

@@ -18,3 +18,6 @@ const story_colors: List<Rgb> = story_hexes.map(srgb)
 
 // A guest with no story to tell is dressed in ivory.
 pub fn color_of(story: StoryId?) -> Rgb { story_colors[story else return light.ivory] }
+
+// The color of anyone who doesn't know the story that the viewer has picked out.
+pub const dimmed = srgb(0x3a3550)

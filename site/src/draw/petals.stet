@@ -1,4 +1,6 @@
 // The guests. From the ceiling, each is a head with a gown spread out behind it like a petal.
+import gpu
+import graphics { RenderPass }
 import shading {
   Quad, Rgb, Rgba, Vec2, black, cos, mix, random, saturate, smoothstep, srgb, vec2, white,
 }
@@ -6,7 +8,7 @@ import ../party/doors
 import ../party/party { Party }
 import ../party/ring { petal_length }
 import ../party/walking { ease }
-import ../rules/ids { GuestId }
+import ../rules/ids { GuestId, StoryId }
 import ../rules/stories { parts_per_story }
 import ./light { Shot, lamplight, shadow_slant }
 import ./palette
@@ -32,6 +34,9 @@ pub data Petal {
   open: F32 = 0,
   furl: F32 = 0,
   flush: F32 = 0,
+  // While a story is picked out, this color takes the place of the others.
+  spotlit_color: Rgb = black,
+  spotlight: F32 = 0,
 }
 
 pub fn Petal.new(party: Party, id: GuestId) -> Petal {
@@ -40,7 +45,7 @@ pub fn Petal.new(party: Party, id: GuestId) -> Petal {
 }
 
 // The party changes in beats, and a petal eases after it.
-pub fn Petal.follow(edit self, party: Party, id: GuestId, seconds: F32) {
+pub fn Petal.follow(edit self, party: Party, id: GuestId, spotlit: StoryId?, seconds: F32) {
   guest = party.guests[id]
   (@at, @back) = (guest.at, -guest.facing)
   @open = mix(@open, if party.circles.is_speaking(id) { 1 } else { 0 }, ease(seconds, 4))
@@ -56,6 +61,14 @@ pub fn Petal.follow(edit self, party: Party, id: GuestId, seconds: F32) {
   swing = F32((party.time * (3.0 + F64(random(id))) + F64(id)).sin())
   @sway = swing * (0.02 + @open * 0.04 + guest.velocity.length() * 0.08)
   @soak(party, id, seconds)
+  @spotlight = mix(@spotlight, if spotlit is none { 0 } else { 1 }, ease(seconds, 9))
+  if spotlit is some(story) {
+    @spotlit_color = if party.lore.knows(id, story) {
+      palette.color_of(story)
+    } else {
+      palette.dimmed
+    }
+  }
 }
 
 fn Petal.soak(edit self, party: Party, id: GuestId, seconds: F32) {
@@ -73,7 +86,7 @@ fn Petal.soak(edit self, party: Party, id: GuestId, seconds: F32) {
   if @soaked >= 1 { (@color, @soaked, @flush) = (worn, 0, 1) }
 }
 
-pub fn Petal.quad(self) -> Quad {
+fn Petal.quad(self) -> Quad {
   Quad {
     center: @at + @back * (0.55 * @size),
     across: @back * (1.15 * @size),
@@ -105,19 +118,19 @@ fn gown_distance(local: Vec2) -> F32 {
   max((local.y.abs() - gown_width(along)) / vec2(1, slope).length(), local.x - petal_length)
 }
 
-pub fn Petal.color_at(self, at: Vec2, shot: Shot) -> Rgba? {
+fn Petal.color_at(self, at: Vec2, shot: Shot) -> Rgba? {
   local = @local(at)
   shadow = smoothstep(0.16, -0.1, gown_distance(@local(at - shadow_slant * 0.7))) * 0.55
   gown = shot.cover(gown_distance(local) * @size)
   if gown == 0 {
-    return if shadow == 0 { none } else { black.with_alpha(shadow) }
+    return if shadow == 0 { none } else { black.with_alpha(shadow * shot.crowd_opacity()) }
   }
 
   head = shot.cover(local.length() - head_radius)
   shine = smoothstep(head_radius, 0, (at - @at + shadow_slant * 0.3).length())
   color = @silk(local, shot).mix(@hair * (0.7 + shine * 1.3), head)
   lit = color * lamplight(@at).mix(white, 0.7)
-  (lit * gown).with_alpha(gown + shadow * (1 - gown))
+  (lit * gown).with_alpha(gown + shadow * (1 - gown)) * shot.crowd_opacity()
 }
 
 // The silk is palest at the shoulders and richest at the hem, with pleats that fan out between.
@@ -128,8 +141,18 @@ fn Petal.silk(self, local: Vec2, shot: Shot) -> Rgb {
   fullness = 1 - across * across * 0.4 + pleats * 0.1
   trim = shot.line(gown_distance(local) + 0.02, 0.025 + @open * 0.03)
   tide = @soaked * 1.2 - 0.1 - across * across * 0.08 + pleats * 0.015
-  color = @color.mix(@dye, smoothstep(0.05, -0.05, along - tide))
+  color = @color.mix(@dye, smoothstep(0.05, -0.05, along - tide)).mix(@spotlit_color, @spotlight)
+  highlight = white * max(color.r, max(color.g, color.b))
   pallor = smoothstep(0.45, 0, along) * (0.3 + @open * 0.4) + @flush * 0.45
-  body = color.mix(white, pallor) * (0.95 - along * 0.3 + @open * 0.3 - @furl * 0.4)
-  (body * fullness).mix(color.mix(white, 0.3 + @open * 0.7), trim * (0.6 + @open * 0.4))
+  body = color.mix(highlight, pallor) * (0.95 - along * 0.3 + @open * 0.3 - @furl * 0.4)
+  (body * fullness).mix(color.mix(highlight, 0.3 + @open * 0.7), trim * (0.6 + @open * 0.4))
+}
+
+pub fn draw(edit pass: RenderPass, petals: [Petal], shot: Shot) {
+  pass.draw_quads(
+    gpu.Buffer.of(petals),
+    :premultiplied,
+    petal => petal.quad(),
+    (pixel, petal) => petal.color_at(pixel.position_2d(), shot),
+  )
 }

@@ -1,23 +1,33 @@
-// Draws the party, from the floor up.
+// The picture of the party. It eases after the party from frame to frame, and is drawn from the
+// floor up.
 import browser
 import gpu
 import graphics { Frame, RenderPass }
-import shading { Camera2d }
+import shading { Camera2d, mix }
 import ../party/party { Party }
+import ../party/walking { ease }
 import ../rules/ids { circle_count, guest_count }
 import ./floor
+import ./focus { Focus }
 import ./food
 import ./glass
 import ./halos
 import ./light { Shot }
+import ./noise
 import ./petals { Petal }
 import ./rosettes
 import ./screens
 import ./sparks
 import ./voices { Glow }
 
-// The things that fade in and out, and so have to be kept from frame to frame.
-pub type Scene { petals: List<Petal>, glows: List<Glow> }
+// Each lens fades in, from 0 to 1.
+pub type Scene {
+  petals: List<Petal>,
+  glows: List<Glow>,
+  focus: Focus = Focus {},
+  noise_lens: F32 = 0,
+  carpet_lens: F32 = 0,
+}
 
 pub fn Scene.new(party: Party) -> Scene {
   Scene {
@@ -26,111 +36,46 @@ pub fn Scene.new(party: Party) -> Scene {
   }
 }
 
-pub fn Scene.follow(edit self, party: Party, seconds: F32) {
-  for id in 0..guest_count { @petals[id].follow(party, id, seconds) }
-  for id in 0..circle_count { @glows[id].follow(party, id, seconds) }
+pub fn Scene.follow(edit self, party: Party, focus: Focus, seconds: F32) {
+  @focus = focus
+  @noise_lens = mix(@noise_lens, if focus.lens == :noise { 1 } else { 0 }, ease(seconds, 9))
+  @carpet_lens = mix(@carpet_lens, if focus.lens == :carpet { 1 } else { 0 }, ease(seconds, 9))
+  for id in 0..guest_count { @petals[id].follow(party, id, focus.story, seconds) }
+  for id in 0..circle_count { @glows[id].follow(party, id, focus.story, seconds) }
 }
 
 pub fn Scene.draw(self, canvas: HTMLCanvasElement, party: Party, camera: Camera2d) {
   var frame = Frame.new(canvas)
+  shot = Shot {
+    pixel: camera.size.y / F32(frame.height),
+    // An F32 would lose its fractions over a long evening, so this clock starts over hourly.
+    time: F32(party.time % 3600.0),
+    noise_lens: @noise_lens,
+    carpet_lens: @carpet_lens,
+  }
 
-  // An F32 would lose its fractions over a long evening, so the shaders' clock starts over hourly.
-  time = F32(party.time % 3600.0)
-  shot = Shot { camera, pixel: camera.size.y / F32(frame.height), time }
+  glows = gpu.Buffer.of(@glows.filter(glow => glow.presence > 0.01))
+  noise_map = if @noise_lens > 0.01 {
+    noise.measure(edit frame, glows, party.screens)
+  } else {
+    none
+  }
+
   frame.render_to_screen(floor.darkness, (edit pass) => {
     pass.camera = camera
     pass.fill(pixel => floor.color_at(pixel.position_2d(), shot))
-    draw_rosettes(edit pass, party, shot)
-    draw_hush(edit pass, party, shot)
-    @draw_crowd(edit pass, party, shot)
-    draw_screens(edit pass, party, shot)
-    draw_food(edit pass, party, shot)
-    draw_glass(edit pass, party, shot)
+    rosettes.draw(edit pass, party, shot)
+    if noise_map is some(map) {
+      pass.fill_with_alpha(:alpha, pixel => noise.color_at(pixel, map, shot))
+    }
+
+    glass.draw_hush(edit pass, party, shot)
+    voices.draw(edit pass, glows, party.screens, shot)
+    petals.draw(edit pass, @petals, shot)
+    halos.draw(edit pass, party, shot)
+    sparks.draw(edit pass, party, @focus.story, shot)
+    screens.draw(edit pass, party, shot)
+    food.draw(edit pass, party, shot)
+    glass.draw(edit pass, party, shot)
   })
-}
-
-fn draw_rosettes(edit pass: RenderPass, party: Party, shot: Shot) {
-  pass.draw_quads(
-    gpu.Buffer.of(party.carpet.map(rosettes.of)),
-    :premultiplied,
-    rosette => rosette.quad(),
-    (pixel, rosette) => rosette.color_at(pixel.position_2d(), shot),
-  )
-}
-
-fn Scene.draw_crowd(self, edit pass: RenderPass, party: Party, shot: Shot) {
-  standing = party.screens
-  pass.draw_quads(
-    gpu.Buffer.of(@glows.filter(glow => glow.presence > 0.01)),
-    :add,
-    glow => glow.quad(),
-    (pixel, glow) => glow.light_at(pixel.position_2d(), standing, shot),
-  )
-  pass.draw_quads(
-    gpu.Buffer.of(@petals),
-    :premultiplied,
-    petal => petal.quad(),
-    (pixel, petal) => petal.color_at(pixel.position_2d(), shot),
-  )
-  pass.draw_quads(
-    gpu.Buffer.of(halos.of(party)),
-    :add,
-    halo => halo.quad(),
-    (pixel, halo) => halo.light_at(pixel.position_2d(), shot),
-  )
-  pass.draw_quads(
-    gpu.Buffer.of(sparks.of(party, shot.time)),
-    :add,
-    spark => spark.quad(),
-    (pixel, spark) => spark.light_at(pixel.position_2d(), shot),
-  )
-}
-
-fn draw_food(edit pass: RenderPass, party: Party, shot: Shot) {
-  platters = gpu.Buffer.of(food.platters(party))
-  pass.draw_quads(
-    platters,
-    :add,
-    platter => platter.scent_quad(),
-    (pixel, platter) => platter.scent_at(pixel.position_2d(), shot),
-  )
-  pass.draw_quads(
-    platters,
-    :premultiplied,
-    platter => platter.quad(),
-    (pixel, platter) => platter.color_at(pixel.position_2d(), shot),
-  )
-  pass.draw_quads(
-    gpu.Buffer.of(food.snacks(party)),
-    :premultiplied,
-    snack => snack.quad(),
-    (pixel, snack) => snack.color_at(pixel.position_2d(), shot),
-  )
-}
-
-fn draw_screens(edit pass: RenderPass, party: Party, shot: Shot) {
-  pass.draw_quads(
-    gpu.Buffer.of(party.screens),
-    :premultiplied,
-    screen => screens.quad(screen),
-    (pixel, screen) => screens.color_at(screen, pixel.position_2d(), shot),
-  )
-}
-
-fn draw_hush(edit pass: RenderPass, party: Party, shot: Shot) {
-  pass.draw_quads(
-    gpu.Buffer.of(glass.of(party.toast)),
-    :add,
-    tapped => tapped.hush_quad(),
-    (pixel, tapped) => tapped.hush_at(pixel.position_2d(), shot),
-  )
-}
-
-fn draw_glass(edit pass: RenderPass, party: Party, shot: Shot) {
-  pass.draw_quads(
-    gpu.Buffer.of(glass.of(party.toast)),
-    :premultiplied,
-    tapped => tapped.quad(),
-    (pixel, tapped) => tapped.color_at(pixel.position_2d(), shot),
-  )
 }

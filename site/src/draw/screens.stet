@@ -1,5 +1,8 @@
 // The folding screens. The ceiling sees a zigzag of lacquered panels, with one painted face aslant.
+import gpu
+import graphics { RenderPass }
 import shading { Quad, Rgb, Rgba, Vec2, black, floor, fract, smoothstep, srgb, vec2, white }
+import ../party/party { Party }
 import ../party/screen { Screen, half_length }
 import ./light { Shot, gold, lamplight, shadow_slant, tile, wedge }
 
@@ -8,7 +11,7 @@ const face_height: F32 = 0.62
 const paper = srgb(0xf0dfb8)
 const blossom = srgb(0xb8323c)
 
-pub fn quad(screen: Screen) -> Quad {
+fn quad(screen: Screen) -> Quad {
   Quad {
     center: screen.center,
     across: screen.along * (half_length + 1),
@@ -28,7 +31,7 @@ fn outline(local: Vec2) -> F32 {
   max(local.x.abs() - half_length, local.y.abs() - face_height / 2)
 }
 
-pub fn color_at(screen: Screen, at: Vec2, shot: Shot) -> Rgba {
+fn color_at(screen: Screen, at: Vec2, shot: Shot) -> Rgba {
   here = local(screen, at)
   shadow = smoothstep(0.45, -0.2, outline(local(screen, at - shadow_slant * 2))) * 0.7
   body = shot.cover(outline(here))
@@ -44,4 +47,13 @@ fn panel(local: Vec2, shot: Shot) -> Rgb {
   edge = max(on_panel.x.abs() - panel_width / 2, outline(local))
   painted = paper.mix(blossom, flower).mix(gold * 0.55, shot.cover(-edge - 0.07))
   painted.mix(black, shot.line(edge, 0.03) * 0.6) * (if is_shaded { 0.45 } else { 0.85 })
+}
+
+pub fn draw(edit pass: RenderPass, party: Party, shot: Shot) {
+  pass.draw_quads(
+    gpu.Buffer.of(party.screens),
+    :premultiplied,
+    screen => quad(screen),
+    (pixel, screen) => color_at(screen, pixel.position_2d(), shot),
+  )
 }

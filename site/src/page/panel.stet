@@ -3,7 +3,8 @@ import widgets/toasts
 import ../draw/palette
 import ../party/party { Party }
 import ../rules/ids { StoryId, guest_count }
-import ./report { Report, din_word }
+import ./lenses
+import ./report { Report, StoryLine, din_word }
 
 // The gauges' graphs have a point for every other second, over this many points.
 const graph_points = 90
@@ -57,19 +58,24 @@ pub view Stories() {
     <h2>"Stories going around" <small>"known by"</small></h2>
     <ul>
       for line in @latest.stories {
-        <li>
-          <Swatch story={line.story}/>
-          <span class="title">{line.title}</span>
-          <span class="number">{line.known_by}</span>
-          <Swatch
-            story={line.story}
-            class="reach"
-            style.width="{line.known_by * 100 / guest_count}%"
-          />
-        </li>
+        <li><Story line={line}/></li>
       }
     </ul>
   </section>
+}
+
+view Story(line: StoryLine) {
+  <button
+    class="plain"
+    aria-label="Show who knows {line.title}"
+    aria-pressed={lenses.story == line.story}
+    on.click={lenses.toggle_story(line.story)}
+  >
+    <Swatch story={line.story}/>
+    <span class="title">{line.title}</span>
+    <span class="number">{line.known_by}</span>
+    <Swatch story={line.story} class="reach" style.width="{line.known_by * 100 / guest_count}%"/>
+  </button>
 }
 
 pub view Swatch(story: StoryId, ...i) {

@@ -1,0 +1,11 @@
+// What the viewer has chosen to look at.
+import ../rules/ids { StoryId }
+
+pub table Lens | label: Str {
+  party        | "Party"
+  noise        | "Noise"
+  carpet       | "Carpet"
+}
+
+// With a `story`, those who know it are shown in its color, and everyone else is dimmed.
+pub data Focus { lens: Lens = :party, story: StoryId? = none }

@@ -1,0 +1,20 @@
+// The viewer's choice of what to look at.
+import ../draw/focus { Lens }
+import ../rules/ids { StoryId }
+
+pub var lens = Lens.party
+pub var story: StoryId? = none
+
+pub fn choose(chosen: Lens) { @lens = chosen }
+
+pub fn toggle_story(chosen: StoryId) {
+  @story = if @story == chosen { none } else { chosen }
+}
+
+pub view Lenses() {
+  <div class="segmented" role="group" aria-label="What to show">
+    for choice in Lens.all {
+      <button aria-pressed={@lens == choice} on.click={choose(choice)}>{choice.label}</button>
+    }
+  </div>
+}
