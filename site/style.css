@@ -102,3 +102,14 @@ h2 small { font: inherit; font-weight: 400; }
 .toasts, .toast { pointer-events: none; }
 .toast button { pointer-events: auto; }
 .toast { border-color: var(--gold); font-family: var(--font-heading); color: var(--ivory); background: #171226ee; }
+
+.about { margin: 0; font: italic 0.95rem/1.45 var(--font-heading); color: var(--faint); }
+
+.guest { padding: 8px 12px 12px; border: 1px solid var(--rule); border-radius: 10px; font-size: 0.8rem; background: #171226; }
+.guest header { display: flex; align-items: center; justify-content: space-between; }
+.guest h3 { margin: 0; font: 1.2rem var(--font-heading); }
+.guest p { margin: 6px 0 0; color: var(--faint); }
+.guest .doing { min-height: 2.7em; margin: 0 0 4px; line-height: 1.35; color: var(--gold); }
+.guest .known { display: flex; align-items: center; gap: 5px; }
+.guest label { display: grid; gap: 0; grid-template-columns: 7.5rem 1fr; align-items: center; font: inherit; }
+.guest meter { width: 100%; height: 6px; }

@@ -5,6 +5,7 @@ import graphics
 import widgets/toasts
 import ./draw/focus { Focus }
 import ./draw/scene { Scene }
+import ./page/following { GuestCard }
 import ./page/lenses { Lenses }
 import ./page/panel { Gauges, Stories, Tally }
 import ./page/stage { Stage }
@@ -55,10 +56,15 @@ task play {
     if party.time - last_report > 0.2 {
       last_report = party.time
       panel.refresh(party)
+      following.refresh(party)
     }
 
     graphics.resize_to_display(canvas)
-    scene.follow(party, Focus { lens: lenses.lens, story: lenses.story }, F32(seconds))
+    scene.follow(
+      party,
+      Focus { lens: lenses.lens, story: lenses.story, guest: following.guest },
+      F32(seconds),
+    )
     scene.draw(canvas, party, stage.camera_for(canvas))
   }
 }
@@ -71,6 +77,7 @@ view Page() {
       <Lenses/>
       <Gauges/>
       <Stories/>
+      <GuestCard/>
       <Tally/>
     </aside>
     <footer><Toolbar/></footer>

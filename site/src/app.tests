@@ -1,10 +1,12 @@
 // These tests open the page in a tab that has a GPU, and look at what it draws. A tab takes a while
 // to compile the shaders, so each test looks at several things.
-import shading { direction, vec2 }
+import shading { vec2 }
 import test_tabs { css, role, wait }
 import ./draw/food
+import ./page/portrait
 import ./page/report
 import ./party/host
+import ./party/names
 import ./rules/ids { StoryId }
 import ./watching { Watch, gown_of }
 
@@ -127,11 +129,7 @@ test "later on, the carpet has rosettes where circles stood, and a newcomer has 
   for rosette in left { expect watch.has_thread_near(rosette.center) }
 
   (newcomer, story) = watch.twin.doors.newcomer else panic("someone arrives in the first minute")
-  guest = watch.twin.guests[newcomer]
-  rim = List.filled_by(
-    12,
-    hour => guest.at - guest.facing * 0.5 + direction(F32(hour) * 0.52) * 1.3,
-  )
+  rim = watch.halo_of(newcomer, 1.3)
   expect rim.count(at => watch.brightness_at(at) > 280 and watch.story_at(at) == story) >= 7
 
   snacks = watch.twin.snacks
@@ -183,6 +181,26 @@ fn expect_noise_map(watch: Watch) {
   places = watch.bare_places().sorted_by(at => voices.sum(voice => voice.level_at(at, screens)))
   (quiet, loud) = (watch.color_at(places[0]), watch.color_at(places[places.size - 1]))
   expect quiet.b > quiet.r and loud.r > quiet.r + 50
+}
+
+test "the viewer follows a guest, who gets a halo and a card" {
+  set_time_limit(5m)
+  var watch = Watch()
+  id = watch.plain_guests()[20].number
+  watch.tab.click("Look")
+  watch.tap(gown_of(watch.twin.guests[id]))
+  watch.draw()
+  watch.draw()
+  shown = portrait.of(watch.twin, id)
+  expect watch.tab.texts(css(".guest h3")) == [names.of_guest(id)]
+  expect watch.tab.is_visible(shown.doing) and watch.tab.is_visible("Friends with {shown.friends}")
+  expect watch.tab.count(css(".guest .swatch")) == watch.twin.lore.known_to(id).size
+  expect watch.halo_of(id, 0.95).count(at => watch.color_at(at).b > 130) >= 9
+
+  watch.tab.click("Stop following")
+  watch.draw()
+  expect watch.tab.count(css(".guest")) == 0
+  expect watch.halo_of(id, 0.95).count(at => watch.color_at(at).b > 130) < 9
 }
 
 test "the party waits for a lost GPU, and is drawn again when it comes back" {

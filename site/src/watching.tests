@@ -110,6 +110,12 @@ pub fn Watch.has_thread_near(self, center: Vec2) -> Bool {
 
 pub fn gown_of(guest: Guest) -> Vec2 { guest.at - guest.facing * 0.75 }
 
+// Twelve places on a circle around the guest.
+pub fn Watch.halo_of(self, id: Size, radius: F32) -> List<Vec2> {
+  guest = @twin.guests[id]
+  List.filled_by(12, hour => guest.at - guest.facing * 0.5 + direction(F32(hour) * 0.52) * radius)
+}
+
 // The guests who are standing still in one color, with nobody else's gown over theirs.
 pub fn Watch.plain_guests(self) -> List<Guest> {
   @twin.guests.filter(guest => {

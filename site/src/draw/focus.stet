@@ -1,5 +1,5 @@
 // What the viewer has chosen to look at.
-import ../rules/ids { StoryId }
+import ../rules/ids { GuestId, StoryId }
 
 pub table Lens | label: Str {
   party        | "Party"
@@ -8,4 +8,4 @@ pub table Lens | label: Str {
 }
 
 // With a `story`, those who know it are shown in its color, and everyone else is dimmed.
-pub data Focus { lens: Lens = :party, story: StoryId? = none }
+pub data Focus { lens: Lens = :party, story: StoryId? = none, guest: GuestId? = none }

@@ -1,42 +1,54 @@
-// A turning ring of light that picks one guest out of the crowd.
+// Turning rings of light that pick a few guests out of the crowd: a newcomer, the guest whom the
+// viewer is following, and that guest's friends.
 import gpu
 import graphics { RenderPass }
-import shading { Quad, Rgb, Rgba, Vec2, cos, exp, saturate, smoothstep }
-import ../party/guest { Guest }
+import shading { Quad, Rgb, Rgba, Vec2, cos, exp, fract, saturate, smoothstep, white }
 import ../party/party { Party }
-import ./light { Shot }
+import ../party/wants { friends_of }
+import ../rules/ids { GuestId }
+import ./light { Shot, gold, to_segment }
 import ./palette
 
 // A newcomer is pointed out for this many seconds.
 const fanfare = 25.0
 
-data Halo { center: Vec2, color: Rgb, radius: F32 }
+// A dotted thread runs to the halo from `tether`, unless that's its own center.
+data Halo { center: Vec2, color: Rgb, radius: F32, tether: Vec2 }
 
-fn around(guest: Guest, color: Rgb, radius: F32) -> Halo {
-  Halo { center: guest.at - guest.facing * 0.5, color, radius }
+fn around(party: Party, id: GuestId, color: Rgb, radius: F32) -> Halo {
+  center = party.guests[id].at - party.guests[id].facing * 0.5
+  Halo { center, color, radius, tether: center }
 }
 
-fn of(party: Party) -> List<Halo> {
+fn of_newcomer(party: Party) -> List<Halo> {
   (newcomer, story) = party.doors.newcomer else return []
   age = party.doors.age_of(story, party.time)
   if age > fanfare { return [] }
   color = palette.color_of(story) * saturate(F32(fanfare - age) / 5)
-  [around(party.guests[newcomer], color, 1.3 + exp(F32(age) * -1.5) * 5)]
+  [around(party, newcomer, color, 1.3 + exp(F32(age) * -1.5) * 5)]
 }
 
-fn Halo.quad(self) -> Quad { Quad.square(@center, @radius + 1) }
+fn of_followed(party: Party, followed: GuestId?) -> List<Halo> {
+  id = followed else return []
+  own = around(party, id, white, 0.95)
+  friends_of(id).map(friend => Halo { ..around(party, friend, gold * 0.7, 0.8), tether: own.center }) + [own]
+}
+
+fn Halo.quad(self) -> Quad { Quad.stroke(@tether, @center, @radius * 1.5 + 0.1) }
 
 fn Halo.light_at(self, at: Vec2, shot: Shot) -> Rgba {
   offset = at - @center
   outside = offset.length() - @radius
   rays = smoothstep(0.5, 1, cos(offset.y.atan2(offset.x) * 14 - shot.time * 3))
-  corona = shot.cover(-outside) * smoothstep(0.7, 0, outside) * (0.1 + rays * 0.45)
-  @color.with_alpha(shot.line(outside, 0.07) + corona)
+  corona = smoothstep(@radius * 0.5, 0, outside) * (0.1 + rays * 0.45)
+  (gap, _) = to_segment(at, @tether, @center)
+  thread = shot.line(gap, 0.06) * smoothstep(0.2, 0.3, (fract(outside * 2 + shot.time) - 0.5).abs())
+  @color.with_alpha(shot.line(outside, 0.08) + (corona + thread) * shot.cover(-outside))
 }
 
-pub fn draw(edit pass: RenderPass, party: Party, shot: Shot) {
+pub fn draw(edit pass: RenderPass, party: Party, followed: GuestId?, shot: Shot) {
   pass.draw_quads(
-    gpu.Buffer.of(of(party)),
+    gpu.Buffer.of(of_newcomer(party) + of_followed(party, followed)),
     :add,
     halo => halo.quad(),
     (pixel, halo) => halo.light_at(pixel.position_2d(), shot),

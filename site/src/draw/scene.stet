@@ -72,7 +72,7 @@ pub fn Scene.draw(self, canvas: HTMLCanvasElement, party: Party, camera: Camera2
     glass.draw_hush(edit pass, party, shot)
     voices.draw(edit pass, glows, party.screens, shot)
     petals.draw(edit pass, @petals, shot)
-    halos.draw(edit pass, party, shot)
+    halos.draw(edit pass, party, @focus.guest, shot)
     sparks.draw(edit pass, party, @focus.story, shot)
     screens.draw(edit pass, party, shot)
     food.draw(edit pass, party, shot)

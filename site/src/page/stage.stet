@@ -3,6 +3,7 @@ import browser
 import shading { Camera2d }
 import extra/gestures
 import ../party/host { Act }
+import ./following
 import ./tools
 import ./viewpoint { Viewpoint }
 
@@ -57,8 +58,13 @@ fn move(event: PointerEvent) {
 fn lift(event: PointerEvent) {
   let_go()
   is_tap = @pointers.lift(event) and event.button == 0
-  if is_tap and tools.chosen == :glass {
-    @acts.push(:tap_glass(@viewpoint.place_under(event.x, event.y)))
+  if not is_tap { return }
+
+  at = @viewpoint.place_under(event.x, event.y)
+  match tools.chosen {
+    :glass => @acts.push(:tap_glass(at))
+    :look => following.pick_at(at)
+    :tray | :screen => {}
   }
 }
 

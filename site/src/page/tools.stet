@@ -5,7 +5,7 @@ pub table Tool | label: Str | hint: Str {
   tray         | "Snacks"   | "Press to set down a full tray, or drag it and hungry guests will follow."
   screen       | "Screens"  | "Drag a screen between loud circles. Hold it by an end to turn it."
   glass        | "Glass"    | "Tap beside a guest to hush the room, and their story becomes a toast."
-  look         | "Look"     | "Drag to move about the ceiling, and scroll or pinch to look closer."
+  look         | "Look"     | "Tap a guest to follow them. Drag to move, and scroll or pinch to zoom."
 }
 
 pub var chosen = Tool.tray

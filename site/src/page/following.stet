@@ -1,0 +1,50 @@
+// Following one guest through the evening.
+import icons { Icon }
+import shading { Vec2 }
+import ../party/party { Party }
+import ../rules/ids { GuestId }
+import ./panel { Swatch }
+import ./portrait { Portrait }
+
+pub var guest: GuestId? = none
+
+var latest: Portrait? = none
+
+// Where the viewer has tapped since the last frame.
+var tapped: Vec2? = none
+
+pub fn pick_at(place: Vec2) { @tapped = place }
+
+pub fn refresh(party: Party) {
+  if @tapped.take() is some(place) { @guest = portrait.guest_at(party, place) }
+  @latest = @guest.map(id => portrait.of(party, id))
+}
+
+fn stop() { (@guest, @latest) = (none, none) }
+
+pub view GuestCard() {
+  if @latest is some(shown) {
+    <section class="guest" aria-label="The guest you're following">
+      <header>
+        <h3>{shown.name}</h3>
+        <button class="ghost icon small" aria-label="Stop following" on.click={stop()}>
+          <Icon name={icons.x}/>
+        </button>
+      </header>
+      <p class="doing">{shown.doing}</p>
+      <h2>"Wants"</h2>
+      for (label, level) in shown.wants key label {
+        <label>{label} <meter min="0" max="100" value={level}></meter></label>
+      }
+      <p class="known">
+        "Knows {shown.stories.size.with_noun("story", "stories")}"
+        for story in shown.stories { <Swatch story={story}/> }
+      </p>
+      <p>"Friends with {shown.friends}"</p>
+    </section>
+  } else {
+    <p class="about">
+      "Each petal is a guest, in the color of the story they last heard or told. They raise their voices to be heard, and split away when they can't hear. You're the host."
+    </p>
+  }
+}

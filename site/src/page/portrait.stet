@@ -1,0 +1,75 @@
+// What the page says about the one guest whom the viewer is following.
+import shading { Vec2 }
+import ../party/names
+import ../party/party { Party }
+import ../party/room { distance }
+import ../party/wants { friends_of }
+import ../rules/ids { GuestId, StoryId, guest_count }
+import ./report { percent, title_of }
+
+// Each want is a label and a percentage.
+pub data Portrait {
+  name: Text,
+  doing: Text,
+  wants: List<(Text, Int)>,
+  stories: List<StoryId>,
+  friends: Text,
+}
+
+// The guest whose gown is at this place, or near it.
+pub fn guest_at(party: Party, at: Vec2) -> GuestId? {
+  gaps = party.guests.map(guest => distance(guest.at - guest.facing * 0.5, at))
+  nearest = try List.filled_by(guest_count, id => GuestId(id)).min_by(id => gaps[id])
+  if gaps[nearest] < 1.2 { nearest } else { none }
+}
+
+pub fn of(party: Party, id: GuestId) -> Portrait {
+  wants = party.guests[id].wants
+  Portrait {
+    name: name_of(party, id),
+    doing: doing(party, id),
+    wants: [
+      ("Something new", percent(wants.news)),
+      ("A turn to speak", percent(wants.turn)),
+      ("A friend nearby", percent(wants.friend)),
+      ("Some quiet", percent(wants.quiet)),
+    ],
+    stories: party.lore.known_to(id),
+    friends: friends_of(id).map(friend => name_of(party, friend)).join(", "),
+  }
+}
+
+fn name_of(party: Party, id: GuestId) -> Text { names.of_guest(party.guests[id].number) }
+
+fn doing(party: Party, id: GuestId) -> Text {
+  guest = party.guests[id]
+  if party.circles.is_speaking(id) { return speaking(party, id) }
+  if guest.hearing is :news(teller, story) {
+    return "Hearing “{title_of(party, story)}” from {name_of(party, teller)}"
+  }
+
+  if guest.hearing is :drowned { return "Can't hear a word" }
+  if party.snacks.in_hand[id] { return "Enjoying a snack" }
+  if guest.hearing is :familiar { return "Has heard all this before" }
+  if party.circles.circle_of(id) is not none { return "Waiting for someone to speak" }
+  match guest.errand {
+    :stroll(_) => "Looking for company"
+    :join(_) => "On the way to another circle"
+    :fetch(_) => "After the snacks"
+    :go_home(_) => "Going home"
+  }
+}
+
+fn speaking(party: Party, id: GuestId) -> Text {
+  ring = party.rings[party.circles.circle_of(id) else panic("a speaker is in a circle")]
+  story = ring.story else return "Making small talk"
+  verb = if party.toast?.giver == id {
+    "Toasting with"
+  } else if ring.power > 3 {
+    "Shouting"
+  } else {
+    "Telling"
+  }
+
+  "{verb} “{title_of(party, story)}”"
+}
