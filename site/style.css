@@ -113,3 +113,33 @@ h2 small { font: inherit; font-weight: 400; }
 .guest .known { display: flex; align-items: center; gap: 5px; }
 .guest label { display: grid; gap: 0; grid-template-columns: 7.5rem 1fr; align-items: center; font: inherit; }
 .guest meter { width: 100%; height: 6px; }
+
+.controls { display: flex; gap: 2px; }
+.controls button { color: var(--faint); }
+.controls button[aria-pressed="true"] { color: var(--night); background: var(--gold); }
+
+.help { width: min(38rem, 100vw - 2rem); max-width: none; color: var(--ivory); background: #171226; }
+.help h3 { margin: 0; font: italic 1.5rem var(--font-heading); color: var(--gold); }
+.help ul { margin: 12px 0; padding-inline-start: 1.1rem; }
+.help .shortcuts { display: block; columns: 2; column-gap: 24px; margin-bottom: 16px; }
+
+@media (max-height: 560px) and (min-width: 701px) {
+  .hint, .about { display: none; }
+}
+
+@media (max-width: 1050px) {
+  .tools button { padding-inline: 9px; }
+  .hint { font-size: 0.72rem; }
+}
+
+/* On a phone the panel goes under the room and the tools, and scrolls. */
+@media (max-width: 700px) {
+  main { grid-template: "room" minmax(0, 1fr) "tools" auto "panel" 24dvh / minmax(0, 1fr); }
+  footer { flex-wrap: wrap; gap: 4px 8px; padding: 8px 10px 0; }
+  aside { gap: 10px; padding: 4px 12px 12px; }
+  h1 { font-size: 1.2rem; }
+  .tools { width: 100%; }
+  .tools button { flex: 1; padding-inline: 4px; font-size: 0.8rem; }
+  .guest { order: -1; }
+  .toasts { --toasts-inset: 8px 8px auto 8px; }
+}

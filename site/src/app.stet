@@ -1,20 +1,21 @@
-// The page: it passes the viewer's acts to the party, steps it, and draws it on each frame.
+// The page: it passes the viewer's acts to the party, moves it on, and draws it on each frame.
 import browser
 import gpu
 import graphics
 import widgets/toasts
+import widgets/tooltips
 import ./draw/focus { Focus }
-import ./draw/scene { Scene }
+import ./page/controls { Controls }
+import ./page/evening { Evening }
 import ./page/following { GuestCard }
 import ./page/lenses { Lenses }
 import ./page/panel { Gauges, Stories, Tally }
 import ./page/stage { Stage }
 import ./page/tools { Toolbar }
 import ./party/host
-import ./party/party { Party }
 
-// Steps are all the same length, so that the evening goes the same way at any frame rate.
-const step_seconds = 1.0 / 60.0
+// The words on the page are brought up to date this often, in milliseconds.
+const between_reports = 200.0
 
 var has_gpu: Bool? = none
 
@@ -35,42 +36,28 @@ task find_gpu {
 task play {
   run while stage.canvas is some(canvas)
 
-  var party = Party(1), scene = Scene(party), last_report = 0.0
-  var last_frame = await Window.next_frame(), unspent = step_seconds / 4.0
+  var tonight = Evening(evening.seed_in(Window.address()) else Random.below(1_000_000))
+  var last_frame = await Window.next_frame(), last_report = 0.0
   loop {
     now = await Window.next_frame()
-
-    // A hidden tab gets no frames, so the gap is limited.
-    seconds = min((now - last_frame) / 1000.0, 0.25)
-    last_frame = now
-    acts = stage.take_acts()
+    seconds = (now - replace(edit last_frame, now)) / 1000.0
+    for act in stage.take_acts() { host.perform(edit tonight.party, act) }
     if @has_gpu != true { continue }
 
-    for act in acts { host.perform(edit party, act) }
-    unspent += seconds
-    while unspent >= step_seconds {
-      party.step(F32(step_seconds))
-      unspent -= step_seconds
-    }
-
-    if party.time - last_report > 0.2 {
-      last_report = party.time
-      panel.refresh(party)
-      following.refresh(party)
-    }
-
+    focus = Focus { lens: lenses.lens, story: lenses.story, guest: following.guest }
+    tonight.advance(seconds, controls.pace, focus)
     graphics.resize_to_display(canvas)
-    scene.follow(
-      party,
-      Focus { lens: lenses.lens, story: lenses.story, guest: following.guest },
-      F32(seconds),
-    )
-    scene.draw(canvas, party, stage.camera_for(canvas))
+    tonight.scene.draw(canvas, tonight.party, stage.camera_for(canvas))
+    if now - last_report > between_reports {
+      last_report = now
+      panel.refresh(tonight.party)
+      following.refresh(tonight.party)
+    }
   }
 }
 
 view Page() {
-  <main class="dark" on.keydown={stage.steer_by_key(event)}>
+  <main class="dark" on.keydown={controls.press_key(event)}>
     <Stage/>
     <aside>
       <h1>"The Endless Party"</h1>
@@ -80,8 +67,9 @@ view Page() {
       <GuestCard/>
       <Tally/>
     </aside>
-    <footer><Toolbar/></footer>
+    <footer><Toolbar/><Controls/></footer>
     <toasts.ToastList/>
+    <tooltips.Tooltips/>
     if @has_gpu == false { <p class="no-gpu" role="alert">"This page needs WebGPU."</p> }
   </main>
 }

@@ -5,7 +5,6 @@ import test_tabs { css, role, wait }
 import ./draw/food
 import ./page/portrait
 import ./page/report
-import ./party/host
 import ./party/names
 import ./rules/ids { StoryId }
 import ./watching { Watch, gown_of }
@@ -100,8 +99,7 @@ test "a tapped glass pales the floor around it, and puts out the hearts of the r
   before = watch.color_at(floor)
 
   watch.tab.click("Glass")
-  watch.tap(at)
-  host.perform(edit watch.twin, :tap_glass(at))
+  watch.tap(at, doing: :tap_glass(at))
   watch.run(12)
   watch.draw()
   wine = watch.color_at(at + vec2(1.1, -0.9))
@@ -201,6 +199,37 @@ test "the viewer follows a guest, who gets a halo and a card" {
   watch.draw()
   expect watch.tab.count(css(".guest")) == 0
   expect watch.halo_of(id, 0.95).count(at => watch.color_at(at).b > 130) < 9
+}
+
+test "the keys choose tools, pause the party and open the help" {
+  set_time_limit(5m)
+  var watch = Watch()
+  tab = watch.tab
+  tab.press("3")
+  expect tab.attribute(role(:button, "Glass"), "aria-pressed") == "true"
+  tab.press("m")
+  expect tab.attribute(role(:button, "Sound"), "aria-pressed") == "true"
+  watch.tap(vec2(0, 5))
+  watch.run(1)
+
+  tab.press("p")
+  known = tab.texts(css(".stories .number"))
+  wait(8s)
+  expect tab.texts(css(".stories .number")) == known
+  tab.press("p")
+  wait(8s)
+  expect tab.texts(css(".stories .number")) != known
+
+  tab.click("Help")
+  expect tab.is_visible("How to read the room") and tab.is_visible("Tap a glass")
+  tab.click("Back to the party")
+  expect not tab.is_visible("How to read the room")
+
+  tab.resize(390, 780)
+  for part in [css("canvas"), css(".tools"), css(".controls"), css(".segmented")] {
+    box = tab.bounding_box(part)
+    expect box.x >= 0.0 and box.x + box.width <= 390.0 and box.y + box.height <= 780.0
+  }
 }
 
 test "the party waits for a lost GPU, and is drawn again when it comes back" {

@@ -3,11 +3,12 @@
 import shading { Vec2, Vec3, direction, vec2, vec3 }
 import test_tabs { BrowserTab, TestColor, css, open_blank_tab, wait }
 import ./draw/palette
+import ./page/evening { step_seconds }
 import ./party/guest { Guest }
 import ./party/host { Act }
 import ./party/party { Party }
 
-pub data Watch { tab: BrowserTab, twin: Party }
+pub data Watch { tab: BrowserTab, twin: Party, opened: Moment, beats: Int = 0 }
 
 // The GPU is slow in a test, so the page gets a frame for each beat, and draws only when asked.
 pub fn Watch.new() -> Watch {
@@ -15,15 +16,30 @@ pub fn Watch.new() -> Watch {
   tab.add_gpu()
   tab.resize(1200, 694)
   tab.set_frame_rate(4)
-  tab.visit("/")
+  tab.visit("/?evening=1")
   tab.set_gpu_drawing(false)
+  opened = Clock.now()
   wait(10ms)
-  Watch { tab, twin: Party(1) }
+  Watch { tab, twin: Party(1), opened }
 }
 
 pub fn Watch.run(edit self, beats: Int) {
   wait(250ms * beats)
-  for _ in 0..beats * 15 { @twin.step(F32(1.0 / 60.0)) }
+  @catch_up()
+}
+
+// A click may take a frame too, so the twin goes by the clock and not by how long a test waited.
+fn Watch.catch_up(edit self) {
+  while @beats < (Clock.now() - @opened).ms() / 250 {
+    for _ in 0..15 { @twin.step(F32(step_seconds)) }
+    @beats += 1
+  }
+}
+
+// Does to the twin what a step of the test is about to do to the page.
+fn Watch.mirror(edit self, act: Act) {
+  @catch_up()
+  host.perform(edit @twin, act)
 }
 
 // Runs one more beat, and draws it.
@@ -46,17 +62,19 @@ pub fn Watch.point_at(self, place: Vec2) {
 // Drags the pointer on the page, and does the same to the twin.
 pub fn Watch.drag(edit self, from: Vec2, to: Vec2, taking: Act) {
   @point_at(from)
+  @mirror(taking)
   @tab.pointer_down()
+  @mirror(:move_to(to))
   @point_at(to)
-  for act in [taking, :move_to(to)] { host.perform(edit @twin, act) }
   @run(4)
+  @mirror(:let_go)
   @tab.pointer_up()
-  host.perform(edit @twin, :let_go)
 }
 
-pub fn Watch.tap(self, place: Vec2) {
+pub fn Watch.tap(edit self, place: Vec2, doing: Act? = none) {
   @point_at(place)
   @tab.pointer_down()
+  if doing is some(act) { @mirror(act) }
   @tab.pointer_up()
 }
 

@@ -31,7 +31,9 @@ fn of_newcomer(party: Party) -> List<Halo> {
 fn of_followed(party: Party, followed: GuestId?) -> List<Halo> {
   id = followed else return []
   own = around(party, id, white, 0.95)
-  friends_of(id).map(friend => Halo { ..around(party, friend, gold * 0.7, 0.8), tether: own.center }) + [own]
+  friends_of(id)
+      .map(friend => Halo { ..around(party, friend, gold * 0.7, 0.8), tether: own.center })
+    + [own]
 }
 
 fn Halo.quad(self) -> Quad { Quad.stroke(@tether, @center, @radius * 1.5 + 0.1) }

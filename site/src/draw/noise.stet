@@ -38,7 +38,8 @@ pub fn color_at(pixel: Fragment, map: Texture, shot: Shot) -> Rgba {
 }
 
 fn heat(doublings: F32) -> Rgb {
-  srgb(0x04141f).mix(srgb(0x0e2450), smoothstep(1, 3, doublings))
+  srgb(0x04141f)
+    .mix(srgb(0x0e2450), smoothstep(1, 3, doublings))
     .mix(srgb(0x421856), smoothstep(3, 5, doublings))
     .mix(srgb(0x8a1c34), smoothstep(5, 6.7, doublings))
     .mix(srgb(0xe0702c), smoothstep(6.7, 8.5, doublings))

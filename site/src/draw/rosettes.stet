@@ -2,7 +2,9 @@
 import gpu
 import graphics { RenderPass }
 import math { tau }
-import shading { Quad, Rgb, Rgba, Vec2, direction, saturate, sin, smoothstep, transparent, vec2, white }
+import shading {
+  Quad, Rgb, Rgba, Vec2, direction, saturate, sin, smoothstep, transparent, vec2, white,
+}
 import ../party/carpet { Rosette, full_radius, tier_count }
 import ../party/party { Party }
 import ../party/room
@@ -33,8 +35,7 @@ fn Embroidery.color_at(self, at: Vec2, shot: Shot) -> Rgba {
 
   // The lens lights the wool in white, so that its colors can be matched with the stories.
   light = lamplight(at).mix(white, shot.carpet_lens)
-  (color.rgb() * light * stitches).with_alpha(color.a)
-    * shot.cover(1 - room.inset(at))
+  (color.rgb() * light * stitches).with_alpha(color.a) * shot.cover(1 - room.inset(at))
 }
 
 // One ring of pointed leaves, each with a bead. The color is premultiplied.
@@ -49,7 +50,8 @@ fn Embroidery.tier_at(self, offset: Vec2, tier: F32, wool: Rgb, shot: Shot) -> R
   body = shot.cover(edge)
   bead = shot.cover((leaf - vec2(radius - 0.3, 0)).length() - 0.065)
   thread = saturate(shot.line(edge + 0.02, 0.04) + bead)
-  dyed = wool * (0.012 + smoothstep(-0.6, 0, edge) * 0.06) + floor.wool * (0.8 - shot.carpet_lens * 0.8)
+  dyed =
+    wool * (0.012 + smoothstep(-0.6, 0, edge) * 0.06) + floor.wool * (0.8 - shot.carpet_lens * 0.8)
   color = dyed.mix(gold.mix(wool, 0.6) * 0.3, thread) * (1 + shot.carpet_lens * 1.8)
   color.opaque() * (body * smoothstep(0, 0.5, grown) * 0.9)
 }

@@ -3,6 +3,7 @@ import widgets/toasts
 import ../draw/palette
 import ../party/party { Party }
 import ../rules/ids { StoryId, guest_count }
+import ./chimes
 import ./lenses
 import ./report { Report, StoryLine, din_word }
 
@@ -16,7 +17,8 @@ var last_arrival: Text? = none
 var last_toast: Text? = none
 
 pub fn refresh(party: Party) {
-  @latest = report.of(party)
+  before = replace(edit @latest, report.of(party))
+  chimes.mark_learning(before, @latest)
   if party.time - @last_graphed >= 2.0 {
     @last_graphed = party.time
     @history.push(Report { cheer: @latest.cheer, din: @latest.din })

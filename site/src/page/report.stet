@@ -33,6 +33,14 @@ pub fn of(party: Party) -> Report {
   }
 }
 
+// For each story that's in both reports, how many more guests know it now.
+pub fn Report.learners_since(self, before: Report) -> List<(StoryId, Int)> {
+  @stories.filter_map(line => {
+    earlier = try before.stories.first_where(other => other.number == line.number)
+    (line.story, line.known_by - earlier.known_by)
+  })
+}
+
 pub fn percent(share: F32) -> Int { (share * 100).round().to_int_clamped(0, 100) }
 
 // The freshest story comes first.

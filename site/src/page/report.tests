@@ -18,6 +18,7 @@ test "the report's figures are those of the party" {
   expect (report.served, report.held, report.eaten) == (36, 35, 1)
   expect report.stories.map(line => line.known_by) == [0, 3, 0, 0, 0, 0, 0, 0]
   expect report.stories[1].title == "The heiress and the duel"
+  expect report.learners_since(of(empty_floor()))[..2] == [(7, 0), (6, 3)]
 }
 
 test "a toast is reported only once it's over" {

@@ -3,6 +3,7 @@ import browser
 import shading { Camera2d }
 import extra/gestures
 import ../party/host { Act }
+import ./chimes
 import ./following
 import ./tools
 import ./viewpoint { Viewpoint }
@@ -62,7 +63,10 @@ fn lift(event: PointerEvent) {
 
   at = @viewpoint.place_under(event.x, event.y)
   match tools.chosen {
-    :glass => @acts.push(:tap_glass(at))
+    :glass => {
+      @acts.push(:tap_glass(at))
+      chimes.ring_glass()
+    }
     :look => following.pick_at(at)
     :tray | :screen => {}
   }

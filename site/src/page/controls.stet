@@ -1,0 +1,89 @@
+// The pace of the evening, the sound, the help and the keyboard.
+import icons { Icon }
+import widgets/dialog
+import widgets/shortcuts { Command }
+import ../draw/focus { Lens }
+import ./chimes
+import ./lenses
+import ./stage
+import ./tools { Tool }
+
+var is_paused = false
+var is_hurried = false
+var shows_help = false
+var listener = shortcuts.Listener()
+
+// How many seconds pass in the ballroom for each of the viewer's.
+pub live pace = if @is_paused { 0.0 } else if @is_hurried { 4.0 } else { 1.0 }
+
+type Order = hold(Tool) | show(Lens) | pause | hurry | sound | help
+
+const commands: List<Command<Order>> = [
+  Command { id: :hold(:tray), label: "Carry snacks", keys: "1" },
+  Command { id: :hold(:screen), label: "Move screens", keys: "2" },
+  Command { id: :hold(:glass), label: "Tap a glass", keys: "3" },
+  Command { id: :hold(:look), label: "Look around", keys: "4" },
+  Command { id: :show(:noise), label: "Show the noise", keys: "n" },
+  Command { id: :show(:carpet), label: "Show the carpet", keys: "c" },
+  Command { id: :pause, label: "Pause", keys: "p" },
+  Command { id: :hurry, label: "Hurry the evening", keys: "f" },
+  Command { id: :sound, label: "Sound", keys: "m" },
+  Command { id: :help, label: "Help", keys: "?" },
+]
+
+fn obey(order: Order) {
+  match order {
+    :hold(tool) => tools.choose(tool)
+    :show(lens) => lenses.choose(if lenses.lens == lens { :party } else { lens })
+    :pause => @is_paused = not @is_paused
+    :hurry => @is_hurried = not @is_hurried
+    :sound => chimes.toggle()
+    :help => @shows_help = true
+  }
+}
+
+pub fn press_key(event: KeyEvent) {
+  if @listener.press(event, commands) is some(order) {
+    obey(order)
+  } else {
+    stage.steer_by_key(event)
+  }
+}
+
+pub view Controls() {
+  <div class="controls">
+    <Switch label="Pause" is_on={@is_paused} on.click={obey(:pause)}>
+      <Icon name={icons.pause}/>
+    </Switch>
+    <Switch label="Hurry the evening" is_on={@is_hurried} on.click={obey(:hurry)}>
+      <Icon name={icons.fast_forward}/>
+    </Switch>
+    <Switch label="Sound" is_on={chimes.is_on} on.click={obey(:sound)}>
+      <Icon name={icons.music}/>
+    </Switch>
+    <button class="ghost icon" aria-label="Help" data-tip="Help" on.click={obey(:help)}>"?"</button>
+  </div>
+  if @shows_help { <Help/> }
+}
+
+view Switch(label: Str, is_on: Bool, children: view(), ...button) {
+  <button class="ghost icon" aria-label={label} data-tip={label} aria-pressed={is_on} ...>
+    children()
+  </button>
+}
+
+view Help() {
+  <dialog.Dialog class="help" aria-label="How to read the room" on.close={@shows_help = false}>
+    <h3>"How to read the room"</h3>
+    <ul>
+      <li>"The open, bright petal of a ring is its speaker. Jagged ripples mean shouting."</li>
+      <li>"A story's color soaks down a petal for as long as it's heard above the noise."</li>
+      <li>"A thin, furled petal can't hear. A ring with several of those will bud in two."</li>
+      <li>"A halo marks a newcomer. Once they're in a circle, tap a glass beside them."</li>
+      <li>"Snacks draw a crowd, cheer it up and keep it quiet, until they run out."</li>
+      <li>"Rosettes grow in the carpet under good company, and fade without it."</li>
+    </ul>
+    <shortcuts.Sheet commands={commands}/>
+    <button class="primary" on.click={@shows_help = false}>"Back to the party"</button>
+  </dialog.Dialog>
+}

@@ -1,0 +1,36 @@
+// The party and its picture, kept in step with the viewer's clock.
+import ../draw/focus { Focus }
+import ../draw/scene { Scene }
+import ../party/party { Party }
+
+// Steps are all the same length, so that the evening goes the same way at any frame rate.
+pub const step_seconds = 1.0 / 60.0
+
+// A hidden tab gets no frames, and a slow machine gets few. Neither has to catch up by more than
+// this many seconds in one frame.
+const longest_leap = 0.27
+
+// Starting a little way into a step keeps a 60 Hz screen from getting none and then two.
+pub data Evening { party: Party, scene: Scene, unspent: F64 = step_seconds / 4.0 }
+
+pub fn Evening.new(seed: Int) -> Evening {
+  party = Party(seed)
+  Evening { scene: Scene(party), party }
+}
+
+// The picture eases in the viewer's time, so that a lens still fades in while the party is paused.
+pub fn Evening.advance(edit self, seconds: F64, pace: F64, focus: Focus) {
+  @unspent = min(@unspent + seconds * pace, longest_leap)
+  while @unspent >= step_seconds {
+    @party.step(F32(step_seconds))
+    @unspent -= step_seconds
+  }
+
+  @scene.follow(@party, focus, F32(seconds * max(pace, 1.0)))
+}
+
+// An address such as /?evening=7 asks for a particular evening.
+pub fn seed_in(address: Str) -> Int? {
+  (_, query) = address.cut_text("evening=")
+  (try query).cut('&').0.to_int()
+}
