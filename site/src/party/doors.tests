@@ -1,5 +1,6 @@
 import ./fixtures { add_circle, empty_floor, run_for }
 import ./names
+import ./trays { Tray }
 
 // Guest 3 stands near the top door. Every story has a wearer in the far corner.
 fn about_to_leave() -> Party {
@@ -28,6 +29,14 @@ test "a weary guest goes home, and a newcomer brings a story that only they know
 
   run_for(edit party, 30)
   expect party.lore.count_who_know(0) > 1
+}
+
+test "a guest who finds a tray in the doorway doesn't wait there forever" {
+  var party = about_to_leave()
+  party.trays[0] = Tray { at: vec2(0, -18.75), goal: vec2(0, -18.75) }
+  send_home(edit party, places[0])
+  run_for(edit party, 35)
+  expect party.guests.all(guest => guest.errand is not :go_home(_))
 }
 
 test "nobody leaves with a snack" {

@@ -14,6 +14,9 @@ import ./wants { friends_of }
 // It would be rude to walk off any sooner than this many seconds after arriving.
 const polite_stay: F32 = 8
 
+// A guest who hasn't reached the door in this many seconds finds it blocked, and stays after all.
+const longest_goodbye: F32 = 30
+
 pub fn mingle(edit party: Party) {
   for id in 0..guest_count {
     if is_hushed(party, party.guests[id].at) { continue }
@@ -52,7 +55,7 @@ fn wander(edit party: Party, id: GuestId) {
     :stroll(to) => distance(guest.at, to) < 1 or guest.settled > 6
     :join(circle) => guest.settled > 15 or not has_room(party, circle)
     :fetch(_) => true
-    :go_home(_) => return
+    :go_home(_) => if guest.settled < longest_goodbye { return } else { true }
   }
 
   if tempting(party, id) is some(tray) {
