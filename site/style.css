@@ -93,7 +93,7 @@ h2 small { font: inherit; font-weight: 400; }
 .stories .number { color: var(--faint); }
 
 .swatch { flex: none; width: 12px; height: 12px; border-radius: 1px 9px 9px; }
-.swatch.reach { position: absolute; left: 0; bottom: 0; height: 2px; opacity: 0.7; transition: width 0.3s; }
+.swatch.reach { position: absolute; left: 0; bottom: 0; height: 2px; opacity: 0.7; }
 
 .tally { display: grid; margin: auto 0 0; font-size: 0.78rem; color: var(--faint); }
 

@@ -15,7 +15,10 @@ pub data Voice { teller: GuestId, story: StoryId?, at: Vec2, power: F32 }
 // it fades more slowly than it would outdoors.
 pub fn carry(from: Vec2, to: Vec2) -> F32 {
   square = (to - from).length_squared()
-  1 / ((1 + square).pow(0.75) * (1 + square / (soak_distance * soak_distance)))
+
+  // This is the power 3/4, by square roots because they're much quicker than `pow`.
+  spread = ((1 + square) * (1 + square).sqrt()).sqrt()
+  1 / (spread * (1 + square / (soak_distance * soak_distance)))
 }
 
 // How loud the voice is at this ear, where an ordinary voice from right beside it is 1.

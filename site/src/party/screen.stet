@@ -1,5 +1,5 @@
 // A folding screen, which muffles the sounds that cross it and stands in the guests' way.
-import shading { Vec2, clamp, direction, saturate, sign, vec2 }
+import shading { Vec2, clamp, direction, mix, saturate, sign, vec2 }
 import ./room { keep_inside, limit }
 
 pub const screen_count = 7
@@ -29,15 +29,24 @@ pub fn standing(x: F32, y: F32, angle: F32) -> Screen {
 
 // Whether the straight line between two places passes through it.
 pub fn Screen.blocks(self, from: Vec2, to: Vec2) -> Bool {
-  (start, end) = (@along.cross(from - @center), @along.cross(to - @center))
+  start = @distance_across(from)
+  end = @distance_across(to)
   if start * end >= 0 { return false }
-  crossing = from.mix(to, start / (start - end))
-  (crossing - @center).dot(@along).abs() < half_length
+  mix(@distance_along(from), @distance_along(to), start / (start - end)).abs() < half_length
+}
+
+// These run for every voice, ear and screen in each beat, so they avoid making vectors.
+inline fn Screen.distance_along(self, at: Vec2) -> F32 {
+  (at.x - @center.x) * @along.x + (at.y - @center.y) * @along.y
+}
+
+inline fn Screen.distance_across(self, at: Vec2) -> F32 {
+  (at.y - @center.y) * @along.x - (at.x - @center.x) * @along.y
 }
 
 // Where along the screen a place is nearest to, in meters from its middle.
 pub fn Screen.grip_near(self, at: Vec2) -> F32 {
-  clamp((at - @center).dot(@along), -half_length, half_length)
+  clamp(@distance_along(at), -half_length, half_length)
 }
 
 pub fn Screen.point(self, grip: F32) -> Vec2 { @center + @along * grip }
