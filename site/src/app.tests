@@ -1,10 +1,12 @@
 // These tests open the page in a tab that has a GPU, and look at what it draws. A tab takes a while
 // to compile the shaders, so each test looks at several things.
-import shading { vec2 }
+import shading { direction, vec2 }
 import test_tabs { css, role, wait }
 import ./draw/food
+import ./draw/sparks
 import ./page/portrait
 import ./page/report
+import ./party/doors
 import ./party/names
 import ./rules/ids { StoryId }
 import ./watching { Watch, gown_of }
@@ -22,6 +24,8 @@ test "the picture shows the guests, their talk, the screens and the food" {
   expect_hearts(watch, silent)
   expect_food(watch)
   expect_panel(watch)
+  expect watch.brightness_at(vec2(-29.9, -20.9)) < 45
+  for door in doors.places { expect watch.color_at(door * 1.005).r > 170 }
   for screen in watch.twin.screens { expect watch.has_paper_at(screen.point(0.22)) }
 }
 
@@ -111,9 +115,34 @@ test "a tapped glass pales the floor around it, and puts out the hearts of the r
   expect hushed.size > 5 and hushed.all(id => circles.all[id].speaker is none)
   expect hushed.count(id => watch.brightness_at(rings[id].center) < 260) > hushed.size / 2
 
-  watch.run(21)
+  expect_sparks(watch)
+  expect_ripples(edit watch)
+
+  watch.run(19)
   learners = watch.twin.toast?.learners else 0
   expect learners > 20 and watch.tab.has_text(css(".toasts"), "{learners} guests learned “The ")
+}
+
+// Where a spark crosses bare floor in mid-flight, the floor is lit in the toast's color.
+fn expect_sparks(watch: Watch) {
+  flying = sparks.of(watch.twin, none, F32(watch.twin.time)).filter(
+    spark => watch.is_uncovered(spark.head) and spark.color.r + spark.color.g + spark.color.b > 0.9
+  )
+  expect flying.size > 3
+  for spark in flying { expect watch.brightness_at(spark.head) > 350 }
+}
+
+// Ripples move, so the floor around the one who gives a toast flickers from moment to moment.
+fn expect_ripples(edit watch: Watch) {
+  giver = watch.twin.guests[watch.twin.toast?.giver else panic("someone gives a toast")].at
+  around = List
+    .filled_by(120, step => giver + direction(F32(step) * 2.4) * (2.5 + F32(step) / 40))
+    .filter(place => watch.is_uncovered(place))
+  before = around.map(place => watch.brightness_at(place))
+  watch.run(1)
+  watch.draw()
+  changes = List.filled_by(around.size, k => (watch.brightness_at(around[k]) - before[k]).abs())
+  expect around.size > 10 and changes.count(change => change > 10) > around.size / 3
 }
 
 test "later on, the carpet has rosettes where circles stood, and a newcomer has a halo" {
@@ -230,6 +259,21 @@ test "the keys choose tools, pause the party and open the help" {
     box = tab.bounding_box(part)
     expect box.x >= 0.0 and box.x + box.width <= 390.0 and box.y + box.height <= 780.0
   }
+}
+
+test "the wheel zooms in, and a tray still lands under the pointer" {
+  set_time_limit(5m)
+  var watch = Watch()
+  watch.tab.scroll_by(css("canvas"), 0.0, -900.0)
+  watch.tab.scroll_by(css("canvas"), 0.0, -900.0)
+  watch.tap(vec2(20, -12))
+  watch.run(3)
+  watch.draw()
+
+  // These places are measured as if the whole room still showed. One snack's topping is now wide
+  // enough to fill the middle of the tray, and the canvas's corner is no longer outside the walls.
+  expect [vec2(20.2, -12), vec2(20, -12.2)].any(place => watch.has_pastry_near(place))
+  expect watch.brightness_at(vec2(-29.9, -20.9)) > 55
 }
 
 test "the party waits for a lost GPU, and is drawn again when it comes back" {

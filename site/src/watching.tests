@@ -144,6 +144,11 @@ pub fn Watch.plain_guests(self) -> List<Guest> {
   })
 }
 
+// Whether no guest covers this very spot.
+pub fn Watch.is_uncovered(self, place: Vec2) -> Bool {
+  @twin.guests.all(guest => (gown_of(guest) - place).length() > 1)
+}
+
 // Whether nothing stands on or near this part of the carpet.
 pub fn Watch.is_bare(self, place: Vec2) -> Bool {
   @twin.guests.all(guest => (guest.at - place).length() > 1.8)

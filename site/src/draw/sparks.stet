@@ -8,9 +8,9 @@ import ../rules/ids { StoryId }
 import ./light { Shot }
 import ./palette
 
-data Spark { head: Vec2, tail: Vec2, color: Rgb }
+pub data Spark { head: Vec2, tail: Vec2, color: Rgb }
 
-fn of(party: Party, only: StoryId?, time: F32) -> List<Spark> {
+pub fn of(party: Party, only: StoryId?, time: F32) -> List<Spark> {
   var sparks = List<Spark>()
   for id, guest in party.guests {
     :news(teller, story) = guest.hearing else continue
