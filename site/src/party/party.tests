@@ -49,7 +49,11 @@ fn step_and_check(edit party: Party) {
     guest = party.guests[id]
     expect guest.at.is_finite() and guest.facing.is_finite() and room.inset(guest.at) > 0
     expect guest.wearing is none or (guest.wearing is some(story) and party.lore.knows(id, story))
-    if guest.number == before.guests[id].number { expect_honest_learning(before, party, id) }
+    if guest.number == before.guests[id].number {
+      expect_honest_learning(before, party, id)
+    } else {
+      expect doors.places.any(door => room.distance(door, guest.at) < 2)
+    }
   }
 
   // No circle has two voices, and no voice is outside a circle.
@@ -61,7 +65,11 @@ fn step_and_check(edit party: Party) {
 // Guests listen before they move, so this goes by where the listener and the screens were.
 fn expect_honest_learning(before: Party, after: Party, id: GuestId) {
   for story in 0..story_count {
-    if after.lore.parts_heard(id, story) <= before.lore.parts_heard(id, story) { continue }
+    gained = after.lore.parts_heard(id, story) - before.lore.parts_heard(id, story)
+    is_retired = after.doors.tales[story] != before.doors.tales[story]
+    expect gained == 0 or gained == 1 or (gained < 0 and is_retired)
+    if gained != 1 { continue }
+
     levels = after.voices.map(voice => plain_level(voice, before.guests[id].at, before.screens))
     loudest = levels.max() else panic("a story was heard in a silent room")
     expect after.voices[levels.find(loudest) else 0].story == story
