@@ -5,11 +5,17 @@ import ../party/room
 
 // The view may reach this many meters past the walls.
 const margin = 1.0
+const legible_pixels_per_meter = 14.0
 const most_pixels_per_meter = 130.0
 
 // The canvas is `width` by `height` CSS pixels. The placement says where the middle of the room is
 // on it, and how many pixels make a meter.
-pub type Viewpoint { width: F64 = 0.0, height: F64 = 0.0, placement: Placement = Placement {} }
+pub type Viewpoint {
+  width: F64 = 0.0,
+  height: F64 = 0.0,
+  placement: Placement = Placement {},
+  is_chosen: Bool = false,
+}
 
 pub fn Viewpoint.new() -> Viewpoint { Viewpoint {} }
 
@@ -21,14 +27,22 @@ fn Viewpoint.scale_that_fits(self) -> F64 {
   min(@width / half_width(), @height / half_height()) / 2.0
 }
 
-// A new size starts with the whole room in view, unless the guests would be too small to make out.
+// The whole room is kept in view, unless the guests would be too small to make out, or the viewer
+// has chosen a view of their own.
 pub fn Viewpoint.resize(edit self, width: F64, height: F64) {
-  if (max(width, 1.0), max(height, 1.0)) == (@width, @height) { return }
+  (wider, taller) = (max(width, 1.0) - @width, max(height, 1.0) - @height)
+  if wider == 0.0 and taller == 0.0 { return }
   (@width, @height) = (max(width, 1.0), max(height, 1.0))
-  @placement = Placement { x: @width / 2.0, y: @height / 2.0, scale: max(@scale_that_fits(), 14.0) }
+  if @is_chosen {
+    @follow(Motion { x: 0.0, y: 0.0, dx: wider / 2.0, dy: taller / 2.0 })
+  } else {
+    scale = max(@scale_that_fits(), legible_pixels_per_meter)
+    @placement = Placement { x: @width / 2.0, y: @height / 2.0, scale }
+  }
 }
 
 pub fn Viewpoint.follow(edit self, motion: Motion) {
+  @is_chosen = true
   least = @scale_that_fits()
   @placement.follow(motion, min_scale: least, max_scale: max(least, most_pixels_per_meter))
   @placement.x = keep_in_view(@placement.x, @width, half_width() * @placement.scale)

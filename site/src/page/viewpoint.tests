@@ -21,3 +21,12 @@ test "the room can't be dragged out of sight" {
   viewpoint.follow(Motion { x: 0.0, y: 0.0, dx: 9000.0, dy: 9000.0 })
   expect viewpoint.camera().top_left == vec2(-30, -21)
 }
+
+test "a view that the viewer chose survives a change of size" {
+  var viewpoint = wide_window()
+  viewpoint.follow(Motion { x: 900.0, y: 220.0, scale: 4.0 })
+  middle = viewpoint.place_under(700.0, 420.0)
+  viewpoint.resize(1400.0, 800.0)
+  expect viewpoint.place_under(700.0, 400.0) == middle
+  expect viewpoint.camera().size == vec2(17.5, 10)
+}
