@@ -57,8 +57,7 @@ fn send_home(edit party: Party, door: Vec2) {
   }) else return
 
   party.circles.leave(weariest)
-  party.guests[weariest].errand = :go_home(door)
-  party.guests[weariest].settled = 0
+  party.guests[weariest].set_off(:go_home(door))
 }
 
 fn is_young(party: Party, story: StoryId) -> Bool { party.doors.age_of(story, party.time) < youth }

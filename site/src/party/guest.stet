@@ -29,6 +29,8 @@ pub data Guest {
   snack_time: F64 = 0.0,
 }
 
+pub fn Guest.set_off(edit self, errand: Errand) { (@errand, @settled) = (errand, 0) }
+
 pub fn Guest.since_snack(self, now: F64) -> F32 { F32(now - @snack_time) }
 
 // Where a guest is going while they're in no circle.

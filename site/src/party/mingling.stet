@@ -42,11 +42,10 @@ fn is_cut_off(party: Party, at: Vec2, circle: CircleId) -> Bool {
 }
 
 // A guest takes a few steps away before they look around, so that they seldom turn straight back.
-pub fn walk_off(edit party: Party, id: GuestId) {
+fn walk_off(edit party: Party, id: GuestId) {
   party.circles.leave(id)
   edit guest = party.guests[id]
-  guest.errand = :stroll(keep_inside(guest.at + guest.seat * 3, 2))
-  guest.settled = 0
+  guest.set_off(:stroll(keep_inside(guest.at + guest.seat * 3, 2)))
 }
 
 fn wander(edit party: Party, id: GuestId) {
@@ -59,11 +58,10 @@ fn wander(edit party: Party, id: GuestId) {
   }
 
   if tempting(party, id) is some(tray) {
-    party.guests[id].errand = :fetch(tray)
-    party.guests[id].settled = 0
+    party.guests[id].set_off(:fetch(tray))
   } else if is_done {
-    party.guests[id].errand = choose_errand(edit party, id)
-    party.guests[id].settled = 0
+    errand = choose_errand(edit party, id)
+    party.guests[id].set_off(errand)
   } else if guest.errand is :join(circle) and has_reached(party, guest.at, circle) {
     take_part(edit party, id, circle)
   } else if companion_for(party, id) is some(other) {
@@ -136,7 +134,7 @@ fn choose_errand(edit party: Party, id: GuestId) -> Errand {
 }
 
 // A guest judges a circle by what can be seen of it: its colors, its faces, its size and its din.
-pub fn appeal_of(party: Party, id: GuestId, circle: CircleId) -> F32 {
+fn appeal_of(party: Party, id: GuestId, circle: CircleId) -> F32 {
   (guest, ring, members) =
     (party.guests[id], party.rings[circle], party.circles.all[circle].members)
   has_news = members.any(member => {
