@@ -1,6 +1,6 @@
 // These tests open the page in a tab that has a GPU, and look at what it draws. A tab takes a while
 // to compile the shaders, so each test looks at several things.
-import shading { direction, vec2 }
+import shading { Vec2, direction, vec2 }
 import test_tabs { css, role, wait }
 import ./draw/food
 import ./draw/sparks
@@ -251,6 +251,7 @@ test "the keys choose tools, pause the party and open the help" {
 
   tab.click("Help")
   expect tab.is_visible("How to read the room") and tab.is_visible("Tap a glass")
+  expect tab.has_text(css(".help"), "The arrow keys move the view, + and - zoom")
   tab.click("Back to the party")
   expect not tab.is_visible("How to read the room")
 
@@ -259,6 +260,38 @@ test "the keys choose tools, pause the party and open the help" {
     box = tab.bounding_box(part)
     expect box.x >= 0.0 and box.x + box.width <= 390.0 and box.y + box.height <= 780.0
   }
+}
+
+test "the keys zoom and pan, whether or not a button has the focus" {
+  set_time_limit(5m)
+  var watch = Watch()
+  tab = watch.tab
+  tab.press("+")
+  expect_view(edit watch, vec2(0, 0), zoom: 2.0)
+
+  tab.click("Look")
+  expect tab.is_focused("Look")
+  tab.press("-")
+  expect_view(edit watch, vec2(0, 0), zoom: 1.0)
+
+  // An arrow moves by a tenth of the view, which is now 30 meters by 21.
+  for key in ["+", "left", "left", "up"] { tab.press(key) }
+  expect_view(edit watch, vec2(-6, -2.1), zoom: 2.0)
+
+  tab.click("Show who knows The duchess and the lost will")
+  for key in ["right", "down", "down"] { tab.press(key) }
+  expect_view(edit watch, vec2(-3, 2.1), zoom: 2.0)
+
+  tab.press("0")
+  expect_view(edit watch, vec2(0, 0), zoom: 1.0)
+}
+
+// Two landmarks are where such a view would put them: the middle screen and the full tray.
+fn expect_view(edit watch: Watch, middle: Vec2, zoom: F64 = 1.0) {
+  (watch.middle, watch.zoom) = (middle, zoom)
+  watch.draw()
+  expect watch.has_paper_at(watch.twin.screens[6].point(0.22))
+  expect watch.has_pastry_near(watch.twin.trays[0].at)
 }
 
 test "the wheel zooms in, and a tray still lands under the pointer" {

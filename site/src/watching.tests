@@ -8,7 +8,16 @@ import ./party/guest { Guest }
 import ./party/host { Act }
 import ./party/party { Party }
 
-pub data Watch { tab: BrowserTab, twin: Party, opened: Moment, beats: Int = 0 }
+// A test that moves the view says where it should now be: which place is in the `middle` of the
+// canvas, and how many times it's enlarged.
+pub data Watch {
+  tab: BrowserTab,
+  twin: Party,
+  opened: Moment,
+  beats: Int = 0,
+  middle: Vec2 = Vec2.zero(),
+  zoom: F64 = 1.0,
+}
 
 // The GPU is slow in a test, so the page gets a frame for each beat, and draws only when asked.
 pub fn Watch.new() -> Watch {
@@ -50,12 +59,13 @@ pub fn Watch.draw(edit self) {
 }
 
 // The room and its margin are 60 meters by 42, which just fill a canvas of 900 by 630.
-fn on_canvas(place: Vec2) -> (F64, F64) {
-  (450.0 + F64(place.x) * 15.0, 315.0 + F64(place.y) * 15.0)
+fn Watch.on_canvas(self, place: Vec2) -> (F64, F64) {
+  offset = place - @middle
+  (450.0 + F64(offset.x) * 15.0 * @zoom, 315.0 + F64(offset.y) * 15.0 * @zoom)
 }
 
 pub fn Watch.point_at(self, place: Vec2) {
-  (x, y) = on_canvas(place)
+  (x, y) = @on_canvas(place)
   @tab.point_at(css("canvas"), x, y)
 }
 
@@ -79,7 +89,7 @@ pub fn Watch.tap(edit self, place: Vec2, doing: Act? = none) {
 }
 
 pub fn Watch.color_at(self, place: Vec2) -> TestColor {
-  (x, y) = on_canvas(place)
+  (x, y) = @on_canvas(place)
   @tab.color_at(css("canvas"), x, y)
 }
 

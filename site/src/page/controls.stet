@@ -84,6 +84,7 @@ view Help() {
       <li>"Rosettes grow in the carpet under good company, and fade without it."</li>
     </ul>
     <shortcuts.Sheet commands={commands}/>
+    <p>"The arrow keys move the view, + and - zoom, and 0 shows the whole room."</p>
     <button class="primary" on.click={@shows_help = false}>"Back to the party"</button>
   </dialog.Dialog>
 }

@@ -77,11 +77,15 @@ fn cancel(event: PointerEvent) {
   @pointers.cancel(event)
 }
 
-// The arrow keys pan, and + and - zoom.
+// The arrow keys pan, + and - zoom, and 0 shows the whole room.
 pub fn steer_by_key(event: KeyEvent) {
   element = @canvas else return
-  motion = gestures.key(event, F64(element.client_width), F64(element.client_height)) else return
-  @viewpoint.follow(motion)
+  (width, height) = (F64(element.client_width), F64(element.client_height))
+
+  // `gestures.key` leaves a key to whichever control has the focus. A button keeps the focus once
+  // it's clicked, and has no use for these keys, so only a text field is left with them.
+  key = KeyEvent { ..event, target_is_self: not event.in_text_field }
+  @viewpoint.follow(gestures.key(key, width, height) else return)
 }
 
 pub view Stage() {
