@@ -39,11 +39,16 @@ pub fn Circles.is_speaking(self, guest: GuestId) -> Bool {
 
 pub fn Circles.vacant(self) -> CircleId? {
   claim if result is some(id) { @size_of(id) == 0 }
+  claim if result is none {
+    every id in 0..circle_count { @size_of(id) > 0 }
+  }
 
   CircleId.of(try @all.find_where(circle => circle.members.is_empty()))
 }
 
 pub fn Circles.occupied(self) -> List<CircleId> {
+  claim every id in 0..circle_count { result.has(id) == (@size_of(id) > 0) }
+
   var ids = List<CircleId>()
   for id in 0..circle_count {
     if @size_of(id) > 0 { ids.push(id) }
@@ -73,6 +78,10 @@ pub fn Circles.leave(edit self, guest: GuestId) {
     other == guest or @is_speaking(other) == old @is_speaking(other)
   }
 
+  claim every id in 0..circle_count {
+    old @circle_of(guest) == id or identical(@all[id], old @all[id])
+  }
+
   id = @places[guest] else return
   @all[id].members.retain(member => member != guest)
   if @all[id].speaker == guest { @all[id].speaker = none }
@@ -82,9 +91,19 @@ pub fn Circles.leave(edit self, guest: GuestId) {
 // The guest leaves any circle that they were in. If the new one is full, nothing changes.
 pub fn Circles.join(edit self, guest: GuestId, id: CircleId) -> Bool {
   claim result == (old @size_of(id) < most_members)
-  claim if result { @circle_of(guest) == id } else { identical(self, old self) }
+  claim if result { @circle_of(guest) == id and not @is_speaking(guest) }
+  claim if not result { identical(self, old self) }
   claim every other in 0..guest_count {
     other == guest or @circle_of(other) == old @circle_of(other)
+  }
+
+  // Every circle keeps its speaker, even this one, unless that was the guest.
+  claim every circle in 0..circle_count {
+    old @all[circle].speaker == guest or @all[circle].speaker == old @all[circle].speaker
+  }
+
+  claim every other in 0..circle_count {
+    other == id or old @circle_of(guest) == other or identical(@all[other], old @all[other])
   }
 
   if @size_of(id) == most_members { return false }
@@ -98,6 +117,10 @@ pub fn Circles.join(edit self, guest: GuestId, id: CircleId) -> Bool {
 pub fn Circles.give_floor(edit self, guest: GuestId) {
   claim @is_speaking(guest) == (@circle_of(guest) is not none)
   claim @places == old @places
+  claim every id in 0..circle_count { @all[id].members == old @all[id].members }
+  claim every id in 0..circle_count {
+    @circle_of(guest) == id or @all[id].speaker == old @all[id].speaker
+  }
 
   id = @places[guest] else return
   @all[id].speaker = guest
@@ -105,7 +128,8 @@ pub fn Circles.give_floor(edit self, guest: GuestId) {
 
 pub fn Circles.fall_silent(edit self, id: CircleId) {
   claim @all[id].speaker is none
-  claim @places == old @places
+  claim @places == old @places and @all[id].members == old @all[id].members
+  claim every other in 0..circle_count { other == id or identical(@all[other], old @all[other]) }
 
   @all[id].speaker = none
 }

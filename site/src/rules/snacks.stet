@@ -16,7 +16,7 @@ pub type Snacks {
   claim @eaten >= 0
 
 pub fn Snacks.new() -> Snacks {
-  claim result.served == 0
+  claim result.served == 0 and result.eaten == 0
 
   Snacks { on_tray: List.filled(tray_count, 0), in_hand: List.filled(guest_count, false) }
 }
@@ -32,6 +32,7 @@ pub fn Snacks.refill(edit self, tray: TrayId) {
   claim @on_tray[tray] == snacks_per_tray
   claim @served == old @served + snacks_per_tray - old @on_tray[tray]
   claim @eaten == old @eaten and @in_hand == old @in_hand
+  claim every other in 0..tray_count { other == tray or @on_tray[other] == old @on_tray[other] }
 
   @served += snacks_per_tray - @on_tray[tray]
   @on_tray[tray] = snacks_per_tray
@@ -43,6 +44,8 @@ pub fn Snacks.offer(edit self, tray: TrayId, guest: GuestId) -> Bool {
   claim if result { @in_hand[guest] and @on_tray[tray] == old @on_tray[tray] - 1 }
   claim if not result { identical(self, old self) }
   claim @served == old @served and @eaten == old @eaten
+  claim every other in 0..tray_count { other == tray or @on_tray[other] == old @on_tray[other] }
+  claim every other in 0..guest_count { other == guest or @in_hand[other] == old @in_hand[other] }
 
   if @on_tray[tray] == 0 or @in_hand[guest] { return false }
   @on_tray[tray] -= 1
@@ -54,6 +57,7 @@ pub fn Snacks.eat(edit self, guest: GuestId) {
   claim not @in_hand[guest]
   claim @eaten == old @eaten + (if old @in_hand[guest] { 1 } else { 0 })
   claim @served == old @served and @on_tray == old @on_tray
+  claim every other in 0..guest_count { other == guest or @in_hand[other] == old @in_hand[other] }
 
   if not @in_hand[guest] { return }
   @in_hand[guest] = false
