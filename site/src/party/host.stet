@@ -1,6 +1,7 @@
 // The viewer's hand in the room, and what it does there.
 import shading { Vec2 }
 import ../rules/ids { TrayId, tray_count }
+import ../rules/snacks { Snacks, snacks_per_tray }
 import ./party { Party }
 import ./room { distance, keep_inside }
 import ./screen { screen_count }
@@ -23,6 +24,14 @@ pub type Holding = nothing | tray(TrayId) | screen(id: Size, grip: F32)
 pub data Hand { at: Vec2 = Vec2.zero(), holding: Holding = :nothing }
 
 pub fn perform(edit party: Party, act: Act) {
+  // The host only arranges the room. No act teaches anyone anything, or changes any circle.
+  claim identical(party.lore, old party.lore) and identical(party.circles, old party.circles)
+  claim if act is :take_tray(_) {
+    party.hand.holding is :tray(tray) and is_topped_up(old party.snacks, party.snacks, tray)
+  } else {
+    identical(party.snacks, old party.snacks)
+  }
+
   match act {
     :take_tray(at) => take_tray(edit party, at)
     :take_screen(at) => take_screen(edit party, at)
@@ -34,6 +43,16 @@ pub fn perform(edit party: Party, act: Act) {
   if party.hand.holding is :tray(tray) {
     party.trays[tray].goal = keep_inside(party.hand.at, tray_radius + 0.2)
   }
+}
+
+// This tray is full, what it lacked has been served, and every other snack is where it was.
+spec fn is_topped_up(before: Snacks, after: Snacks, tray: TrayId) -> Bool {
+  after.served == before.served + snacks_per_tray - before.on_tray[tray]
+    and after.eaten == before.eaten
+    and after.in_hand == before.in_hand
+    and every id in 0..tray_count {
+      after.on_tray[id] == if id == tray { snacks_per_tray } else { before.on_tray[id] }
+    }
 }
 
 // The hand picks up the tray that's under it, or else sends for the emptiest. Either is filled.

@@ -1,7 +1,7 @@
 // The whole party. The modules beside this one each move a part of it on.
 import shading { Vec2 }
 import ../rules/circles { Circles }
-import ../rules/ids { circle_count }
+import ../rules/ids { circle_count, tray_count }
 import ../rules/snacks { Snacks }
 import ../rules/stories { Lore }
 import ./acoustics { Voice }
@@ -58,6 +58,10 @@ pub fn Party.new(seed: Int) -> Party {
 
 // A step may be as long as a beat, but no longer.
 pub fn Party.step(edit self, seconds: F32) {
+  // Only the host serves snacks. Here they only go one way, from trays to hands to mouths.
+  claim @snacks.served == old @snacks.served and @snacks.eaten >= old @snacks.eaten
+  claim every tray in 0..tray_count { @snacks.on_tray[tray] <= old @snacks.on_tray[tray] }
+
   @time += seconds
   @since_beat += seconds
   if @since_beat >= beat_seconds {
