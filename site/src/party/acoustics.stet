@@ -26,11 +26,16 @@ pub fn Voice.level_at(self, ear: Vec2, screens: [Screen]) -> F32 {
   @power * carry(@at, ear) * muffling(screens, @at, ear)
 }
 
-// Every voice in the room, as it reaches this ear. The rules count loudness in millionths.
+// The rules count loudness in whole millionths.
+pub fn Voice.loudness_at(self, ear: Vec2, screens: [Screen]) -> u32 {
+  u32((@level_at(ear, screens) * 1e6).to_int_clamped(0, 1_000_000_000))
+}
+
+// Every voice in the room, as it reaches this ear.
 pub fn sounds_at(ear: Vec2, voices: [Voice], screens: [Screen]) -> List<Sound> {
   voices.map(voice => Sound {
     teller: voice.teller,
     story: voice.story,
-    loudness: u32((voice.level_at(ear, screens) * 1e6).to_int_clamped(0, 1_000_000_000)),
+    loudness: voice.loudness_at(ear, screens),
   })
 }

@@ -1,11 +1,18 @@
 // Each guest listens to the whole room, and makes out at most one voice in it.
-import ../rules/ids { GuestId, StoryId, guest_count }
+import ../rules/ids { GuestId, StoryId, guest_count, story_count }
+import ../rules/stories { parts_per_story }
 import ./acoustics
 import ./guest { Hearing }
 import ./party { Party }
+import ./promises { have_listened, is_audible }
 
 pub fn listen(edit party: Party) {
+  proved require every voice in party.voices { party.circles.is_speaking(voice.teller) }
+  claim have_listened(old party.lore, party, guest_count)
+
   for id in 0..guest_count {
+    invariant have_listened(old party.lore, party, id)
+
     hearing = if party.circles.is_speaking(id) { Hearing.nothing } else { hear(edit party, id) }
 
     party.guests[id].hearing = hearing
@@ -27,6 +34,24 @@ fn take_in(edit party: Party, id: GuestId, teller: GuestId, story: StoryId) {
 
 // The voice that stands out needn't be in the guest's own circle, so stories can be overheard.
 fn hear(edit party: Party, id: GuestId) -> Hearing {
+  claim every guest in 0..guest_count {
+    every story in 0..story_count {
+      party.lore.parts_heard(guest, story)
+        == if guest == id
+            and is_audible(
+              story,
+              party.guests[id].at,
+              party.voices,
+              party.screens,
+              old party.lore,
+            ) {
+              min(old party.lore.parts_heard(guest, story) + 1, parts_per_story)
+            } else {
+              old party.lore.parts_heard(guest, story)
+            }
+    }
+  }
+
   known = party.lore.known_to(id)
   sounds = acoustics.sounds_at(party.guests[id].at, party.voices, party.screens)
   heard = party.lore.listen(id, sounds)

@@ -22,10 +22,10 @@ pub fn fill_room(edit party: Party) {
     unplaced -= 1
   }
 
-  for id, size in sizes { gather(edit party, id, size) }
+  for id, size in sizes { gather(edit party, id, sizes[..id].sum(), size) }
 }
 
-fn gather(edit party: Party, id: CircleId, size: Size) {
+fn gather(edit party: Party, id: CircleId, first: GuestId, size: Size) {
   (column, row) = (F32(id % columns) + F32(id / columns % 2) * 0.5, F32(id / columns))
   center = vec2((column - 4.25) * 5.9, (row - 3) * 5.4) + party.dice.heading() * 0.7
   party.rings[id] = Ring {
@@ -38,9 +38,9 @@ fn gather(edit party: Party, id: CircleId, size: Size) {
   turn = party.dice.between(0, tau)
   for place in 0..size {
     seat = direction(turn + tau * F32(place) / F32(size))
-    guest: GuestId = party.guests.size
+    guest: GuestId = first + place
     story = story_near(center + party.dice.heading() * party.dice.between(0, 11))
-    party.guests.push(Guest {
+    party.guests[guest] = Guest {
       number: guest,
       at: center + seat * radius_for(size),
       facing: -seat,
@@ -50,7 +50,7 @@ fn gather(edit party: Party, id: CircleId, size: Size) {
       wants: Wants { news: party.dice.between(0, 0.9), turn: party.dice.between(0, 0.8) },
       appetite: party.dice.between(0, 1),
       settled: party.dice.between(0, 20),
-    })
+    }
 
     party.lore.admit(guest, story)
     _ = party.circles.join(guest, id)

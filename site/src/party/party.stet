@@ -1,7 +1,7 @@
 // The whole party. The modules beside this one each move a part of it on.
 import shading { Vec2 }
 import ../rules/circles { Circles }
-import ../rules/ids { circle_count, tray_count }
+import ../rules/ids { circle_count, guest_count, tray_count }
 import ../rules/snacks { Snacks }
 import ../rules/stories { Lore }
 import ./acoustics { Voice }
@@ -34,7 +34,7 @@ pub data Party {
   circles: Circles = Circles(),
   lore: Lore = Lore(),
   snacks: Snacks = Snacks(),
-  guests: List<Guest> = [],
+  guests: List<Guest> = List.filled(guest_count, Guest { at: Vec2.zero() }),
   rings: List<Ring> = List.filled(circle_count, Ring {}),
   voices: List<Voice> = [],
   screens: [Screen; screen_count] = screen.at_first(),
@@ -46,7 +46,7 @@ pub data Party {
   dice: Dice,
   time: F64 = 0.0,
   since_beat: F32 = 0,
-}
+} where guests.size == guest_count and rings.size == circle_count
 
 pub fn Party.new(seed: Int) -> Party {
   var party = Party { dice: Dice(seed) }

@@ -1,8 +1,9 @@
 // Who speaks in each circle, what they tell, and how loudly.
 import shading { clamp }
-import ../rules/ids { CircleId, GuestId, StoryId }
+import ../rules/ids { CircleId, GuestId, StoryId, circle_count, guest_count }
 import ./acoustics { Voice }
 import ./party { Party, beat_seconds }
+import ./promises { are_speakers_voices }
 import ./toast { is_hushed }
 
 pub const softest_voice: F32 = 0.6
@@ -54,11 +55,22 @@ fn count_new_to(party: Party, story: StoryId, audience: [GuestId]) -> Size {
 
 // Only a circle's speaker makes any sound.
 pub fn voices(party: Party) -> List<Voice> {
-  party.circles.occupied().filter_map(id => {
-    teller = try party.circles.all[id].speaker
+  claim are_speakers_voices(result, party)
+
+  var all = List<Voice>()
+  for id in 0..circle_count {
+    invariant every guest in 0..guest_count {
+      is_done = party.circles.circle_of(guest) is some(circle) and circle < id
+      all.count(voice => voice.teller == guest)
+        == (if is_done and party.circles.is_speaking(guest) { 1 } else { 0 })
+    }
+
+    teller = party.circles.all[id].speaker else continue
     ring = party.rings[id]
-    Voice { teller, story: ring.story, at: party.guests[teller].at, power: ring.power }
-  })
+    all.push(Voice { teller, story: ring.story, at: party.guests[teller].at, power: ring.power })
+  }
+
+  all
 }
 
 // A speaker gets louder while anyone in the circle can't hear, and softer otherwise. The neighbors
