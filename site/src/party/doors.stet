@@ -27,7 +27,7 @@ pub data Doors {
   next_farewell: F64 = 35.0,
   // The last guest to arrive, and the story that they brought.
   newcomer: (GuestId, StoryId)? = none,
-}
+} where tales.size == story_count
 
 pub fn Doors.age_of(self, story: StoryId, now: F64) -> F64 { now - @tales[story].since }
 
@@ -37,13 +37,25 @@ pub fn come_and_go(edit party: Party) {
     send_home(edit party, places[party.dice.below(places.size)])
   }
 
+  // If two guests reach their doors in one beat, the second waits for the next. Otherwise the page
+  // would never hear of the first newcomer.
   for id in 0..guest_count {
     guest = party.guests[id]
-    if guest.errand is :go_home(door) and distance(guest.at, door) < 1 {
+    if guest.errand is :go_home(_) and door_beside(guest.at) is some(door) {
       welcome(edit party, id, door)
+      return
     }
   }
 }
+
+pub fn door_beside(at: Vec2) -> Vec2? {
+  claim (result is not none) == any door in places { distance(at, door) < 1 }
+
+  places.first_where(door => distance(at, door) < 1)
+}
+
+// Where a newcomer first stands.
+pub fn just_inside(door: Vec2) -> Vec2 { door - door.normalize_or_zero() * 0.4 }
 
 // Nobody leaves with a snack, so none is carried out of the room.
 fn send_home(edit party: Party, door: Vec2) {
@@ -73,7 +85,7 @@ fn welcome(edit party: Party, id: GuestId, door: Vec2) {
   inward = -door.normalize_or_zero()
   party.guests[id] = Guest {
     number: guest_count + doors.arrivals,
-    at: door + inward * 0.4,
+    at: just_inside(door),
     facing: inward,
     wearing: story,
     chattiness: 1.5,

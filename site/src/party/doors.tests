@@ -39,6 +39,25 @@ test "a guest who finds a tray in the doorway doesn't wait there forever" {
   expect party.guests.all(guest => guest.errand is not :go_home(_))
 }
 
+test "two guests who reach their doors together are replaced a beat apart" {
+  var party = about_to_leave()
+  party.guests[50] = Guest { at: places[1] - vec2(0.9, 0), errand: :go_home(places[1]) }
+  party.guests[60] = Guest { at: places[3] + vec2(0.9, 0), errand: :go_home(places[3]) }
+  come_and_go(edit party)
+  expect party.doors.newcomer == some((50, 0)) and party.guests[50].at == vec2(28.6, 0)
+  come_and_go(edit party)
+  expect party.doors.newcomer == some((60, 1)) and party.guests[60].at == vec2(-28.6, 0)
+}
+
+test "a guest is replaced only if they're going home, and have reached a real door" {
+  var party = about_to_leave()
+  party.guests[50] = Guest { at: vec2(3, 3), errand: :go_home(vec2(3, 3)) }
+  party.guests[60] = Guest { at: places[1] - vec2(1.1, 0), errand: :go_home(places[1]) }
+  party.guests[70] = Guest { at: places[1] - vec2(0.5, 0), errand: :stroll(places[1]) }
+  come_and_go(edit party)
+  expect party.doors.arrivals == 0
+}
+
 test "nobody leaves with a snack" {
   var party = about_to_leave()
   party.snacks.refill(0)

@@ -1,12 +1,13 @@
 // Each guest listens to the whole room, and makes out at most one voice in it.
 import ../rules/ids { GuestId, StoryId, guest_count, story_count }
-import ../rules/stories { parts_per_story }
+import ../rules/stories { Lore }
 import ./acoustics
 import ./guest { Hearing }
 import ./party { Party }
-import ./promises { have_listened, is_audible }
+import ./promises { is_audible, one_more_if }
 
 pub fn listen(edit party: Party) {
+  // Speakers don't listen, so what they know stays the same while the others take their turns.
   proved require every voice in party.voices { party.circles.is_speaking(voice.teller) }
   claim have_listened(old party.lore, party, guest_count)
 
@@ -17,6 +18,18 @@ pub fn listen(edit party: Party) {
 
     party.guests[id].hearing = hearing
     if hearing is :news(teller, story) { take_in(edit party, id, teller, story) }
+  }
+}
+
+// The first `listeners` guests have gained what was audible, and nobody has gained anything else.
+spec fn have_listened(before: Lore, party: Party, listeners: Int) -> Bool {
+  every guest in 0..guest_count {
+    every story in 0..story_count {
+      hears = guest < listeners
+        and not party.circles.is_speaking(guest)
+        and is_audible(story, party.guests[guest].at, party.voices, party.screens, before)
+      party.lore.parts_heard(guest, story) == one_more_if(hears, before.parts_heard(guest, story))
+    }
   }
 }
 
@@ -36,19 +49,10 @@ fn take_in(edit party: Party, id: GuestId, teller: GuestId, story: StoryId) {
 fn hear(edit party: Party, id: GuestId) -> Hearing {
   claim every guest in 0..guest_count {
     every story in 0..story_count {
+      hears = guest == id
+        and is_audible(story, party.guests[id].at, party.voices, party.screens, old party.lore)
       party.lore.parts_heard(guest, story)
-        == if guest == id
-            and is_audible(
-              story,
-              party.guests[id].at,
-              party.voices,
-              party.screens,
-              old party.lore,
-            ) {
-              min(old party.lore.parts_heard(guest, story) + 1, parts_per_story)
-            } else {
-              old party.lore.parts_heard(guest, story)
-            }
+        == one_more_if(hears, old party.lore.parts_heard(guest, story))
     }
   }
 

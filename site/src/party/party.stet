@@ -1,7 +1,7 @@
 // The whole party. The modules beside this one each move a part of it on.
 import shading { Vec2 }
 import ../rules/circles { Circles }
-import ../rules/ids { circle_count, guest_count, tray_count }
+import ../rules/ids { circle_count, guest_count, story_count }
 import ../rules/snacks { Snacks }
 import ../rules/stories { Lore }
 import ./acoustics { Voice }
@@ -15,6 +15,7 @@ import ./host { Hand }
 import ./listening
 import ./mingling
 import ./opening
+import ./promises
 import ./ring { Ring }
 import ./screen { Screen, screen_count }
 import ./seating
@@ -58,9 +59,16 @@ pub fn Party.new(seed: Int) -> Party {
 
 // A step may be as long as a beat, but no longer.
 pub fn Party.step(edit self, seconds: F32) {
-  // Only the host serves snacks. Here they only go one way, from trays to hands to mouths.
-  claim @snacks.served == old @snacks.served and @snacks.eaten >= old @snacks.eaten
-  claim every tray in 0..tray_count { @snacks.on_tray[tray] <= old @snacks.on_tray[tray] }
+  // What anyone knows changes only in a beat, and then just as promises.stet says.
+  spec has_beat = old @since_beat + seconds >= beat_seconds
+  claim if has_beat { promises.learns_by_hearing(old self, self) }
+  claim if has_beat { promises.only_speakers_sound(old self, self) }
+  claim if has_beat { promises.arrives_only_at_a_door(old self, self) }
+  claim if not has_beat {
+    identical(@lore, old @lore) and identical(@doors, old @doors)
+  }
+
+  claim promises.serves_nothing(old @snacks, @snacks)
 
   @time += seconds
   @since_beat += seconds
@@ -75,6 +83,11 @@ pub fn Party.step(edit self, seconds: F32) {
 }
 
 fn Party.beat(edit self) {
+  claim promises.learns_by_hearing(old self, self)
+  claim promises.only_speakers_sound(old self, self)
+  claim promises.arrives_only_at_a_door(old self, self)
+  claim promises.serves_nothing(old @snacks, @snacks)
+
   doors.come_and_go(edit self)
   trays.serve_and_eat(edit self)
   mingling.mingle(edit self)
@@ -84,7 +97,20 @@ fn Party.beat(edit self) {
   talk.take_turns(edit self)
   toast.keep_silence(edit self)
   @voices = talk.voices(self)
+  prove every guest in 0..guest_count {
+    every story in 0..story_count {
+      @lore.parts_heard(guest, story)
+        == promises.parts_before_listening(old self, self, guest, story)
+    }
+  }
+
+  prove every guest in 0..guest_count {
+    identical(@guests[guest].at, promises.place_of(old self, self, guest))
+  }
+
+  prove identical(@screens, old @screens)
   listening.listen(edit self)
+  prove promises.learns_by_hearing(old self, self)
   talk.adjust_voices(edit self)
   wants.grow(edit self)
   carpet.remember(edit self)

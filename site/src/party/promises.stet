@@ -1,18 +1,30 @@
-// The party's rules, in the words that the claims on a beat and a step use. None of this is run.
+// What a beat may do to the stories and the snacks, as `Party.step` claims it. None of this is run.
+// `before` and `after` are the same party, on either side of the beat.
 import shading { Vec2 }
-import ../rules/ids { GuestId, StoryId, guest_count, story_count }
+import ../rules/ids { GuestId, StoryId, guest_count, story_count, tray_count }
+import ../rules/snacks { Snacks }
 import ../rules/stories { Lore, parts_per_story, room_hum }
 import ./acoustics { Voice }
+import ./doors { door_beside, just_inside }
 import ./party { Party }
 import ./screen { Screen }
 
-// Each speaker has one voice, which comes from where they stand, and nobody else has any.
-pub spec fn are_speakers_voices(voices: [Voice], party: Party) -> Bool {
-  voices.all(voice => identical(voice.at, party.guests[voice.teller].at))
-    and every guest in 0..guest_count {
-      voices.count(voice => voice.teller == guest)
-        == (if party.circles.is_speaking(guest) { 1 } else { 0 })
+// A guest gains one part of a story if it's audible and they aren't speaking. Apart from that, and
+// from a newcomer's arrival, everyone knows just what they knew.
+pub spec fn learns_by_hearing(before: Party, after: Party) -> Bool {
+  every guest in 0..guest_count {
+    every story in 0..story_count {
+      ear = place_of(before, after, guest)
+      hears = not after.circles.is_speaking(guest)
+        and is_audible(story, ear, after.voices, before.screens, after.lore)
+      after.lore.parts_heard(guest, story)
+        == one_more_if(hears, parts_before_listening(before, after, guest, story))
     }
+  }
+}
+
+pub spec fn one_more_if(hears: Bool, parts: Int) -> Int {
+  if hears { min(parts + 1, parts_per_story) } else { parts }
 }
 
 // Someone who knows the story is telling it, louder at this ear than the hum and all the other
@@ -32,16 +44,84 @@ pub spec fn is_audible(
   }
 }
 
-// Each guest who isn't speaking has one more part of any story that's audible where they stand.
-// Nothing else that anyone knows has changed.
-pub spec fn have_listened(before: Lore, after: Party, listeners: Int) -> Bool {
-  every guest in 0..guest_count {
-    every story in 0..story_count {
-      hears = guest < listeners
-        and not after.circles.is_speaking(guest)
-        and is_audible(story, after.guests[guest].at, after.voices, after.screens, before)
-      after.lore.parts_heard(guest, story)
-        == min(before.parts_heard(guest, story) + (if hears { 1 } else { 0 }), parts_per_story)
-    }
+// The voices are those of the circles' speakers. Each comes from where its speaker stands, and
+// tells their circle's story.
+pub spec fn only_speakers_sound(before: Party, after: Party) -> Bool {
+  is_one_for_each_speaker(after.voices, after) and every voice in after.voices {
+    identical(voice.at, place_of(before, after, voice.teller)) and is_circles_story(voice, after)
   }
+}
+
+pub spec fn is_one_for_each_speaker(voices: [Voice], party: Party) -> Bool {
+  every guest in 0..guest_count {
+    voices.count(voice => voice.teller == guest)
+      == (if party.circles.is_speaking(guest) { 1 } else { 0 })
+  }
+}
+
+pub spec fn is_circles_story(voice: Voice, party: Party) -> Bool {
+  party.circles.circle_of(voice.teller) is some(id) and voice.story == party.rings[id].story
+}
+
+// At most one newcomer arrives, in the place of a guest who was at a door, and retires the oldest
+// story. The two of them get new numbers, and so new names, and every other guest and story keeps
+// its own.
+pub spec fn arrives_only_at_a_door(before: Party, after: Party) -> Bool {
+  count = before.doors.arrivals
+  is_counted = match arrival(before, after) {
+    none => after.doors.arrivals == count
+    some((newcomer, fresh)) => after.doors.arrivals == count + 1
+      and door_beside(before.guests[newcomer].at) is not none
+      and fresh == count % story_count
+  }
+
+  guests_are_numbered = every guest in 0..guest_count {
+    is_new = arrival(before, after)?.0 == guest
+    after.guests[guest].number
+      == (if is_new { guest_count + count } else { before.guests[guest].number })
+  }
+
+  stories_are_numbered = every story in 0..story_count {
+    is_new = arrival(before, after)?.1 == story
+    after.doors.tales[story].number
+      == (if is_new { story_count + count } else { before.doors.tales[story].number })
+  }
+
+  is_counted and guests_are_numbered and stories_are_numbered
+}
+
+// The guest who has walked in, and the story that they brought.
+spec fn arrival(before: Party, after: Party) -> (GuestId, StoryId)? {
+  if after.doors.arrivals == before.doors.arrivals { none } else { after.doors.newcomer }
+}
+
+// A newcomer knows the story that they bring and no other, and nobody else knows any of it.
+pub spec fn parts_before_listening(
+  before: Party,
+  after: Party,
+  guest: GuestId,
+  story: StoryId,
+) -> Int {
+  match arrival(before, after) {
+    some((newcomer, fresh)) if guest == newcomer => if story == fresh { parts_per_story } else { 0 }
+    some((_, fresh)) if story == fresh => 0
+    else => before.lore.parts_heard(guest, story)
+  }
+}
+
+// Guests speak and listen before they move, so this is where they stood, or where they came in.
+pub spec fn place_of(before: Party, after: Party, guest: GuestId) -> Vec2 {
+  at = before.guests[guest].at
+  if arrival(before, after)?.0 == guest and door_beside(at) is some(door) {
+    just_inside(door)
+  } else {
+    at
+  }
+}
+
+// Only the host serves snacks. Otherwise they go one way, from trays to hands to mouths.
+pub spec fn serves_nothing(before: Snacks, after: Snacks) -> Bool {
+  after.served == before.served
+    and after.eaten >= before.eaten
+    and every tray in 0..tray_count { after.on_tray[tray] <= before.on_tray[tray] }
 }

@@ -3,7 +3,7 @@ import shading { clamp }
 import ../rules/ids { CircleId, GuestId, StoryId, circle_count, guest_count }
 import ./acoustics { Voice }
 import ./party { Party, beat_seconds }
-import ./promises { are_speakers_voices }
+import ./promises { is_circles_story, is_one_for_each_speaker }
 import ./toast { is_hushed }
 
 pub const softest_voice: F32 = 0.6
@@ -55,7 +55,10 @@ fn count_new_to(party: Party, story: StoryId, audience: [GuestId]) -> Size {
 
 // Only a circle's speaker makes any sound.
 pub fn voices(party: Party) -> List<Voice> {
-  claim are_speakers_voices(result, party)
+  claim is_one_for_each_speaker(result, party)
+  claim every voice in result {
+    identical(voice.at, party.guests[voice.teller].at) and is_circles_story(voice, party)
+  }
 
   var all = List<Voice>()
   for id in 0..circle_count {
