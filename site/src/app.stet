@@ -12,7 +12,6 @@ import ./page/lenses { Lenses }
 import ./page/panel { Gauges, Stories, Tally }
 import ./page/stage { Stage }
 import ./page/tools { Toolbar }
-import ./party/host
 
 // The words on the page are brought up to date this often, in milliseconds.
 const between_reports = 200.0
@@ -41,7 +40,7 @@ task play {
   loop {
     now = await Window.next_frame()
     seconds = (now - replace(edit last_frame, now)) / 1000.0
-    for act in stage.take_acts() { host.perform(edit tonight.party, act) }
+    for act in stage.take_acts() { tonight.perform(act) }
     if @has_gpu != true { continue }
 
     focus = Focus { lens: lenses.lens, story: lenses.story, guest: following.guest }

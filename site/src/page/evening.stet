@@ -1,6 +1,7 @@
 // The party and its picture, kept in step with the viewer's clock.
 import ../draw/focus { Focus }
 import ../draw/scene { Scene }
+import ../party/host { Act }
 import ../party/party { Party }
 
 // Steps are all the same length, so that the evening goes the same way at any frame rate.
@@ -10,12 +11,28 @@ pub const step_seconds = 1.0 / 60.0
 // this many seconds in one frame.
 const longest_leap = 0.27
 
-// Starting a little way into a step keeps a 60 Hz screen from getting none and then two.
-pub data Evening { party: Party, scene: Scene, unspent: F64 = step_seconds / 4.0 }
+// The rest of the page can change the party only by acts and steps, whose claims then cover it.
+pub type Evening {
+  pub readonly party: Party,
+  pub readonly scene: Scene,
+  // Starting a little way into a step keeps a 60 Hz screen from getting none and then two.
+  unspent: F64 = step_seconds / 4.0,
+}
+  // The tally of snacks is never wound back.
+  claim every method {
+    @party.snacks.served >= old @party.snacks.served
+      and @party.snacks.eaten >= old @party.snacks.eaten
+  }
 
 pub fn Evening.new(seed: Int) -> Evening {
   party = Party(seed)
   Evening { scene: Scene(party), party }
+}
+
+pub fn Evening.perform(edit self, act: Act) {
+  claim identical(@party.lore, old @party.lore)
+
+  host.perform(edit @party, act)
 }
 
 // The picture eases in the viewer's time, so that a lens still fades in while the party is paused.

@@ -2,6 +2,8 @@
 import math { tau }
 import shading { Vec2, direction, vec2 }
 import ../rules/ids { CircleId, GuestId, StoryId, guest_count, story_count }
+import ../rules/stories { parts_per_story }
+import ./dice { Dice }
 import ./guest { Guest }
 import ./party { Party }
 import ./ring { Ring, radius_for }
@@ -12,7 +14,11 @@ const columns = 9
 const rows = 7
 const circles = columns * rows
 
-pub fn fill_room(edit party: Party) {
+pub fn full_room(seed: Int) -> Party {
+  claim knows_only_what_is_worn(result)
+  claim result.snacks.served == 0
+
+  var party = Party { dice: Dice(seed) }
   var sizes = List.filled(circles, 3)
   var unplaced = guest_count - sizes.sum()
   while unplaced > 0 {
@@ -23,6 +29,17 @@ pub fn fill_room(edit party: Party) {
   }
 
   for id, size in sizes { gather(edit party, id, sizes[..id].sum(), size) }
+  party
+}
+
+// A guest walks in knowing the story that colors their petal, and no part of any other.
+spec fn knows_only_what_is_worn(party: Party) -> Bool {
+  every guest in 0..guest_count {
+    every story in 0..story_count {
+      party.lore.parts_heard(guest, story)
+        == (if party.guests[guest].wearing == story { parts_per_story } else { 0 })
+    }
+  }
 }
 
 fn gather(edit party: Party, id: CircleId, first: GuestId, size: Size) {

@@ -50,8 +50,7 @@ pub data Party {
 } where guests.size == guest_count and rings.size == circle_count
 
 pub fn Party.new(seed: Int) -> Party {
-  var party = Party { dice: Dice(seed) }
-  opening.fill_room(edit party)
+  var party = opening.full_room(seed)
   for _ in 0..beats_before_opening { party.step(beat_seconds) }
   party.snacks.refill(0)
   party

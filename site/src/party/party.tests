@@ -22,8 +22,7 @@ fn act_of(whim: Whim, x: i8, y: i8) -> Act {
 
 test "whatever the host does, the party keeps its rules" (seed: u8, whims: [(Whim, i8, i8); 10]) {
   set_time_limit(5m)
-  var party = Party { dice: Dice(seed) }
-  opening.fill_room(edit party)
+  var party = opening.full_room(seed)
   for (whim, x, y) in whims {
     host.perform(edit party, act_of(whim, x, y))
     for _ in 0..4 { step_and_check(edit party) }
