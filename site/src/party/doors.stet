@@ -4,6 +4,7 @@ import shading { Vec2, vec2 }
 import ../rules/ids { GuestId, StoryId, guest_count, story_count }
 import ./guest { Guest }
 import ./party { Party }
+import ./promises
 import ./room { distance, half_size }
 import ./wants { Wants }
 
@@ -32,6 +33,18 @@ pub data Doors {
 pub fn Doors.age_of(self, story: StoryId, now: F64) -> F64 { now - @tales[story].since }
 
 pub fn come_and_go(edit party: Party) {
+  claim promises.arrives_only_at_a_door(old party, party)
+  claim every guest in 0..guest_count {
+    identical(party.guests[guest].at, promises.place_of(old party, party, guest))
+  }
+
+  claim every guest in 0..guest_count {
+    every story in 0..story_count {
+      party.lore.parts_heard(guest, story)
+        == promises.parts_before_listening(old party, party, guest, story)
+    }
+  }
+
   if party.time > party.doors.next_farewell {
     party.doors.next_farewell = party.time + between_farewells
     send_home(edit party, places[party.dice.below(places.size)])

@@ -88,13 +88,7 @@ fn Party.beat(edit self) {
   claim promises.serves_nothing(old @snacks, @snacks)
 
   doors.come_and_go(edit self)
-  trays.serve_and_eat(edit self)
-  mingling.mingle(edit self)
-  budding.bud_and_merge(edit self)
-  drifting.drift(edit self)
-  seating.arrange(edit self)
-  talk.take_turns(edit self)
-  toast.keep_silence(edit self)
+  @make_up_minds()
   @voices = talk.voices(self)
   prove every guest in 0..guest_count {
     every story in 0..story_count {
@@ -107,12 +101,47 @@ fn Party.beat(edit self) {
     identical(@guests[guest].at, promises.place_of(old self, self, guest))
   }
 
-  prove identical(@screens, old @screens)
   listening.listen(edit self)
   prove promises.learns_by_hearing(old self, self)
+  @take_stock()
+}
+
+// A new behavior belongs here or in `take_stock`. The beat's proof needs only the claims of the
+// two.
+fn Party.make_up_minds(edit self) {
+  claim is_undisturbed(old self, self)
+  claim promises.serves_nothing(old @snacks, @snacks)
+
+  trays.serve_and_eat(edit self)
+  mingling.mingle(edit self)
+  budding.bud_and_merge(edit self)
+  drifting.drift(edit self)
+  seating.arrange(edit self)
+  talk.take_turns(edit self)
+  toast.keep_silence(edit self)
+}
+
+// This comes after the listening, so it's too late to change who spoke or what they told.
+fn Party.take_stock(edit self) {
+  claim is_undisturbed(old self, self)
+  claim promises.serves_nothing(old @snacks, @snacks)
+  claim identical(@circles, old @circles) and identical(@voices, old @voices)
+  claim every id in 0..circle_count { @rings[id].story == old @rings[id].story }
+
   talk.adjust_voices(edit self)
   wants.grow(edit self)
   carpet.remember(edit self)
+}
+
+// Nobody has learned anything, come or gone, and no guest or screen has moved.
+spec fn is_undisturbed(before: Party, after: Party) -> Bool {
+  identical(after.lore, before.lore)
+    and identical(after.doors, before.doors)
+    and identical(after.screens, before.screens)
+    and every id in 0..guest_count {
+      after.guests[id].number == before.guests[id].number
+        and identical(after.guests[id].at, before.guests[id].at)
+    }
 }
 
 pub fn Party.is_screened(self, from: Vec2, to: Vec2) -> Bool {
