@@ -1,6 +1,7 @@
 // Whole evenings, with and without a host who meddles.
 import shading { vec2 }
-import ../rules/ids { GuestId, guest_count, story_count }
+import ../page/evening { step_seconds }
+import ../rules/ids { GuestId, story_count }
 import ./fixtures { run_for }
 import ./host { Act }
 import ./room
@@ -20,39 +21,63 @@ fn act_of(whim: Whim, x: i8, y: i8) -> Act {
   }
 }
 
+// The party is warmed up a beat at a time, and the page then takes 15 steps for each beat.
+const step_lengths = [beat_seconds, F32(step_seconds)]
+
 test "whatever the host does, the party keeps its rules" (seed: u8, whims: [(Whim, i8, i8); 10]) {
   set_time_limit(5m)
-  var party = opening.full_room(seed)
+  var party = opening.full_room(seed), audit = Audit { step: each(step_lengths) }
   for (whim, x, y) in whims {
     host.perform(edit party, act_of(whim, x, y))
-    for _ in 0..4 { step_and_check(edit party) }
+    audit.run(edit party, 1)
   }
 }
 
 test "the rules hold through a long evening of toasts, trays and newcomers" {
   set_time_limit(5m)
-  var party = Party(2), dice = Dice(3)
+  var party = Party(2), dice = Dice(3), audit = Audit { step: each(step_lengths) }
   for _ in 0..60 {
     whim = Whim.all[dice.below(Whim.all.size)]
     host.perform(edit party, act_of(whim, i8(dice.below(200) - 100), i8(dice.below(140) - 70)))
-    for _ in 0..12 { step_and_check(edit party) }
+    audit.run(edit party, 3)
   }
 
   expect party.doors.arrivals >= 3 and party.snacks.eaten > 100
+
+  // Three minutes have 720 beats, though the last may fall just after the last step.
+  expect 719 <= audit.beats <= 720
+  expect audit.learned > 10_000 and audit.too_close_to_call < audit.learned / 100
 }
 
-fn step_and_check(edit party: Party) {
-  before = copy party
-  party.step(beat_seconds)
-  for id in 0..guest_count {
-    guest = party.guests[id]
+// Steps a party, checks each step, and counts what it saw.
+data Audit { step: F32, beats: Int = 0, learned: Int = 0, too_close_to_call: Int = 0 }
+
+fn Audit.run(edit self, edit party: Party, seconds: F32) {
+  for _ in 0..(seconds / @step).round().to_int_clamped() {
+    before = copy party
+    party.step(@step)
+    expect_in_order(party)
+    if party.since_beat > before.since_beat {
+      expect party.lore == before.lore and party.snacks == before.snacks
+    } else {
+      @check_beat(before, party)
+    }
+  }
+}
+
+fn expect_in_order(party: Party) {
+  for id, guest in party.guests {
     expect guest.at.is_finite() and guest.facing.is_finite() and room.inset(guest.at) > 0
     expect guest.wearing is none or (guest.wearing is some(story) and party.lore.knows(id, story))
-    if guest.number == before.guests[id].number {
-      expect_honest_learning(before, party, id)
-    } else {
-      expect doors.places.any(door => room.distance(door, guest.at) < 2)
+
+    // A newcomer takes over this number, and mustn't inherit a snack or a place in a circle.
+    if guest.errand is :go_home(_) {
+      expect not party.snacks.in_hand[id] and party.circles.circle_of(id) is none
     }
+  }
+
+  for screen in party.screens {
+    expect room.inset(screen.point(-3.5)) > 0 and room.inset(screen.point(3.5)) > 0
   }
 
   // No circle has two voices, and no voice is outside a circle.
@@ -61,20 +86,48 @@ fn step_and_check(edit party: Party) {
   expect party.snacks.served == party.snacks.held() + party.snacks.eaten
 }
 
-// Guests listen before they move, so this goes by where the listener and the screens were.
-fn expect_honest_learning(before: Party, after: Party, id: GuestId) {
+fn Audit.check_beat(edit self, before: Party, after: Party) {
+  @beats += 1
+  for id, guest in after.guests {
+    if guest.number == before.guests[id].number {
+      @check_learning(before, after, id)
+    } else {
+      expect doors.places.any(door => room.distance(door, guest.at) < 2)
+      expect not before.snacks.in_hand[id]
+    }
+  }
+}
+
+// The code's loudnesses are F32s, rounded down to millionths, so a near tie may go either way.
+const rounding = 2e-4
+
+// What was learned was audible, and what was audible was learned. Guests listen before they move,
+// so this goes by where the listener and the screens were.
+fn Audit.check_learning(edit self, before: Party, after: Party, id: GuestId) {
+  levels = after.voices.map(voice => plain_level(voice, before.guests[id].at, before.screens))
+  loudest = levels.max() else 0.0
+  lead = loudest - (0.004 + levels.sum() - loudest)
+  voice = levels.find(loudest).map(place => after.voices[place])
+
+  // The proof lets a voice tell a story that its speaker doesn't know, which would teach nobody.
+  if voice is some(told) and told.story is some(story) {
+    expect after.lore.knows(told.teller, story)
+  }
+
   for story in 0..story_count {
-    gained = after.lore.parts_heard(id, story) - before.lore.parts_heard(id, story)
     is_retired = after.doors.tales[story] != before.doors.tales[story]
-    expect gained == 0 or gained == 1 or (gained < 0 and is_retired)
-    if gained != 1 { continue }
-
-    levels = after.voices.map(voice => plain_level(voice, before.guests[id].at, before.screens))
-    loudest = levels.max() else panic("a story was heard in a silent room")
-    expect after.voices[levels.find(loudest) else 0].story == story
-
-    // The code's loudnesses are F32s, rounded down to millionths.
-    expect loudest > 0.004 + levels.sum() - loudest - 2e-4
+    had = if is_retired { 0 } else { before.lore.parts_heard(id, story) }
+    gained = after.lore.parts_heard(id, story) - had
+    could_learn = voice?.story == story and had < 20 and not after.circles.is_speaking(id)
+    if not could_learn or lead <= -rounding {
+      expect gained == 0
+    } else if lead >= rounding {
+      expect gained == 1
+      @learned += 1
+    } else {
+      expect gained == 0 or gained == 1
+      @too_close_to_call += 1
+    }
   }
 }
 
