@@ -4,6 +4,7 @@ import shading { Vec2, direction, vec2 }
 import test_tabs { css, role, wait }
 import ./draw/food
 import ./draw/sparks
+import ./page/evening { step_seconds }
 import ./page/portrait
 import ./page/report
 import ./party/doors
@@ -262,6 +263,34 @@ test "the keys choose tools, pause the party and open the help" {
   }
 }
 
+test "each of the other keys presses its button, and hurrying is four times as fast" {
+  set_time_limit(5m)
+  var watch = Watch()
+  tab = watch.tab
+
+  // Even hurried, a frame moves the party on by little more than a beat, so this needs more frames.
+  tab.set_frame_rate(20)
+  tab.press("f")
+  wait(3s)
+  for _ in 0..12 * 60 { watch.twin.step(F32(step_seconds)) }
+  tab.press("p")
+  wait(1s)
+  expect tab.texts(css(".stories .number"))
+    == report.of(watch.twin).stories.map(line => "{line.known_by}")
+
+  for (key, label) in [
+    ("2", "Screens"), ("4", "Look"), ("1", "Snacks"), ("n", "Noise"), ("c", "Carpet"),
+    ("c", "Party"),
+  ] {
+    expect tab.attribute(role(:button, label), "aria-pressed") == "false"
+    tab.press(key)
+    expect tab.attribute(role(:button, label), "aria-pressed") == "true"
+  }
+
+  tab.press("?")
+  expect tab.is_visible("How to read the room")
+}
+
 test "the keys zoom and pan, whether or not a button has the focus" {
   set_time_limit(5m)
   var watch = Watch()
@@ -292,6 +321,26 @@ fn expect_view(edit watch: Watch, middle: Vec2, zoom: F64 = 1.0) {
   watch.draw()
   expect watch.has_paper_at(watch.twin.screens[6].point(0.22))
   expect watch.has_pastry_near(watch.twin.trays[0].at)
+}
+
+test "a second finger puts the tray down and pinches, and a canceled touch lets go" {
+  set_time_limit(5m)
+  var watch = Watch()
+  watch.mirror(:take_tray(vec2(-4, 4)))
+  watch.finger_down(vec2(-4, 4))
+  watch.mirror(:let_go)
+  watch.finger_down(vec2(4, -4), finger: 2)
+  watch.finger_move(vec2(-8, 8))
+  watch.finger_move(vec2(8, -8), finger: 2)
+  for finger in [1, 2] { watch.tab.finger_up(finger: finger) }
+  watch.run(3)
+  expect_view(edit watch, vec2(0, 0), zoom: 2.0)
+  expect watch.has_pastry_near(vec2(-4, 4))
+
+  watch.finger_down(vec2(8, 4))
+  expect watch.tab.count(css("canvas.holding")) == 1
+  watch.tab.cancel_touch()
+  expect watch.tab.count(css("canvas.holding")) == 0
 }
 
 test "the wheel zooms in, and a tray still lands under the pointer" {

@@ -46,7 +46,7 @@ fn Watch.catch_up(edit self) {
 }
 
 // Does to the twin what a step of the test is about to do to the page.
-fn Watch.mirror(edit self, act: Act) {
+pub fn Watch.mirror(edit self, act: Act) {
   @catch_up()
   host.perform(edit @twin, act)
 }
@@ -86,6 +86,16 @@ pub fn Watch.tap(edit self, place: Vec2, doing: Act? = none) {
   @tab.pointer_down()
   if doing is some(act) { @mirror(act) }
   @tab.pointer_up()
+}
+
+pub fn Watch.finger_down(self, place: Vec2, finger: Int = 1) {
+  (x, y) = @on_canvas(place)
+  @tab.finger_down(css("canvas"), x, y, finger: finger)
+}
+
+pub fn Watch.finger_move(self, place: Vec2, finger: Int = 1) {
+  (x, y) = @on_canvas(place)
+  @tab.finger_move(css("canvas"), x, y, finger: finger)
 }
 
 pub fn Watch.color_at(self, place: Vec2) -> TestColor {
