@@ -1,6 +1,7 @@
 import shading { vec2 }
 import ./drifting
 import ./fixtures { add_circle, empty_floor }
+import ./screen
 import ./seating
 import ./walking
 
@@ -40,4 +41,15 @@ test "two small circles draw together and merge, and two large ones keep apart" 
   expect party.circles.occupied().map(id => party.circles.size_of(id)) == [7, 7, 7]
   expect party.circles.circle_of(0) == party.circles.circle_of(6)
   expect gap_between(party, 2, 3) > 0.3
+}
+
+test "two small circles don't merge through a screen" {
+  var party = empty_floor()
+  _ = [add_circle(edit party, 0, 3, vec2(0, -1.4)), add_circle(edit party, 3, 3, vec2(0, 1.4))]
+  for id in 0..2 { party.rings[id].age = 20 }
+  var screened = copy party
+  screened.screens[0] = screen.standing(0, 0, 0)
+  bud_and_merge(edit party)
+  bud_and_merge(edit screened)
+  expect party.circles.occupied().size == 1 and screened.circles.occupied().size == 2
 }

@@ -1,5 +1,7 @@
 import ./fixtures { add_circle, empty_floor, run_for }
+import ./mingling
 import ./names
+import ./toast { Toast }
 import ./trays { Tray }
 
 // Guest 3 stands near the top door. Every story has a wearer in the far corner.
@@ -65,6 +67,49 @@ test "nobody leaves with a snack" {
   send_home(edit party, places[0])
   expect party.guests[3].errand is not :go_home(_)
   expect party.guests.count(guest => guest.errand is :go_home(_)) == 1
+}
+
+test "a guest who's going home takes no snack, and nobody stops them to talk" {
+  var party = empty_floor()
+  party.guests[1] = Guest { at: vec2(0, 0), errand: :go_home(places[0]), appetite: 1, settled: 2 }
+  party.guests[2] = Guest { at: vec2(1, 0), errand: :stroll(vec2(9, 0)), settled: 2 }
+  party.trays[0] = Tray { at: vec2(-2, 0), goal: vec2(-2, 0) }
+  party.snacks.refill(0)
+  var staying = copy party
+  staying.guests[1].errand = :stroll(places[0])
+
+  for _ in 0..40 {
+    trays.serve_and_eat(edit party)
+    trays.serve_and_eat(edit staying)
+  }
+
+  mingling.mingle(edit party)
+  mingling.mingle(edit staying)
+  expect not party.snacks.in_hand[1] and party.circles.circle_of(1) is none
+  expect staying.snacks.in_hand[1] and staying.circles.circle_of(1) is not none
+}
+
+test "nobody goes home while they're speaking, or wearing a young story" {
+  var party = about_to_leave()
+  party.guests[4].wants.news = 0.8
+  party.guests[5].wants.news = 0.7
+  party.circles.give_floor(3)
+  party.guests[4].wearing = 2
+  party.doors.tales[2].since = party.time - 119.0
+  send_home(edit party, places[0])
+  expect party.guests.find_where(guest => guest.errand is :go_home(_)) == 5
+}
+
+test "a retired story is dropped by whoever was telling it, toasting with it or learning it" {
+  stale = each(0, 1)
+  var party = about_to_leave()
+  party.rings[0].story = 0
+  party.toast = Toast { at: vec2(0, 0), giver: 100, story: 0 }
+  party.guests[5].learning = 0
+  forget(edit party, stale)
+  left: StoryId? = if stale == 0 { none } else { 0 }
+  expect party.rings[0].story == left and party.guests[5].learning == left
+  expect party.toast is some(toast) and toast.story == left
 }
 
 test "those who wore a forgotten story change into another, or into ivory" {

@@ -21,6 +21,16 @@ test "each press on open floor brings another full tray, and a press on a tray t
   expect distance(party.trays[0].at, vec2(0, -18.75)) < 0.01
 }
 
+test "a tray that's picked up is topped up, even if another is emptier" {
+  var party = empty_floor()
+  perform(edit party, :take_tray(vec2(0, 0)))
+  perform(edit party, :let_go)
+  run_for(edit party, 1)
+  expect party.snacks.offer(0, 1) and party.snacks.offer(0, 2)
+  perform(edit party, :take_tray(vec2(0, 0)))
+  expect party.snacks.on_tray == [36, 0, 0, 0] and party.snacks.served == 38
+}
+
 test "a hungry guest follows a tray that's carried" {
   var party = empty_floor()
   party.guests[7] = Guest { at: vec2(-6, 0), appetite: 1 }

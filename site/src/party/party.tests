@@ -2,7 +2,7 @@
 import shading { vec2 }
 import ../page/evening { step_seconds }
 import ../rules/ids { GuestId, story_count }
-import ./fixtures { run_for }
+import ./fixtures { empty_floor, run_for }
 import ./host { Act }
 import ./room
 import ./screen { Screen }
@@ -145,6 +145,15 @@ fn plain_level(voice: Voice, ear: Vec2, screens: [Screen]) -> F64 {
 
 fn side(from: Vec2, to: Vec2, point: Vec2) -> Bool {
   (to.to_f64() - from.to_f64()).cross(point.to_f64() - from.to_f64()) > 0.0
+}
+
+test "there are four beats a second, even in steps that don't divide a beat" {
+  var party = empty_floor()
+  party.guests[0].settled = -20
+
+  // A guest's `settled` counts the beats, in seconds.
+  for _ in 0..101 { party.step(0.1) }
+  expect party.guests[0].settled == -10
 }
 
 test "left alone for ten minutes, the party stays lively" {

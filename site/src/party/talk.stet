@@ -60,6 +60,11 @@ pub fn voices(party: Party) -> List<Voice> {
     identical(voice.at, party.guests[voice.teller].at) and is_circles_story(voice, party)
   }
 
+  claim every voice in result {
+    party.circles.circle_of(voice.teller) is some(id)
+      and identical(voice.power, party.rings[id].power)
+  }
+
   var all = List<Voice>()
   for id in 0..circle_count {
     invariant every guest in 0..guest_count {

@@ -47,3 +47,14 @@ test "a glass in an empty part of the room gets no toast" {
   run_for(edit party, 5)
   expect party.toast is some(toast) and toast.giver is none
 }
+
+test "the toast goes to the nearest guest who's in a circle and isn't eating" {
+  var party = three_circles()
+  at = party.guests[0].at + vec2(0.3, 0.2)
+  party.guests[200].at = at
+  party.snacks.refill(0)
+  expect party.snacks.offer(0, 0)
+  host.perform(edit party, :tap_glass(at))
+  run_for(edit party, 2)
+  expect party.toast?.giver == 1 and party.circles.is_speaking(1)
+}
