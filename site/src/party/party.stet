@@ -106,8 +106,7 @@ fn Party.beat(edit self) {
   @take_stock()
 }
 
-// A new behavior belongs here or in `take_stock`. The beat's proof needs only the claims of the
-// two.
+// A new behavior belongs here or in `take_stock`, whose claims are all that the beat relies on.
 fn Party.make_up_minds(edit self) {
   claim is_undisturbed(old self, self)
   claim promises.serves_nothing(old @snacks, @snacks)
