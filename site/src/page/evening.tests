@@ -42,3 +42,6 @@ expect seed_in("/?evening=7") == 7
 expect seed_in("/?evening=7&from=a-friend") == 7
 expect seed_in("/") is none
 expect seed_in("/?evening=late") is none
+expect seed_in("/?evening=7#top") == 7
+expect seed_in("/?last-evening=3&evening=7") == 7
+expect seed_in("/#evening=7") is none
