@@ -1,4 +1,5 @@
 // The party and its picture, kept in step with the viewer's clock.
+import url
 import ../draw/focus { Focus }
 import ../draw/scene { Scene }
 import ../party/host { Act }
@@ -48,6 +49,6 @@ pub fn Evening.advance(edit self, seconds: F64, pace: F64, focus: Focus) {
 
 // An address such as /?evening=7 asks for a particular evening.
 pub fn seed_in(address: Str) -> Int? {
-  (_, query) = address.cut_text("evening=")
-  (try query).cut('&').0.to_int()
+  parts = try url.parse(address)
+  (try url.find_param(try parts.query, "evening")).to_int()
 }
