@@ -45,3 +45,14 @@ test "a circle is silent while every mouth is full" {
   run_for(edit party, 2)
   expect party.voices.size == 1
 }
+
+test "a speaker beside a tray finishes their turn before they eat" {
+  var party = near_a_tray(3, 0)
+  party.guests[3].appetite = 1
+  party.circles.give_floor(3)
+  party.rings[0].turn_left = 8
+  run_for(edit party, 7)
+  expect party.circles.is_speaking(3) and not party.snacks.in_hand[3]
+  run_for(edit party, 7)
+  expect party.snacks.in_hand[3] and not party.circles.is_speaking(3)
+}
