@@ -4,6 +4,7 @@ import ../draw/focus { Focus }
 import ../draw/scene { Scene }
 import ../party/host { Act }
 import ../party/party { Party }
+import ../party/promises
 
 // Steps are all the same length, so that the evening goes the same way at any frame rate.
 pub const step_seconds = 1.0 / 60.0
@@ -19,6 +20,7 @@ pub type Evening {
   // Starting a little way into a step keeps a 60 Hz screen from getting none and then two.
   unspent: F64 = step_seconds / 4.0,
 }
+  claim promises.full_mouths_are_quiet(@party)
   // The tally of snacks is never wound back.
   claim every method {
     @party.snacks.served >= old @party.snacks.served

@@ -50,6 +50,8 @@ pub data Party {
 } where guests.size == guest_count and rings.size == circle_count
 
 pub fn Party.new(seed: Int) -> Party {
+  claim promises.full_mouths_are_quiet(result)
+
   var party = opening.full_room(seed)
   for _ in 0..beats_before_opening { party.step(beat_seconds) }
   party.snacks.refill(0)
@@ -68,6 +70,7 @@ pub fn Party.step(edit self, seconds: F32) {
   }
 
   claim promises.serves_nothing(old @snacks, @snacks)
+  claim if promises.full_mouths_are_quiet(old self) { promises.full_mouths_are_quiet(self) }
 
   @time += seconds
   @since_beat += seconds
@@ -86,6 +89,7 @@ fn Party.beat(edit self) {
   claim promises.only_speakers_sound(old self, self)
   claim promises.arrives_only_at_a_door(old self, self)
   claim promises.serves_nothing(old @snacks, @snacks)
+  claim if promises.full_mouths_are_quiet(old self) { promises.full_mouths_are_quiet(self) }
 
   doors.come_and_go(edit self)
   @make_up_minds()
@@ -110,6 +114,7 @@ fn Party.beat(edit self) {
 fn Party.make_up_minds(edit self) {
   claim is_undisturbed(old self, self)
   claim promises.serves_nothing(old @snacks, @snacks)
+  claim if promises.full_mouths_are_quiet(old self) { promises.full_mouths_are_quiet(self) }
 
   trays.serve_and_eat(edit self)
   mingling.mingle(edit self)

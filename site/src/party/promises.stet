@@ -125,3 +125,10 @@ pub spec fn serves_nothing(before: Snacks, after: Snacks) -> Bool {
     and after.eaten >= before.eaten
     and every tray in 0..tray_count { after.on_tray[tray] <= before.on_tray[tray] }
 }
+
+// Nobody who's holding a snack has the floor.
+pub spec fn full_mouths_are_quiet(party: Party) -> Bool {
+  every guest in 0..guest_count {
+    not (party.snacks.in_hand[guest] and party.circles.is_speaking(guest))
+  }
+}
