@@ -3,6 +3,7 @@ import ../rules/circles { most_members }
 import ../rules/ids { CircleId }
 import ./mingling { start_circle, take_part }
 import ./party { Party }
+import ./promises { full_mouths_are_quiet }
 import ./toast { is_hushed }
 
 // A circle that has just budded or merged is left as it is for this many seconds.
@@ -12,6 +13,8 @@ const settling_time: F32 = 10
 const cozy_size = 8
 
 pub fn bud_and_merge(edit party: Party) {
+  claim if full_mouths_are_quiet(old party) { full_mouths_are_quiet(party) }
+
   for id in party.circles.occupied() {
     if not is_settled(party, id) { continue }
     if is_straining(party, id) {
@@ -34,6 +37,8 @@ fn is_straining(party: Party, id: CircleId) -> Bool {
 
 // The guest who hears worst turns away, and takes the nearer part of the ring along.
 fn bud(edit party: Party, id: CircleId) {
+  claim if full_mouths_are_quiet(old party) { full_mouths_are_quiet(party) }
+
   members = copy party.circles.all[id].members
   leader = members.max_by(member => party.guests[member].wants.quiet) else return
   side = party.guests[leader].seat
@@ -73,6 +78,8 @@ pub fn gap_between(party: Party, a: CircleId, b: CircleId) -> F32 {
 }
 
 fn merge(edit party: Party, id: CircleId, other: CircleId) {
+  claim if full_mouths_are_quiet(old party) { full_mouths_are_quiet(party) }
+
   joining = copy party.circles.all[other].members
   share = F32(joining.size) / F32(joining.size + party.circles.size_of(id))
   party.rings[id].center = party.rings[id].center.mix(party.rings[other].center, share)

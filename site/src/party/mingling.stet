@@ -5,6 +5,7 @@ import ../rules/ids { CircleId, GuestId, guest_count }
 import ./carpet { inviting_spot }
 import ./guest { Errand }
 import ./party { Party, beat_seconds }
+import ./promises { full_mouths_are_quiet }
 import ./ring { Ring, radius_for }
 import ./room { distance, keep_inside }
 import ./toast { is_hushed }
@@ -18,6 +19,8 @@ const polite_stay: F32 = 8
 const longest_goodbye: F32 = 30
 
 pub fn mingle(edit party: Party) {
+  claim if full_mouths_are_quiet(old party) { full_mouths_are_quiet(party) }
+
   for id in 0..guest_count {
     if is_hushed(party, party.guests[id].at) { continue }
     party.guests[id].settled += beat_seconds

@@ -3,13 +3,15 @@ import shading { clamp }
 import ../rules/ids { CircleId, GuestId, StoryId, circle_count, guest_count }
 import ./acoustics { Voice }
 import ./party { Party, beat_seconds }
-import ./promises { is_circles_story, is_one_for_each_speaker }
+import ./promises { full_mouths_are_quiet, is_circles_story, is_one_for_each_speaker }
 import ./toast { is_hushed }
 
 pub const softest_voice: F32 = 0.6
 pub const loudest_voice: F32 = 6
 
 pub fn take_turns(edit party: Party) {
+  claim if full_mouths_are_quiet(old party) { full_mouths_are_quiet(party) }
+
   for id in party.circles.occupied() {
     party.rings[id].turn_left -= beat_seconds
     if party.rings[id].turn_left > 0 { continue }

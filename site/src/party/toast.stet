@@ -3,6 +3,7 @@
 import shading { Vec2 }
 import ../rules/ids { GuestId, StoryId }
 import ./party { Party }
+import ./promises { full_mouths_are_quiet }
 import ./room { distance }
 import ./talk { softest_voice }
 
@@ -45,6 +46,8 @@ pub fn step(edit party: Party, seconds: F32) {
 
 // The hush takes the heat out of a shouting match, since every circle starts again softly.
 pub fn keep_silence(edit party: Party) {
+  claim if full_mouths_are_quiet(old party) { full_mouths_are_quiet(party) }
+
   toast = copy party.toast else return
   for id in party.circles.occupied() {
     if not is_hushed(party, party.rings[id].center) { continue }
@@ -59,6 +62,7 @@ pub fn keep_silence(edit party: Party) {
 fn speak(edit party: Party, toast: Toast) {
   giver = toast.giver else (nearest_in_a_circle(party, toast.at) else return)
   circle = party.circles.circle_of(giver) else return
+  if party.snacks.in_hand[giver] { return }
   story = if toast.giver is none { party.guests[giver].wearing } else { toast.story }
   party.circles.give_floor(giver)
   party.rings[circle].story = story

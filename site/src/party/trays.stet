@@ -3,6 +3,7 @@
 import shading { Vec2, saturate, smoothstep, vec2 }
 import ../rules/ids { GuestId, TrayId, guest_count, tray_count }
 import ./party { Party, beat_seconds }
+import ./promises { full_mouths_are_quiet, serves_nothing }
 import ./room { distance }
 
 // These are in meters.
@@ -48,6 +49,9 @@ pub fn tempting(party: Party, guest: GuestId) -> TrayId? {
 }
 
 pub fn serve_and_eat(edit party: Party) {
+  claim if full_mouths_are_quiet(old party) { full_mouths_are_quiet(party) }
+  claim serves_nothing(old party.snacks, party.snacks)
+
   for tray in 0..tray_count {
     if party.trays[tray].has_arrived() and party.dice.chance(1.4 * beat_seconds) {
       hand_one_out(edit party, tray)
@@ -64,11 +68,17 @@ pub fn serve_and_eat(edit party: Party) {
   }
 }
 
-// The nearest hungry guest helps themselves, unless a screen is in the way.
+// The nearest hungry guest helps themselves, unless they're speaking or a screen is in the way.
 fn hand_one_out(edit party: Party, tray: TrayId) {
+  claim if full_mouths_are_quiet(old party) { full_mouths_are_quiet(party) }
+  claim serves_nothing(old party.snacks, party.snacks)
+
   from = party.trays[tray].at
   var taker: GuestId? = none, nearest = arms_reach
   for id, guest in party.guests {
+    invariant if taker is some(chosen) { not party.circles.is_speaking(chosen) }
+
+    if party.circles.is_speaking(id) { continue }
     gap = distance(nearest_hand(party, id, from), from)
     if gap < nearest and is_hungry(party, id) and not party.is_screened(from, guest.at) {
       (taker, nearest) = (id, gap)
