@@ -231,6 +231,24 @@ test "the viewer follows a guest, who gets a halo and a card" {
   expect watch.halo_of(id, 0.95).count(at => watch.color_at(at).b > 130) < 9
 }
 
+test "a tap picks the guest who's under it, even one who's walking away" {
+  set_time_limit(5m)
+  var watch = Watch()
+  watch.tab.click("Look")
+  watch.run(1)
+
+  var later = copy watch.twin
+  for _ in 0..15 { later.step(F32(step_seconds)) }
+  hems = watch.twin.guests.map(guest => guest.at - guest.facing * 1.4)
+  walker = watch.twin.circles.wanderers().first_where(id => {
+    portrait.guest_at(watch.twin, hems[id]) == id and portrait.guest_at(later, hems[id]) is none
+  }) else panic("someone is crossing the floor")
+
+  watch.tap(hems[walker])
+  watch.run(2)
+  expect watch.tab.texts(css(".guest h3")) == [names.of_guest(walker)]
+}
+
 test "the keys choose tools, pause the party and open the help" {
   set_time_limit(5m)
   var watch = Watch()

@@ -58,3 +58,11 @@ test "the toast goes to the nearest guest who's in a circle and isn't eating" {
   run_for(edit party, 2)
   expect party.toast?.giver == 1 and party.circles.is_speaking(1)
 }
+
+test "a tap on the head of one of three guests gives that one the toast" {
+  var party = empty_floor()
+  _ = add_circle(edit party, 0, 3, vec2(0, 0))
+  host.perform(edit party, :tap_glass(party.guests[0].at))
+  run_for(edit party, 2)
+  expect party.toast?.giver == 0 and party.circles.is_speaking(0)
+}
