@@ -1,6 +1,7 @@
 import shading { vec2 }
 import ./fixtures { add_circle, empty_floor, run_for }
 import ./host
+import ./opening
 
 // Guest 0 has a story, and there are circles at 7 and 24 meters from theirs.
 fn three_circles() -> Party {
@@ -65,4 +66,23 @@ test "a tap on the head of one of three guests gives that one the toast" {
   host.perform(edit party, :tap_glass(party.guests[0].at))
   run_for(edit party, 2)
   expect party.toast?.giver == 0 and party.circles.is_speaking(0)
+}
+
+test "whoever is tapped gives the toast, with the story they wore" (seed: u8, guest: GuestId) {
+  set_time_limit(5m)
+  var party = opening.full_room(seed)
+  (at, worn) = (party.guests[guest].at, party.guests[guest].wearing)
+
+  // Everything tempts them away before they can begin: a snack, another circle and the door.
+  party.guests[guest].appetite = 1
+  party.guests[guest].wants.friend = 1
+  party.doors.next_farewell = 0.5
+  host.perform(edit party, :take_tray(at))
+  party.trays[0].at = at
+
+  host.perform(edit party, :tap_glass(at))
+  run_for(edit party, 2)
+  expect party.voices.any(voice => {
+    voice.teller == guest and voice.story == worn and voice.power == toast_power
+  })
 }
