@@ -41,6 +41,7 @@ task play {
     now = await Window.next_frame()
     seconds = (now - replace(edit last_frame, now)) / 1000.0
     for act in stage.take_acts() { tonight.perform(act) }
+    following.settle_tap(tonight.party)
     if @has_gpu != true { continue }
 
     focus = Focus { lens: lenses.lens, story: lenses.story, guest: following.guest }

@@ -15,10 +15,12 @@ var tapped: Vec2? = none
 
 pub fn pick_at(place: Vec2) { @tapped = place }
 
-pub fn refresh(party: Party) {
+// Call this before the party moves on, while it's still as the viewer saw it.
+pub fn settle_tap(party: Party) {
   if @tapped.take() is some(place) { @guest = portrait.guest_at(party, place) }
-  @latest = @guest.map(id => portrait.of(party, id))
 }
+
+pub fn refresh(party: Party) { @latest = @guest.map(id => portrait.of(party, id)) }
 
 fn stop() { (@guest, @latest) = (none, none) }
 

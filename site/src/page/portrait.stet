@@ -3,6 +3,7 @@ import shading { Vec2 }
 import ../party/names
 import ../party/party { Party }
 import ../party/room { distance }
+import ../party/toast { is_toasting }
 import ../party/wants { friends_of }
 import ../rules/ids { GuestId, StoryId, guest_count }
 import ./report { percent, title_of }
@@ -63,7 +64,7 @@ fn doing(party: Party, id: GuestId) -> Text {
 fn speaking(party: Party, id: GuestId) -> Text {
   ring = party.rings[party.circles.circle_of(id) else panic("a speaker is in a circle")]
   story = ring.story else return "Making small talk"
-  verb = if party.toast?.giver == id {
+  verb = if is_toasting(party, id) {
     "Toasting with"
   } else if ring.power > 3 {
     "Shouting"

@@ -6,6 +6,7 @@ import ./guest { Guest }
 import ./party { Party }
 import ./promises
 import ./room { distance, half_size }
+import ./toast { is_toasting }
 import ./wants { Wants }
 
 pub const places = [
@@ -75,7 +76,8 @@ pub fn just_inside(door: Vec2) -> Vec2 { door - door.normalize_or_zero() * 0.4 }
 fn send_home(edit party: Party, door: Vec2) {
   free_to_go = List.filled_by(guest_count, id => GuestId(id)).filter(id => {
     has_news = party.guests[id].wearing is some(story) and is_young(party, story)
-    not (has_news or party.snacks.in_hand[id] or party.circles.is_speaking(id))
+    has_floor = party.circles.is_speaking(id) or is_toasting(party, id)
+    not (has_news or has_floor or party.snacks.in_hand[id])
   })
 
   weariest = free_to_go.min_by(id => {

@@ -5,7 +5,7 @@ import ../rules/snacks { Snacks, snacks_per_tray }
 import ./party { Party }
 import ./room { distance, keep_inside }
 import ./screen { screen_count }
-import ./toast { Toast }
+import ./toast { tap_glass }
 import ./trays { tray_radius }
 import ./walking { ease }
 
@@ -37,7 +37,7 @@ pub fn perform(edit party: Party, act: Act) {
     :take_screen(at) => take_screen(edit party, at)
     :move_to(at) => party.hand.at = at
     :let_go => party.hand.holding = :nothing
-    :tap_glass(at) => party.toast = Toast { at: keep_inside(at, 0) }
+    :tap_glass(at) => tap_glass(edit party, keep_inside(at, 0))
   }
 
   if party.hand.holding is :tray(tray) {

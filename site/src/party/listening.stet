@@ -42,7 +42,9 @@ fn take_in(edit party: Party, id: GuestId, teller: GuestId, story: StoryId) {
   }
 
   (guest.wearing, guest.learning) = (story, none)
-  if edit party.toast is some(toast) and toast.giver == teller { toast.learners += 1 }
+  if edit party.toast is some(toast) and toast.giver == teller and toast.story == story {
+    toast.learners += 1
+  }
 }
 
 // The voice that stands out needn't be in the guest's own circle, so stories can be overheard.

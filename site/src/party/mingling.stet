@@ -8,7 +8,7 @@ import ./party { Party, beat_seconds }
 import ./promises { full_mouths_are_quiet }
 import ./ring { Ring, radius_for }
 import ./room { distance, keep_inside }
-import ./toast { is_hushed }
+import ./toast { is_hushed, is_toasting }
 import ./trays { scent, tempting }
 import ./wants { friends_of }
 
@@ -22,7 +22,7 @@ pub fn mingle(edit party: Party) {
   claim if full_mouths_are_quiet(old party) { full_mouths_are_quiet(party) }
 
   for id in 0..guest_count {
-    if is_hushed(party, party.guests[id].at) { continue }
+    if is_hushed(party, party.guests[id].at) or is_toasting(party, id) { continue }
     party.guests[id].settled += beat_seconds
     match party.circles.circle_of(id) {
       some(circle) => if wants_to_leave(edit party, id, circle) { walk_off(edit party, id) }

@@ -27,6 +27,15 @@ pub data Toast {
   learners: Int = 0,
 }
 
+// The giver is chosen at once, since the guests step aside as soon as they turn to look.
+pub fn tap_glass(edit party: Party, at: Vec2) {
+  party.toast = Toast { at }
+  call_on_nearest(edit party)
+}
+
+// Until the hush is over, this guest doesn't take a snack, walk off or go home.
+pub fn is_toasting(party: Party, guest: GuestId) -> Bool { party.toast?.giver == guest }
+
 pub fn is_hushed(party: Party, at: Vec2) -> Bool {
   toast = party.toast else return false
   distance(at, toast.at) < min(toast.age * hush_speed, hush_radius)
@@ -56,25 +65,27 @@ pub fn keep_silence(edit party: Party) {
     party.rings[id].turn_left = party.dice.between(0.5, 3)
   }
 
-  if speech_start < toast.age < speech_end { speak(edit party, toast) }
+  if toast.giver is none and toast.age < speech_end { call_on_nearest(edit party) }
+  if speech_start < toast.age < speech_end { speak(edit party) }
 }
 
-fn speak(edit party: Party, toast: Toast) {
-  giver = toast.giver else (nearest_in_a_circle(party, toast.at) else return)
+fn speak(edit party: Party) {
+  toast = copy party.toast else return
+  giver = toast.giver else return
   circle = party.circles.circle_of(giver) else return
   if party.snacks.in_hand[giver] { return }
-  story = if toast.giver is none { party.guests[giver].wearing } else { toast.story }
   party.circles.give_floor(giver)
-  party.rings[circle].story = story
+  if toast.story is not none { party.guests[giver].wearing = toast.story }
+  party.rings[circle].story = toast.story
   party.rings[circle].power = toast_power
-  party.toast = Toast { ..toast, giver, story }
 }
 
-fn nearest_in_a_circle(party: Party, at: Vec2) -> GuestId? {
+// If every guest in reach is eating or alone, the toast waits for one who isn't.
+fn call_on_nearest(edit party: Party) {
+  toast = copy party.toast else return
   members = party.circles.all.flat_map(circle => circle.members)
-  members
-    .filter(
-      member => is_hushed(party, party.guests[member].at) and not party.snacks.in_hand[member]
-    )
-    .min_by(member => distance(party.guests[member].at, at))
+  able = members.filter(member => not party.snacks.in_hand[member])
+  giver = able.min_by(member => distance(party.guests[member].at, toast.at)) else return
+  if distance(party.guests[giver].at, toast.at) >= hush_radius { return }
+  party.toast = Toast { ..toast, giver, story: party.guests[giver].wearing }
 }

@@ -82,7 +82,9 @@ test "whoever is tapped gives the toast, with the story they wore" (seed: u8, gu
 
   host.perform(edit party, :tap_glass(at))
   run_for(edit party, 2)
+  is_retired = party.doors.newcomer?.1 == worn
+  told = if is_retired { none } else { worn }
   expect party.voices.any(voice => {
-    voice.teller == guest and voice.story == worn and voice.power == toast_power
+    voice.teller == guest and voice.story == told and voice.power == toast_power
   })
 }

@@ -5,6 +5,7 @@ import ../rules/ids { GuestId, TrayId, guest_count, tray_count }
 import ./party { Party, beat_seconds }
 import ./promises { full_mouths_are_quiet, serves_nothing }
 import ./room { distance }
+import ./toast { is_toasting }
 
 // These are in meters.
 pub const tray_radius: F32 = 1.05
@@ -78,7 +79,7 @@ fn hand_one_out(edit party: Party, tray: TrayId) {
   for id, guest in party.guests {
     invariant if taker is some(chosen) { not party.circles.is_speaking(chosen) }
 
-    if party.circles.is_speaking(id) { continue }
+    if party.circles.is_speaking(id) or is_toasting(party, id) { continue }
     gap = distance(nearest_hand(party, id, from), from)
     if gap < nearest and is_hungry(party, id) and not party.is_screened(from, guest.at) {
       (taker, nearest) = (id, gap)
