@@ -88,3 +88,12 @@ test "whoever is tapped gives the toast, with the story they wore" (seed: u8, gu
     voice.teller == guest and voice.story == told and voice.power == toast_power
   })
 }
+
+test "a toast that's cut short by another glass doesn't leave its circle shouting" {
+  var party = three_circles()
+  host.perform(edit party, :tap_glass(party.guests[0].at))
+  run_for(edit party, 3)
+  host.perform(edit party, :tap_glass(vec2(20, 0)))
+  party.step(0.25)
+  expect party.rings[0].power == softest_voice
+}
