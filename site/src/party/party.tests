@@ -88,6 +88,14 @@ fn expect_in_order(party: Party) {
 
 fn Audit.check_beat(edit self, before: Party, after: Party) {
   @beats += 1
+
+  // Only a toast is louder than a shout.
+  for voice in after.voices {
+    is_toast = toast.is_toasting(after, voice.teller)
+    expect talk.softest_voice <= voice.power <= talk.loudest_voice
+      or (is_toast and voice.power == toast.toast_power)
+  }
+
   for id, guest in after.guests {
     if guest.number == before.guests[id].number {
       @check_learning(before, after, id)
