@@ -1,7 +1,7 @@
 // A tapped glass. Silence spreads out from it, and the nearest guest seizes the chance to give a
 // toast. That's only another voice, but with nothing to drown it, it carries to many circles.
 import shading { Vec2 }
-import ../rules/ids { GuestId, StoryId }
+import ../rules/ids { CircleId, GuestId, StoryId }
 import ./party { Party }
 import ./promises { full_mouths_are_quiet }
 import ./room { distance }
@@ -29,12 +29,15 @@ pub data Toast {
 
 // The giver is chosen at once, since the guests step aside as soon as they turn to look.
 pub fn tap_glass(edit party: Party, at: Vec2) {
+  if givers_circle(party) is some(cut_short) { party.rings[cut_short].power = softest_voice }
   party.toast = Toast { at }
   call_on_nearest(edit party)
 }
 
 // Until the hush is over, this guest doesn't take a snack, walk off or go home.
 pub fn is_toasting(party: Party, guest: GuestId) -> Bool { party.toast?.giver == guest }
+
+fn givers_circle(party: Party) -> CircleId? { party.circles.circle_of(try party.toast?.giver) }
 
 pub fn is_hushed(party: Party, at: Vec2) -> Bool {
   toast = party.toast else return false
@@ -59,7 +62,8 @@ pub fn keep_silence(edit party: Party) {
 
   toast = copy party.toast else return
   for id in party.circles.occupied() {
-    if not is_hushed(party, party.rings[id].center) { continue }
+    // The giver may stand at the edge of the hush, in a circle that's mostly outside it.
+    if not is_hushed(party, party.rings[id].center) and givers_circle(party) != id { continue }
     party.circles.fall_silent(id)
     party.rings[id].power = softest_voice
     party.rings[id].turn_left = party.dice.between(0.5, 3)

@@ -97,3 +97,12 @@ test "a toast that's cut short by another glass doesn't leave its circle shoutin
   party.step(0.25)
   expect party.rings[0].power == softest_voice
 }
+
+test "a toast from the edge of the hush ends like any other" {
+  var party = three_circles()
+  host.perform(edit party, :tap_glass(vec2(-20.3, 0)))
+  run_for(edit party, 2)
+  expect party.voices.any(voice => voice.power == toast_power)
+  run_for(edit party, 7)
+  expect party.circles.all[0].speaker is none and party.rings[0].power == softest_voice
+}
