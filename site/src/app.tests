@@ -249,6 +249,28 @@ test "a tap picks the guest who's under it, even one who's walking away" {
   expect watch.tab.texts(css(".guest h3")) == [names.of_guest(walker)]
 }
 
+test "a guest who goes home, and a story that's retired, aren't mistaken for the new ones" {
+  set_time_limit(5m)
+  var watch = Watch()
+  tab = watch.tab
+  tab.click("Show who knows The bishop and the goose")
+  tab.click("Look")
+  watch.run(21)
+  leaver =
+    watch.twin.guests.first_where(guest => guest.errand is :go_home(_)) else panic("one is leaving")
+  watch.tap(gown_of(leaver))
+  watch.run(1)
+  expect tab.texts(css(".guest h3")) == [names.of_guest(leaver.number)]
+  expect tab.count(css(`.stories [aria-pressed="true"]`)) == 1
+
+  while watch.twin.doors.arrivals == 0 { watch.run(1) }
+  watch.run(3)
+  expect tab.texts(css(".guest h3")).is_empty()
+  expect tab.count(css(`.stories [aria-pressed="true"]`)) == 0
+  watch.draw()
+  for guest in watch.plain_guests()[..10] { expect watch.brightness_at(gown_of(guest)) > 300 }
+}
+
 test "the keys choose tools, pause the party and open the help" {
   set_time_limit(5m)
   var watch = Watch()

@@ -1,6 +1,9 @@
 import shading { vec2 }
 import ../party/acoustics { Voice }
-import ../party/fixtures { add_circle, empty_floor }
+import ../party/doors
+import ../party/fixtures { add_circle, empty_floor, run_for }
+import ../party/guest { Guest }
+import ../party/host
 import ../party/toast { Toast }
 
 test "the report's figures are those of the party" {
@@ -28,4 +31,17 @@ test "a toast is reported only once it's over" {
   expect toast_news(party) is none
   party.toast = Toast { ..toast, age: 8.5 }
   expect toast_news(party) == "1 guest learned “The bishop and the goose” from Lady Ashby."
+}
+
+test "a toast is reported by its own story, even if a newcomer has just retired that" {
+  var party = empty_floor()
+  _ = add_circle(edit party, 0, 4, vec2(0, 0))
+  party.lore.admit(0, 0)
+  party.guests[0].wearing = 0
+  party.rings[0].turn_left = 3
+  host.perform(edit party, :tap_glass(party.guests[0].at))
+  run_for(edit party, 7)
+  party.guests[50] = Guest { at: doors.places[1], errand: :go_home(doors.places[1]) }
+  run_for(edit party, 1)
+  expect toast_news(party) == "3 guests learned “The bishop and the goose” from Lady Ashby."
 }
