@@ -44,7 +44,12 @@ task play {
     following.settle_tap(tonight.party)
     if @has_gpu != true { continue }
 
-    focus = Focus { lens: lenses.lens, story: lenses.story, guest: following.guest }
+    focus = Focus {
+      lens: lenses.lens,
+      story: lenses.story?.find(tonight.party),
+      guest: following.guest?.find(tonight.party),
+    }
+
     tonight.advance(seconds, controls.pace, focus)
     graphics.resize_to_display(canvas)
     tonight.scene.draw(canvas, tonight.party, stage.camera_for(canvas))

@@ -1,12 +1,12 @@
 // Following one guest through the evening.
 import icons { Icon }
 import shading { Vec2 }
+import ../party/marks { GuestMark }
 import ../party/party { Party }
-import ../rules/ids { GuestId }
 import ./panel { Swatch }
 import ./portrait { Portrait }
 
-pub var guest: GuestId? = none
+pub var guest: GuestMark? = none
 
 var latest: Portrait? = none
 
@@ -17,10 +17,14 @@ pub fn pick_at(place: Vec2) { @tapped = place }
 
 // Call this before the party moves on, while it's still as the viewer saw it.
 pub fn settle_tap(party: Party) {
-  if @tapped.take() is some(place) { @guest = portrait.guest_at(party, place) }
+  if @tapped.take() is some(place) {
+    @guest = portrait.guest_at(party, place).map(id => marks.of_guest(party, id))
+  }
 }
 
-pub fn refresh(party: Party) { @latest = @guest.map(id => portrait.of(party, id)) }
+pub fn refresh(party: Party) {
+  @latest = @guest?.find(party).map(id => portrait.of(party, id))
+}
 
 fn stop() { (@guest, @latest) = (none, none) }
 

@@ -1,13 +1,13 @@
 // The viewer's choice of what to look at.
 import ../draw/focus { Lens }
-import ../rules/ids { StoryId }
+import ../party/marks { StoryMark }
 
 pub var lens = Lens.party
-pub var story: StoryId? = none
+pub var story: StoryMark? = none
 
 pub fn choose(chosen: Lens) { @lens = chosen }
 
-pub fn toggle_story(chosen: StoryId) {
+pub fn toggle_story(chosen: StoryMark) {
   @story = if @story == chosen { none } else { chosen }
 }
 

@@ -70,8 +70,8 @@ view Story(line: StoryLine) {
   <button
     class="plain"
     aria-label="Show who knows {line.title}"
-    aria-pressed={lenses.story == line.story}
-    on.click={lenses.toggle_story(line.story)}
+    aria-pressed={lenses.story == line.mark}
+    on.click={lenses.toggle_story(line.mark)}
   >
     <Swatch story={line.story}/>
     <span class="title">{line.title}</span>

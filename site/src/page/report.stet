@@ -1,11 +1,12 @@
 // What the panel says about the party.
+import ../party/marks { StoryMark }
 import ../party/names
 import ../party/party { Party }
 import ../party/talk { loudest_voice }
 import ../party/toast { speech_end }
 import ../rules/ids { StoryId, guest_count, story_count }
 
-pub data StoryLine { key number: Size, story: StoryId, title: Text, known_by: Size }
+pub data StoryLine { key mark: StoryMark, story: StoryId, title: Text, known_by: Size }
 
 // `cheer` and `din` are percentages.
 pub data Report {
@@ -36,7 +37,7 @@ pub fn of(party: Party) -> Report {
 // For each story that's in both reports, how many more guests know it now.
 pub fn Report.learners_since(self, before: Report) -> List<(StoryId, Int)> {
   @stories.filter_map(line => {
-    earlier = try before.stories.first_where(other => other.number == line.number)
+    earlier = try before.stories.first_where(other => other.mark == line.mark)
     (line.story, line.known_by - earlier.known_by)
   })
 }
@@ -46,13 +47,13 @@ pub fn percent(share: F32) -> Int { (share * 100).round().to_int_clamped(0, 100)
 // The freshest story comes first.
 fn story_lines(party: Party) -> List<StoryLine> {
   lines = List.filled_by(story_count, story => StoryLine {
-    number: party.doors.tales[story].number,
+    mark: marks.of_story(party, story),
     story,
     title: title_of(party, story),
     known_by: party.lore.count_who_know(story),
   })
 
-  lines.sorted_by(line => -line.number)
+  lines.sorted_by(line => -line.mark.number)
 }
 
 pub fn title_of(party: Party, story: StoryId) -> Text {
