@@ -266,6 +266,7 @@ test "a guest who goes home, and a story that's retired, aren't mistaken for the
   while watch.twin.doors.arrivals == 0 { watch.run(1) }
   watch.run(3)
   expect tab.texts(css(".guest h3")).is_empty()
+  expect tab.has_text(css(".toasts"), "{names.of_guest(leaver.number)} has gone home.")
   expect tab.count(css(`.stories [aria-pressed="true"]`)) == 0
   watch.draw()
   for guest in watch.plain_guests()[..10] { expect watch.brightness_at(gown_of(guest)) > 300 }

@@ -1,7 +1,9 @@
 // Following one guest through the evening.
 import icons { Icon }
 import shading { Vec2 }
+import widgets/toasts
 import ../party/marks { GuestMark }
+import ../party/names
 import ../party/party { Party }
 import ./panel { Swatch }
 import ./portrait { Portrait }
@@ -23,6 +25,11 @@ pub fn settle_tap(party: Party) {
 }
 
 pub fn refresh(party: Party) {
+  if @guest is some(followed) and followed.find(party) is none {
+    toasts.show("{names.of_guest(followed.number)} has gone home.")
+    stop()
+  }
+
   @latest = @guest?.find(party).map(id => portrait.of(party, id))
 }
 

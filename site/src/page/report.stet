@@ -78,5 +78,6 @@ pub fn toast_news(party: Party) -> Text? {
   if toast.age < speech_end { return none }
   giver = names.of_guest(party.guests[try toast.giver].number)
   story = toast.story else return "{giver} had no story to tell."
-  "{toast.learners.with_noun("guest", "guests")} learned “{title_of(party, story)}” from {giver}."
+  title = names.of_story(story.number)
+  "{toast.learners.with_noun("guest", "guests")} learned “{title}” from {giver}."
 }

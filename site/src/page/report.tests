@@ -26,7 +26,7 @@ test "the report's figures are those of the party" {
 
 test "a toast is reported only once it's over" {
   var party = empty_floor()
-  toast = Toast { at: vec2(0, 0), giver: 5, story: 0, learners: 1 }
+  toast = Toast { at: vec2(0, 0), giver: 5, story: marks.of_story(party, 0), learners: 1 }
   party.toast = Toast { ..toast, age: 7 }
   expect toast_news(party) is none
   party.toast = Toast { ..toast, age: 8.5 }
@@ -43,5 +43,5 @@ test "a toast is reported by its own story, even if a newcomer has just retired 
   run_for(edit party, 7)
   party.guests[50] = Guest { at: doors.places[1], errand: :go_home(doors.places[1]) }
   run_for(edit party, 1)
-  expect toast_news(party) == "3 guests learned “The bishop and the goose” from Lady Ashby."
+  expect toast_news(party) == "399 guests learned “The bishop and the goose” from Lady Ashby."
 }

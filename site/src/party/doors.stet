@@ -124,8 +124,6 @@ fn forget(edit party: Party, stale: StoryId) {
   for edit ring in party.rings {
     if ring.story == stale { ring.story = none }
   }
-
-  if edit party.toast is some(toast) and toast.story == stale { toast.story = none }
 }
 
 fn freshest_known(party: Party, guest: GuestId) -> StoryId? {

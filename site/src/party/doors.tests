@@ -1,7 +1,6 @@
 import ./fixtures { add_circle, empty_floor, run_for }
 import ./mingling
 import ./names
-import ./toast { Toast }
 import ./trays { Tray }
 
 // Guest 3 stands near the top door. Every story has a wearer in the far corner.
@@ -100,16 +99,27 @@ test "nobody goes home while they're speaking, or wearing a young story" {
   expect party.guests.find_where(guest => guest.errand is :go_home(_)) == 5
 }
 
-test "a retired story is dropped by whoever was telling it, toasting with it or learning it" {
+test "a retired story is dropped by whoever was telling it or learning it" {
   stale = each(0, 1)
   var party = about_to_leave()
   party.rings[0].story = 0
-  party.toast = Toast { at: vec2(0, 0), giver: 100, story: 0 }
   party.guests[5].learning = 0
   forget(edit party, stale)
   left: StoryId? = if stale == 0 { none } else { 0 }
   expect party.rings[0].story == left and party.guests[5].learning == left
-  expect party.toast is some(toast) and toast.story == left
+}
+
+test "a toast goes on as small talk if its story is retired, and otherwise keeps it" {
+  told = each(0, 1)
+  var party = about_to_leave()
+  party.lore.admit(0, told)
+  party.guests[0].wearing = told
+  toast.tap_glass(edit party, party.guests[0].at)
+  run_for(edit party, 2)
+  welcome(edit party, 50, places[2])
+  party.step(0.25)
+  left: StoryId? = if told == 0 { none } else { told }
+  expect party.voices.map(voice => (voice.teller, voice.story)) == [(0, left)]
 }
 
 test "those who wore a forgotten story change into another, or into ivory" {

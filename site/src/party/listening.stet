@@ -3,6 +3,7 @@ import ../rules/ids { GuestId, StoryId, guest_count, story_count }
 import ../rules/stories { Lore }
 import ./acoustics
 import ./guest { Hearing }
+import ./marks
 import ./party { Party }
 import ./promises { is_audible, one_more_if }
 
@@ -42,7 +43,8 @@ fn take_in(edit party: Party, id: GuestId, teller: GuestId, story: StoryId) {
   }
 
   (guest.wearing, guest.learning) = (story, none)
-  if edit party.toast is some(toast) and toast.giver == teller and toast.story == story {
+  told = marks.of_story(party, story)
+  if edit party.toast is some(toast) and toast.giver == teller and toast.story == told {
     toast.learners += 1
   }
 }

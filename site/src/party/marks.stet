@@ -15,10 +15,14 @@ pub fn of_story(party: Party, id: StoryId) -> StoryMark {
 }
 
 // It's none once the guest has gone home.
-pub fn GuestMark.find(self, _party: Party) -> GuestId? { @id }
+pub fn GuestMark.find(self, party: Party) -> GuestId? {
+  if party.guests[@id].number == @number { @id } else { none }
+}
 
 // It's none once the story has been retired.
-pub fn StoryMark.find(self, _party: Party) -> StoryId? { @id }
+pub fn StoryMark.find(self, party: Party) -> StoryId? {
+  if party.doors.tales[@id].number == @number { @id } else { none }
+}
 
 pub proof fn a_mark_finds_its_own_guest_and_no_other(then: Party, now: Party, id: GuestId) {
   spec number = then.guests[id].number

@@ -1,7 +1,8 @@
 // A tapped glass. Silence spreads out from it, and the nearest guest seizes the chance to give a
 // toast. That's only another voice, but with nothing to drown it, it carries to many circles.
 import shading { Vec2 }
-import ../rules/ids { CircleId, GuestId, StoryId }
+import ../rules/ids { CircleId, GuestId }
+import ./marks { StoryMark }
 import ./party { Party }
 import ./promises { full_mouths_are_quiet }
 import ./room { distance }
@@ -22,7 +23,7 @@ pub data Toast {
   at: Vec2,
   age: F32 = 0,
   giver: GuestId? = none,
-  story: StoryId? = none,
+  story: StoryMark? = none,
   // How many guests have learned the story from it.
   learners: Int = 0,
 }
@@ -79,8 +80,9 @@ fn speak(edit party: Party) {
   circle = party.circles.circle_of(giver) else return
   if party.snacks.in_hand[giver] { return }
   party.circles.give_floor(giver)
-  if toast.story is not none { party.guests[giver].wearing = toast.story }
-  party.rings[circle].story = toast.story
+  story = toast.story?.find(party)
+  if story is not none { party.guests[giver].wearing = story }
+  party.rings[circle].story = story
   party.rings[circle].power = toast_power
 }
 
@@ -91,5 +93,6 @@ fn call_on_nearest(edit party: Party) {
   able = members.filter(member => not party.snacks.in_hand[member])
   giver = able.min_by(member => distance(party.guests[member].at, toast.at)) else return
   if distance(party.guests[giver].at, toast.at) >= hush_radius { return }
-  party.toast = Toast { ..toast, giver, story: party.guests[giver].wearing }
+  story = party.guests[giver].wearing.map(worn => marks.of_story(party, worn))
+  party.toast = Toast { ..toast, giver, story }
 }
