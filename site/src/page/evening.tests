@@ -38,6 +38,17 @@ test "an act reaches the party, even while it's paused" {
   expect evening.party.snacks.served == 36 and evening.party.time == 0.0
 }
 
+test "a screen that's dragged during a pause goes there when the party goes on" {
+  var evening = Evening { party: empty_floor(), scene: Scene(empty_floor()) }
+  for act in [Act.take_screen(vec2(25, 19.5)), :move_to(vec2(10, 10)), :let_go] {
+    evening.perform(act)
+    evening.advance(0.25, 0.0, Focus {})
+  }
+
+  for _ in 0..8 { evening.advance(0.25, 1.0, Focus {}) }
+  expect (evening.party.screens[0].center - vec2(10, 10)).length() < 0.01
+}
+
 expect seed_in("/?evening=7") == 7
 expect seed_in("/?evening=7&from=a-friend") == 7
 expect seed_in("/") is none

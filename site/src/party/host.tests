@@ -54,3 +54,14 @@ test "a screen moves only while it's held" {
   run_for(edit party, 1)
   expect party.screens[3] == screen.standing(5, -5, 0)
 }
+
+test "a screen goes all the way to where a quick drag left it" {
+  var party = empty_floor()
+  party.screens[3] = screen.standing(-15, 0, 0)
+  perform(edit party, :take_screen(vec2(-15, 0)))
+  perform(edit party, :move_to(vec2(15, 0)))
+  party.step(0.25)
+  perform(edit party, :let_go)
+  run_for(edit party, 2)
+  expect distance(party.screens[3].center, vec2(15, 0)) < 0.01
+}
