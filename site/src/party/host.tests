@@ -1,4 +1,5 @@
 import shading { vec2 }
+import ./dice { Dice }
 import ./fixtures { empty_floor, run_for }
 import ./guest { Guest }
 import ./screen
@@ -64,4 +65,30 @@ test "a screen goes all the way to where a quick drag left it" {
   perform(edit party, :let_go)
   run_for(edit party, 2)
   expect distance(party.screens[3].center, vec2(15, 0)) < 0.01
+}
+
+// A drag's `grip` and `to` are in 128ths of a screen's half length and of the open floor.
+data Drag { grip: i8, to: (i8, i8), steps_held: Int where 0 <= it < 30 }
+
+test "whatever is dragged ends up where it was let go, however soon" (drags: [Drag; 3]) {
+  var party = Party { dice: Dice(1) }
+  goals = drags.map(drag => vec2(F32(drag.to.0) * 21, F32(drag.to.1) * 12) / 128)
+  grips = drags.map(drag => F32(drag.grip) * screen.half_length / 128)
+
+  takings = [
+    Act.take_screen(party.screens[1].point(grips[0])),
+    :take_screen(party.screens[4].point(grips[1])),
+    :take_tray(party.trays[2].at),
+  ]
+
+  for k, taking in takings {
+    perform(edit party, taking)
+    perform(edit party, :move_to(goals[k]))
+    for _ in 0..drags[k].steps_held { step(edit party, 1.0 / 60.0) }
+    perform(edit party, :let_go)
+  }
+
+  for _ in 0..180 { step(edit party, 1.0 / 60.0) }
+  ends = [party.screens[1].point(grips[0]), party.screens[4].point(grips[1]), party.trays[2].at]
+  for k, end in ends { expect distance(end, goals[k]) < 0.01 }
 }
