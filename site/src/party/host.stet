@@ -21,7 +21,14 @@ pub type Act =
 
 pub type Holding = nothing | tray(TrayId) | screen(id: Size, grip: F32)
 
-pub data Hand { at: Vec2 = Vec2.zero(), holding: Holding = :nothing }
+// A screen trails behind the hand, so it may still be on its way after it has been let go.
+pub data Pull { grip: F32, toward: Vec2 }
+
+pub data Hand {
+  at: Vec2 = Vec2.zero(),
+  holding: Holding = :nothing,
+  pulls: [Pull?; screen_count] = [none; screen_count],
+}
 
 pub fn perform(edit party: Party, act: Act) {
   // The host only arranges the room. No act teaches anyone anything, or changes any circle.
@@ -40,8 +47,10 @@ pub fn perform(edit party: Party, act: Act) {
     :tap_glass(at) => tap_glass(edit party, keep_inside(at, 0))
   }
 
-  if party.hand.holding is :tray(tray) {
-    party.trays[tray].goal = keep_inside(party.hand.at, tray_radius + 0.2)
+  match party.hand.holding {
+    :tray(tray) => party.trays[tray].goal = keep_inside(party.hand.at, tray_radius + 0.2)
+    :screen(id, grip) => party.hand.pulls[id] = Pull { grip, toward: party.hand.at }
+    :nothing => {}
   }
 }
 
@@ -63,19 +72,26 @@ fn take_tray(edit party: Party, at: Vec2) {
   emptiest = nearest_first.min_by(tray => party.snacks.on_tray[tray]) else return
   tray = if is_under_hand { nearest_first[0] } else { emptiest }
   party.snacks.refill(tray)
-  party.hand = Hand { at, holding: :tray(tray) }
+  (party.hand.at, party.hand.holding) = (at, :tray(tray))
 }
 
 // The hand takes the nearest part of the nearest screen, however far away that is.
 fn take_screen(edit party: Party, at: Vec2) {
   all = List.filled_by(screen_count, id => id)
   id = all.min_by(id => party.screens[id].offset_of(at).length()) else return
-  party.hand = Hand { at, holding: :screen(id, party.screens[id].grip_near(at)) }
+  (party.hand.at, party.hand.holding) = (at, :screen(id, party.screens[id].grip_near(at)))
 }
 
 pub fn step(edit party: Party, seconds: F32) {
   for edit tray in party.trays { tray.at = tray.at.mix(tray.goal, ease(seconds, 12)) }
-  if party.hand.holding is :screen(id, grip) {
-    party.screens[id].pull(grip, party.hand.at, screen_speed * seconds)
+  for id in 0..screen_count {
+    Pull { grip, toward } = party.hand.pulls[id] else continue
+    edit screen = party.screens[id]
+    gap = distance(screen.point(grip), toward)
+    screen.pull(grip, toward, screen_speed * seconds)
+
+    // One that gets no nearer has either arrived or run into a wall.
+    has_stopped = distance(screen.point(grip), toward) > gap - 0.001
+    if has_stopped and party.hand.holding != :screen(id, grip) { party.hand.pulls[id] = none }
   }
 }

@@ -44,7 +44,7 @@ test "a hungry guest follows a tray that's carried" {
   expect party.guests[7].at.x > 8 and party.guests[7].errand == :fetch(0)
 }
 
-test "a screen moves only while it's held" {
+test "a screen follows the hand only while it's held" {
   var party = empty_floor()
   party.screens[3] = screen.standing(0, 0, 0)
   perform(edit party, :take_screen(vec2(0, 0.2)))
