@@ -384,6 +384,14 @@ test "a second finger puts the tray down and pinches, and a canceled touch lets 
   expect watch.tab.count(css("canvas.holding")) == 0
 }
 
+test "a pinch sets down no tray" {
+  set_time_limit(5m)
+  var watch = Watch()
+  watch.pinch(vec2(-4, 4), 2)
+  watch.run(3)
+  expect watch.tab.is_visible("36 snacks served = 36 held + 0 eaten")
+}
+
 test "the wheel zooms in, and a tray still lands under the pointer" {
   set_time_limit(5m)
   var watch = Watch()

@@ -98,6 +98,17 @@ pub fn Watch.finger_move(self, place: Vec2, finger: Int = 1) {
   @tab.finger_move(css("canvas"), x, y, finger: finger)
 }
 
+// Spreads two fingers about the middle of the room. They never land at quite the same time.
+pub fn Watch.pinch(edit self, first: Vec2, spread: F32) {
+  @finger_down(first)
+  @run(1)
+  @finger_down(-first, finger: 2)
+  @finger_move(first * spread)
+  @finger_move(-first * spread, finger: 2)
+  for finger in [1, 2] { @tab.finger_up(finger: finger) }
+  @zoom *= F64(spread)
+}
+
 pub fn Watch.color_at(self, place: Vec2) -> TestColor {
   (x, y) = @on_canvas(place)
   @tab.color_at(css("canvas"), x, y)
