@@ -7,6 +7,7 @@ import ./draw/sparks
 import ./page/evening { step_seconds }
 import ./page/portrait
 import ./page/report
+import ./page/tools { Tool }
 import ./party/doors
 import ./party/names
 import ./rules/ids { StoryId }
@@ -384,12 +385,25 @@ test "a second finger puts the tray down and pinches, and a canceled touch lets 
   expect watch.tab.count(css("canvas.holding")) == 0
 }
 
-test "a pinch sets down no tray" {
+test "with any tool in hand, moving the view does nothing to the party" {
   set_time_limit(5m)
   var watch = Watch()
-  watch.pinch(vec2(-4, 4), 2)
-  watch.run(3)
-  expect watch.tab.is_visible("36 snacks served = 36 held + 0 eaten")
+  for tool in Tool.all {
+    watch.tab.click(tool.label)
+    watch.pinch(vec2(-4, 4), 2)
+    watch.tab.scroll_by(css("canvas"), 0.0, -100.0)
+    for key in ["left", "down", "+", "0"] { watch.tab.press(key) }
+    watch.zoom = 1.0
+    watch.run(1)
+  }
+
+  watch.run(28)
+  expect_view(edit watch, vec2(0, 0))
+  untouched = report.of(watch.twin)
+  expect watch.tab.has_text(css(".tally"), "{untouched.served} snacks served")
+  expect watch.tab.texts(css(".stories .number"))
+    == untouched.stories.map(line => "{line.known_by}")
+  expect watch.tab.count(css(".guest")) == 0
 }
 
 test "the wheel zooms in, and a tray still lands under the pointer" {
