@@ -368,8 +368,10 @@ fn expect_view(edit watch: Watch, middle: Vec2, zoom: F64 = 1.0) {
 test "a second finger puts the tray down and pinches, and a canceled touch lets go" {
   set_time_limit(5m)
   var watch = Watch()
-  watch.mirror(:take_tray(vec2(-4, 4)))
-  watch.finger_down(vec2(-4, 4))
+  watch.mirror(:take_tray(vec2(-4, 2)))
+  watch.finger_down(vec2(-4, 2))
+  watch.mirror(:move_to(vec2(-4, 4)))
+  watch.finger_move(vec2(-4, 4))
   watch.mirror(:let_go)
   watch.finger_down(vec2(4, -4), finger: 2)
   watch.finger_move(vec2(-8, 8))
@@ -379,7 +381,17 @@ test "a second finger puts the tray down and pinches, and a canceled touch lets 
   expect_view(edit watch, vec2(0, 0), zoom: 2.0)
   expect watch.has_pastry_near(vec2(-4, 4))
 
+  // A tap of one finger sets down a tray too.
+  watch.mirror(:take_tray(vec2(6, -3)))
+  watch.mirror(:let_go)
+  watch.finger_down(vec2(6, -3))
+  watch.tab.finger_up()
+  watch.run(3)
+  watch.draw()
+  expect watch.has_pastry_near(vec2(6, -3))
+
   watch.finger_down(vec2(8, 4))
+  watch.finger_move(vec2(9, 4))
   expect watch.tab.count(css("canvas.holding")) == 1
   watch.tab.cancel_touch()
   expect watch.tab.count(css("canvas.holding")) == 0
@@ -400,7 +412,7 @@ test "with any tool in hand, moving the view does nothing to the party" {
   watch.run(28)
   expect_view(edit watch, vec2(0, 0))
   untouched = report.of(watch.twin)
-  expect watch.tab.has_text(css(".tally"), "{untouched.served} snacks served")
+  expect watch.tab.is_visible("36 snacks served = {untouched.held} held + {untouched.eaten} eaten")
   expect watch.tab.texts(css(".stories .number"))
     == untouched.stories.map(line => "{line.known_by}")
   expect watch.tab.count(css(".guest")) == 0

@@ -1,6 +1,6 @@
 // The canvas. It turns the pointer into the host's acts, or into moves of the viewpoint.
 import browser
-import shading { Camera2d }
+import shading { Camera2d, Vec2 }
 import extra/gestures
 import ../party/host { Act }
 import ./chimes
@@ -13,6 +13,9 @@ pub var canvas: HTMLCanvasElement? = none
 var viewpoint = Viewpoint()
 var pointers = gestures.Pointers.new()
 var is_holding = false
+
+// Where a finger has landed that may yet turn out to be half of a pinch.
+var landed: Vec2? = none
 
 // What the viewer has done since the last frame.
 var acts: List<Act> = []
@@ -31,24 +34,12 @@ fn press(event: PointerEvent) {
   if @pointers.count() > 1 or event.button != 0 { return }
 
   at = @viewpoint.place_under(event.x, event.y)
-  match tools.chosen {
-    :tray => hold(:take_tray(at))
-    :screen => hold(:take_screen(at))
-    :glass | :look => {}
-  }
-}
-
-fn hold(act: Act) {
-  @acts.push(act)
-  @is_holding = true
-}
-
-fn let_go() {
-  if replace(edit @is_holding, false) { @acts.push(:let_go) }
+  if event.touch { @landed = at } else { take_up(at) }
 }
 
 fn move(event: PointerEvent) {
   motion = @pointers.move(event)
+  if motion is not none and @landed.take() is some(start) { take_up(start) }
   if @is_holding {
     @acts.push(:move_to(@viewpoint.place_under(event.x, event.y)))
   } else if motion is some(drag) {
@@ -57,11 +48,33 @@ fn move(event: PointerEvent) {
 }
 
 fn lift(event: PointerEvent) {
+  if @landed.take() is some(start) { take_up(start) }
   let_go()
   is_tap = @pointers.lift(event) and event.button == 0
-  if not is_tap { return }
+  if is_tap { tap(@viewpoint.place_under(event.x, event.y)) }
+}
 
-  at = @viewpoint.place_under(event.x, event.y)
+fn cancel(event: PointerEvent) {
+  let_go()
+  @pointers.cancel(event)
+}
+
+fn take_up(at: Vec2) {
+  match tools.chosen {
+    :tray => @acts.push(:take_tray(at))
+    :screen => @acts.push(:take_screen(at))
+    :glass | :look => return
+  }
+
+  @is_holding = true
+}
+
+fn let_go() {
+  @landed = none
+  if replace(edit @is_holding, false) { @acts.push(:let_go) }
+}
+
+fn tap(at: Vec2) {
   match tools.chosen {
     :glass => {
       @acts.push(:tap_glass(at))
@@ -70,11 +83,6 @@ fn lift(event: PointerEvent) {
     :look => following.pick_at(at)
     :tray | :screen => {}
   }
-}
-
-fn cancel(event: PointerEvent) {
-  let_go()
-  @pointers.cancel(event)
 }
 
 // The arrow keys pan, + and - zoom, and 0 shows the whole room.
