@@ -1,4 +1,5 @@
 import ./fixtures { add_circle, empty_floor, run_for }
+import ./guest { Guest }
 import ./screen
 
 // A circle of six stands this far from a full tray.
@@ -55,4 +56,26 @@ test "a speaker beside a tray finishes their turn before they eat" {
   expect party.circles.is_speaking(3) and not party.snacks.in_hand[3]
   run_for(edit party, 7)
   expect party.snacks.in_hand[3] and not party.circles.is_speaking(3)
+}
+
+// Guest 7 is hungry, and a screen stands between them and a full tray.
+fn behind_a_screen(guest: Vec2, between: screen.Screen, tray: Vec2) -> Party {
+  var party = empty_floor()
+  party.guests[7] = Guest { at: guest, appetite: 1 }
+  party.screens[0] = between
+  party.trays[0] = Tray { at: tray, goal: tray }
+  party.snacks.refill(0)
+  party
+}
+
+test "a hungry guest goes around the open end of a screen that stands against a wall" {
+  var party = behind_a_screen(vec2(-3, -18), screen.standing(0, -16.3, 1.57), vec2(3, -18))
+  run_for(edit party, 20)
+  expect party.snacks.on_tray[0] == 35
+}
+
+test "a guest gives up on a tray that's fenced off" {
+  var party = behind_a_screen(vec2(-23, 14), screen.standing(-26.3, 17.3, 0.785), vec2(-27.7, 18.7))
+  run_for(edit party, 45)
+  expect party.snacks.on_tray[0] == 36 and party.guests[7].errand is not :fetch(_)
 }
