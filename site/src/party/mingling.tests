@@ -1,6 +1,7 @@
 import shading { vec2 }
 import ./fixtures { add_circle, empty_floor }
 import ./guest { Guest }
+import ./trays { Tray }
 import ./walking
 import ./wants { Wants }
 
@@ -69,4 +70,18 @@ test "a guest walks around a circle that's dead ahead" {
   }
 
   expect party.guests[50].at.x > 4
+}
+
+test "a guest who gets nowhere gives up any errand in half a minute" (first: Errand, appetite: u8) {
+  var party = empty_floor(), beats_on_errand = 0
+  party.trays[0] = Tray { at: vec2(5, 0), goal: vec2(5, 0) }
+  party.snacks.refill(0)
+  party.guests[200] = Guest { at: vec2(0, 0), errand: first, appetite: F32(appetite) / 255 }
+  for _ in 0..280 {
+    before = copy party.guests[200].errand
+    party.guests[200].settled += beat_seconds
+    wander(edit party, 200)
+    beats_on_errand = if party.guests[200].errand == before { beats_on_errand + 1 } else { 0 }
+    expect beats_on_errand <= 120
+  }
 }
