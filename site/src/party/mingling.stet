@@ -15,8 +15,8 @@ import ./wants { friends_of }
 // It would be rude to walk off any sooner than this many seconds after arriving.
 const polite_stay: F32 = 8
 
-// A guest who hasn't reached the door in this many seconds finds it blocked, and stays after all.
-const longest_goodbye: F32 = 30
+// A guest who hasn't reached a door or a tray in this many seconds finds it blocked, and gives up.
+const longest_errand: F32 = 30
 
 pub fn mingle(edit party: Party) {
   claim if full_mouths_are_quiet(old party) { full_mouths_are_quiet(party) }
@@ -52,16 +52,25 @@ fn walk_off(edit party: Party, id: GuestId) {
 }
 
 fn wander(edit party: Party, id: GuestId) {
+  if party.guests[id].errand is :fetch(_) and party.guests[id].settled >= longest_errand {
+    party.guests[id].appetite = 0
+  }
+
   guest = party.guests[id]
   is_done = match guest.errand {
     :stroll(to) => distance(guest.at, to) < 1 or guest.settled > 6
     :join(circle) => guest.settled > 15 or not has_room(party, circle)
     :fetch(_) => true
-    :go_home(_) => if guest.settled < longest_goodbye { return } else { true }
+    :go_home(_) => if guest.settled < longest_errand { return } else { true }
   }
 
   if tempting(party, id) is some(tray) {
-    party.guests[id].set_off(:fetch(tray))
+    // Turning to another tray doesn't renew a guest's patience.
+    if guest.errand is :fetch(_) {
+      party.guests[id].errand = :fetch(tray)
+    } else {
+      party.guests[id].set_off(:fetch(tray))
+    }
   } else if is_done {
     errand = choose_errand(edit party, id)
     party.guests[id].set_off(errand)
@@ -107,7 +116,7 @@ fn companion_for(party: Party, id: GuestId) -> GuestId? {
   for other, guest in party.guests {
     is_free = other != id
       and party.circles.circle_of(other) is none
-      and guest.errand is not :go_home(_)
+      and guest.errand is :stroll(_) | :join(_)
       and guest.settled > 1
     if not is_free or distance(guest.at, at) > 2 { continue }
     if not party.is_screened(at, guest.at) { return other }

@@ -32,7 +32,7 @@ pub fn Screen.blocks(self, from: Vec2, to: Vec2) -> Bool {
   start = @distance_across(from)
   end = @distance_across(to)
   if start * end >= 0 { return false }
-  mix(@distance_along(from), @distance_along(to), start / (start - end)).abs() < half_length
+  mix(@distance_along(from), @distance_along(to), start / (start - end)).abs() <= half_length
 }
 
 // These run for every voice, ear and screen in each beat, so they avoid making vectors.

@@ -4,13 +4,19 @@ import ../rules/ids { CircleId, GuestId, guest_count }
 import ./guest { Errand, Guest }
 import ./party { Party }
 import ./ring { Ring, radius_for }
-import ./room { distance, keep_inside, limit }
+import ./room { distance, inset, keep_inside, limit }
 import ./screen { Screen, half_length }
 import ./toast { center_of_attention }
 import ./trays { tray_radius }
 
 // In meters a second.
 const walking_speed: F32 = 1.7
+
+// A guest needs this many meters to pass between a screen and a wall.
+const narrowest_gap: F32 = 1
+
+// The two ways along a screen.
+const sides: [F32; 2] = [-1, 1]
 
 pub fn step(edit party: Party, seconds: F32) {
   for id in party.circles.occupied() {
@@ -65,16 +71,28 @@ fn destination(party: Party, errand: Errand) -> Vec2 {
   }
 }
 
-// If a screen is in the way, the way lies past whichever of its ends makes the shorter walk.
+// If a screen is in the way, the way lies past whichever of its open ends makes the shorter walk.
 fn way_around(screens: [Screen], from: Vec2, to: Vec2) -> Vec2 {
-  in_the_way = screens.filter(screen => screen.blocks(from, to))
+  in_the_way = screens.filter(screen => bars_way(screen, from, to))
   screen = in_the_way.min_by(screen => screen.offset_of(from).length()) else return to
-  (one, other) = (screen.point(half_length + 1), screen.point(-half_length - 1))
-  if distance(from, one) + distance(one, to) < distance(from, other) + distance(other, to) {
-    one
-  } else {
-    other
-  }
+  side = sides.min_by(side => {
+    corner = screen.point(side * (half_length + 1))
+    (is_closed(screen, side), distance(from, corner) + distance(corner, to))
+  }) else panic("a screen has ends")
+
+  screen.point(side * (half_length + 1))
+}
+
+// The gap between a closed end and the wall is as good as more screen.
+fn bars_way(screen: Screen, from: Vec2, to: Vec2) -> Bool {
+  screen.blocks(from, to) or sides.any(side => {
+    is_closed(screen, side)
+      and Screen { ..screen, center: screen.point(side * narrowest_gap) }.blocks(from, to)
+  })
+}
+
+fn is_closed(screen: Screen, side: F32) -> Bool {
+  inset(screen.point(side * half_length)) < narrowest_gap
 }
 
 // A screen is solid, and one that's moved sweeps guests along.

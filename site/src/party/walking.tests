@@ -1,6 +1,5 @@
 import shading { vec2 }
 import ./fixtures { empty_floor }
-import ./room { inset }
 import ./screen { standing }
 
 // The screen is dragged as near to the top wall as `depth` says, and at any angle.
@@ -23,4 +22,9 @@ test "a guest gets around a screen, however it stands to a wall" (depth: u8, tur
   }
 
   expect distance(party.guests[0].at, goal) < 0.5
+}
+
+test "a guest doesn't try a gap by the wall that's too narrow" {
+  screen = standing(0, -15.8, 1.57)
+  expect way_around([screen], vec2(-2, -19.6), vec2(2, -19.6)) == screen.point(half_length + 1)
 }
