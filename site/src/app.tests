@@ -1,7 +1,7 @@
 // These tests open the page in a tab that has a GPU, and look at what it draws. A tab takes a while
 // to compile the shaders, so each test looks at several things.
 import shading { Vec2, direction, vec2 }
-import test_tabs { css, role, wait }
+import test_tabs { css, open_tab, role, wait }
 import ./draw/food
 import ./draw/sparks
 import ./page/evening { step_seconds }
@@ -443,4 +443,11 @@ test "the party waits for a lost GPU, and is drawn again when it comes back" {
   watch.draw()
   expect not watch.tab.is_visible("This page needs WebGPU.")
   for screen in watch.twin.screens { expect watch.has_paper_at(screen.point(0.22)) }
+}
+
+test "on a phone that's held sideways, Help isn't under the panel" {
+  tab = open_tab("/")
+  tab.resize(740, 360)
+  help = tab.bounding_box(role(:button, "Help"))
+  expect help.x + help.width <= tab.bounding_box(css("aside")).x
 }
