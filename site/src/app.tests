@@ -445,9 +445,22 @@ test "the party waits for a lost GPU, and is drawn again when it comes back" {
   for screen in watch.twin.screens { expect watch.has_paper_at(screen.point(0.22)) }
 }
 
-test "on a phone that's held sideways, Help isn't under the panel" {
+test "at any size of window, the tools and the controls have a place of their own" {
+  set_time_limit(5m)
   tab = open_tab("/")
-  tab.resize(740, 360)
-  help = tab.bounding_box(role(:button, "Help"))
-  expect help.x + help.width <= tab.bounding_box(css("aside")).x
+  for width in [320, 390, 568, 700, 701, 740, 800, 860, 861, 950, 1050, 1051, 1400] {
+    for height in [360, 780] {
+      tab.resize(width, height)
+      (room, panel) = (tab.bounding_box(css("canvas")), tab.bounding_box(css("aside")))
+      for part in [
+        role(:button, "Snacks"), role(:button, "Look"), role(:button, "Help"), css(".hint"),
+      ] {
+        if part == css(".hint") and not tab.is_visible(part) { continue }
+        box = tab.bounding_box(part)
+        (right, bottom) = (box.x + box.width, box.y + box.height)
+        expect box.x >= 0.0 and right <= F64(width) and bottom <= F64(height)
+        expect box.y >= room.y + room.height and (right <= panel.x or bottom <= panel.y)
+      }
+    }
+  }
 }
