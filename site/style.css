@@ -18,7 +18,7 @@ main {
   position: fixed;
   inset: 0;
   display: grid;
-  grid-template: "room panel" minmax(0, 1fr) "tools panel" 64px / minmax(0, 1fr) 300px;
+  grid-template: "room panel" minmax(0, 1fr) "tools panel" minmax(64px, auto) / minmax(0, 1fr) 300px;
   color: var(--ivory);
   background: var(--night);
 }
@@ -130,6 +130,12 @@ h2 small { font: inherit; font-weight: 400; }
 @media (max-width: 1050px) {
   .tools button { padding-inline: 9px; }
   .hint { font-size: 0.72rem; }
+}
+
+/* Beside the panel there's no longer room for the footer in one row. */
+@media (min-width: 701px) and (max-width: 1050px) {
+  footer { flex-wrap: wrap; justify-content: space-between; gap: 4px 8px; padding-top: 6px; }
+  .hint { flex-basis: 100%; order: 1; }
 }
 
 /* On a phone the panel goes under the room and the tools, and scrolls. */
