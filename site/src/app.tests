@@ -357,6 +357,15 @@ test "the keys zoom and pan, whether or not a button has the focus" {
   expect_view(edit watch, vec2(0, 0), zoom: 1.0)
 }
 
+test "a tray can be set down without a pointer" {
+  set_time_limit(5m)
+  var watch = Watch()
+  for key in ["d", "d", "e", "e"] { watch.tab.press(key) }
+  watch.run(3)
+  watch.draw()
+  expect watch.has_pastry_near(vec2(2, 0))
+}
+
 // Two landmarks are where such a view would put them: the middle screen and the full tray.
 fn expect_view(edit watch: Watch, middle: Vec2, zoom: F64 = 1.0) {
   (watch.middle, watch.zoom) = (middle, zoom)
