@@ -357,21 +357,47 @@ test "the keys zoom and pan, whether or not a button has the focus" {
   expect_view(edit watch, vec2(0, 0), zoom: 1.0)
 }
 
-test "a tray can be set down without a pointer" {
-  set_time_limit(5m)
-  var watch = Watch()
-  for key in ["d", "d", "e", "e"] { watch.tab.press(key) }
-  watch.run(3)
-  watch.draw()
-  expect watch.has_pastry_near(vec2(2, 0))
-}
-
 // Two landmarks are where such a view would put them: the middle screen and the full tray.
 fn expect_view(edit watch: Watch, middle: Vec2, zoom: F64 = 1.0) {
   (watch.middle, watch.zoom) = (middle, zoom)
   watch.draw()
   expect watch.has_paper_at(watch.twin.screens[6].point(0.22))
   expect watch.has_pastry_near(watch.twin.trays[0].at)
+}
+
+// A key moves the cursor by 15 pixels, which is a meter here. It starts in the middle of the room.
+test "every tool can be used without a pointer" {
+  set_time_limit(5m)
+  var watch = Watch()
+  for place, tool in Tool.all {
+    watch.tab.press("{place + 1}")
+    match tool {
+      :tray => {
+        watch.type_keys("ddessssssawe")
+        expect watch.has_pastry_near(vec2(1, 5)) and not watch.has_pastry_near(vec2(2, 0))
+      }
+      :screen => {
+        watch.type_keys("awwwwwewwwwe")
+        along = watch.twin.screens[6].along
+        expect watch.has_paper_at(vec2(0, -4) + along * 0.22)
+          and not watch.has_paper_at(along * 0.22)
+      }
+      :glass => {
+        watch.type_keys("aaae")
+        wine = watch.color_at(vec2(-3, -4) + vec2(1.1, -0.9))
+        expect wine.r > wine.b and wine.g > 170
+      }
+      :look => {
+        expect watch.tab.count(css(".guest")) == 0
+        watch.type_keys("ddddddssssssse")
+        expect watch.tab.count(css(".guest")) == 1
+      }
+    }
+  }
+
+  (room, cursor) = (watch.tab.bounding_box(css("canvas")), watch.tab.bounding_box(css(".cursor")))
+  expect (cursor.x + cursor.width / 2.0 - room.x, cursor.y + cursor.height / 2.0 - room.y)
+    == (495.0, 360.0)
 }
 
 test "a second finger puts the tray down and pinches, and a canceled touch lets go" {

@@ -88,6 +88,13 @@ pub fn Watch.tap(edit self, place: Vec2, doing: Act? = none) {
   @tab.pointer_up()
 }
 
+// Presses each key in turn, and draws the party once it has had a second to respond.
+pub fn Watch.type_keys(edit self, keys: Str) {
+  for key in keys.chars { @tab.press("{key}") }
+  @run(3)
+  @draw()
+}
+
 pub fn Watch.finger_down(self, place: Vec2, finger: Int = 1) {
   (x, y) = @on_canvas(place)
   @tab.finger_down(css("canvas"), x, y, finger: finger)
