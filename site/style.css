@@ -26,6 +26,21 @@ main {
 canvas { grid-area: room; width: 100%; height: 100%; touch-action: none; cursor: grab; }
 canvas.holding { cursor: grabbing; }
 
+/* The keys' cursor is placed from the middle of the room. */
+.cursor {
+  grid-area: room;
+  place-self: center;
+  position: relative;
+  width: 26px;
+  height: 26px;
+  border: 2px solid var(--ivory);
+  border-radius: 50%;
+  box-shadow: 0 0 0 2px var(--night), inset 0 0 0 2px var(--night);
+  pointer-events: none;
+}
+
+.cursor.holding { border-color: var(--gold); border-style: dashed; }
+
 .no-gpu { grid-area: room; place-self: center; }
 
 aside {

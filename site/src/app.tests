@@ -398,6 +398,13 @@ test "every tool can be used without a pointer" {
   (room, cursor) = (watch.tab.bounding_box(css("canvas")), watch.tab.bounding_box(css(".cursor")))
   expect (cursor.x + cursor.width / 2.0 - room.x, cursor.y + cursor.height / 2.0 - room.y)
     == (495.0, 360.0)
+
+  watch.tab.key_down("d")
+  for _ in 0..2 { watch.tab.key_repeat("d") }
+  watch.tab.key_up("d")
+  expect watch.tab.bounding_box(css(".cursor")).x == cursor.x + 45.0
+  watch.tap(vec2(0, 0))
+  expect watch.tab.count(css(".cursor")) == 0
 }
 
 test "a second finger puts the tray down and pinches, and a canceled touch lets go" {

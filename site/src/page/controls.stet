@@ -16,13 +16,26 @@ var listener = shortcuts.Listener()
 // How many seconds pass in the ballroom for each of the viewer's.
 pub live pace = if @is_paused { 0.0 } else if @is_hurried { 4.0 } else { 1.0 }
 
-type Order = hold(Tool) | show(Lens) | pause | hurry | sound | help
+type Order =
+  | hold(Tool)
+  | move(across: F64, down: F64)
+  | use_tool
+  | show(Lens)
+  | pause
+  | hurry
+  | sound
+  | help
 
 const commands: List<Command<Order>> = [
   Command { id: :hold(:tray), label: "Carry snacks", keys: "1" },
   Command { id: :hold(:screen), label: "Move screens", keys: "2" },
   Command { id: :hold(:glass), label: "Tap a glass", keys: "3" },
   Command { id: :hold(:look), label: "Look around", keys: "4" },
+  Command { id: :move(0.0, -1.0), label: "Cursor up", keys: "w" },
+  Command { id: :move(-1.0, 0.0), label: "Cursor left", keys: "a" },
+  Command { id: :move(0.0, 1.0), label: "Cursor down", keys: "s" },
+  Command { id: :move(1.0, 0.0), label: "Cursor right", keys: "d" },
+  Command { id: :use_tool, label: "Use the tool, or let go", keys: "e" },
   Command { id: :show(:noise), label: "Show the noise", keys: "n" },
   Command { id: :show(:carpet), label: "Show the carpet", keys: "c" },
   Command { id: :pause, label: "Pause", keys: "p" },
@@ -34,6 +47,8 @@ const commands: List<Command<Order>> = [
 fn obey(order: Order) {
   match order {
     :hold(tool) => tools.choose(tool)
+    :move(across, down) => _ = stage.move_cursor(across, down)
+    :use_tool => stage.use_tool_at_cursor()
     :show(lens) => lenses.choose(if lenses.lens == lens { :party } else { lens })
     :pause => @is_paused = not @is_paused
     :hurry => @is_hurried = not @is_hurried
@@ -44,7 +59,8 @@ fn obey(order: Order) {
 
 pub fn press_key(event: KeyEvent) {
   if @listener.press(event, commands) is some(order) {
-    obey(order)
+    // Only the cursor goes on moving while its key is held.
+    if not event.repeat or order is :move(_, _) { obey(order) }
   } else {
     stage.steer_by_key(event)
   }
