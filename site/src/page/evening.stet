@@ -21,13 +21,28 @@ pub type Evening {
   unspent: F64 = step_seconds / 4.0,
 }
   claim promises.full_mouths_are_quiet(@party)
+  // Only steps change what anyone knows.
+  claim every method {
+    identical(@party.lore, old @party.lore) or is_some_steps_on(old @party, @party)
+  }
   // The tally of snacks is never wound back.
   claim every method {
     @party.snacks.served >= old @party.snacks.served
       and @party.snacks.eaten >= old @party.snacks.eaten
   }
 
+// An Int in an `any` has only 64 bits, and this one has no limit.
+spec data Steps { count: Int }
+
+spec fn is_some_steps_on(before: Party, after: Party) -> Bool {
+  any steps: Steps {
+    identical(after, promises.after_steps(before, F32(step_seconds), steps.count))
+  }
+}
+
 pub fn Evening.new(seed: Int) -> Evening {
+  claim identical(result.party, Party(seed))
+
   party = Party(seed)
   Evening { scene: Scene(party), party }
 }
@@ -40,8 +55,15 @@ pub fn Evening.perform(edit self, act: Act) {
 
 // The picture eases in the viewer's time, so that a lens still fades in while the party is paused.
 pub fn Evening.advance(edit self, seconds: F64, pace: F64, focus: Focus) {
+  // Time changes the party by whole steps, and in no other way.
+  claim is_some_steps_on(old @party, @party)
+
   @unspent = min(@unspent + seconds * pace, longest_leap)
+  spec var steps = 0
   while @unspent >= step_seconds {
+    invariant identical(@party, promises.after_steps(old @party, F32(step_seconds), steps))
+
+    spec steps += 1
     @party.step(F32(step_seconds))
     @unspent -= step_seconds
   }

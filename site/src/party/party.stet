@@ -50,10 +50,18 @@ pub data Party {
 } where guests.size == guest_count and rings.size == circle_count
 
 pub fn Party.new(seed: Int) -> Party {
+  // Before the viewer arrives, the guests learn only what those first steps teach them.
+  spec warmed_up = promises.after_steps(opening.full_room(seed), beat_seconds, beats_before_opening)
+  claim identical(result, Party { ..warmed_up, snacks: result.snacks })
   claim promises.full_mouths_are_quiet(result)
 
   var party = opening.full_room(seed)
-  for _ in 0..beats_before_opening { party.step(beat_seconds) }
+  for done in 0..beats_before_opening {
+    invariant identical(party, promises.after_steps(opening.full_room(seed), beat_seconds, done))
+
+    party.step(beat_seconds)
+  }
+
   party.snacks.refill(0)
   party
 }

@@ -1,5 +1,5 @@
-// What a beat may do to the stories and the snacks, as `Party.step` claims it. None of this is run.
-// `before` and `after` are the same party, on either side of the beat.
+// What time may do to the stories and the snacks, as `Party` and `Evening` claim. None of it is
+// run. `before` and `after` are the same party, on either side of the beat.
 import shading { Vec2 }
 import ../rules/ids { GuestId, StoryId, guest_count, story_count, tray_count }
 import ../rules/snacks { Snacks }
@@ -131,4 +131,14 @@ pub spec fn full_mouths_are_quiet(party: Party) -> Bool {
   every guest in 0..guest_count {
     not (party.snacks.in_hand[guest] and party.circles.is_speaking(guest))
   }
+}
+
+// The party after this many steps of one length, with nothing else done to it.
+pub spec fn after_steps(party: Party, seconds: F32, count: Int) -> Party {
+  if count <= 0 { party } else { after_step(after_steps(party, seconds, count - 1), seconds) }
+}
+
+fn after_step(take party: Party, seconds: F32) -> Party {
+  party.step(seconds)
+  party
 }
