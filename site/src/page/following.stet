@@ -57,7 +57,7 @@ pub view GuestCard() {
     </section>
   } else {
     <p class="about">
-      "Each petal is a guest, in the color of the story they last heard or told. They raise their voices to be heard, and split away when they can't hear. You're the host."
+      "Each petal is a guest, in the color of the story they last learned or told. They raise their voices to be heard, and split away when they can't hear. You're the host."
     </p>
   }
 }

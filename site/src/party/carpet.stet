@@ -27,7 +27,7 @@ pub fn remember(edit party: Party) {
   party.carpet.retain(rosette => rosette.growth > 0)
 }
 
-// A story is being told, everyone can hear it, and they're happy to be there.
+// Someone is speaking, nobody is lost in the noise, and they're happy to be there.
 pub fn is_good_company(party: Party, id: CircleId) -> Bool {
   circle = party.circles.all[id]
   circle.members.size >= 3
