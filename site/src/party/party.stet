@@ -102,6 +102,8 @@ fn Party.beat(edit self) {
   doors.come_and_go(edit self)
   @make_up_minds()
   @voices = talk.voices(self)
+
+  // So far, only a newcomer has changed what anyone knows or where anyone stands.
   prove every guest in 0..guest_count {
     every story in 0..story_count {
       @lore.parts_heard(guest, story)
