@@ -49,6 +49,28 @@ test "a screen that's dragged during a pause goes there when the party goes on" 
   expect (evening.party.screens[0].center - vec2(10, 10)).length() < 0.01
 }
 
+// The figures were recorded from the program, so that no change to it alters an evening unnoticed.
+test "evening 3 goes as it always has, with acts in a pause and out of one" {
+  set_time_limit(5m)
+  var evening = Evening(3)
+  for (act, pace) in [
+    (Act.take_tray(vec2(10, 4)), 0.0), (:move_to(vec2(0, 9)), 0.0), (:let_go, 1.0),
+    (:take_screen(vec2(2, -1)), 1.0), (:move_to(vec2(35, 3)), 0.0), (:let_go, 0.0),
+    (:tap_glass(vec2(-9, 5)), 0.0), (:tap_glass(vec2(12, -6)), 1.0),
+    (:take_tray(vec2(0, 9)), 0.0), (:move_to(vec2(-20, -30)), 1.0), (:let_go, 1.0),
+  ] {
+    evening.perform(act)
+    for _ in 0..48 { evening.advance(0.25, pace, Focus {}) }
+  }
+
+  party = evening.party
+  expect List.filled_by(8, story => party.lore.count_who_know(story))
+    == [3, 2, 156, 149, 135, 160, 170, 113]
+  expect (party.snacks.served, party.snacks.eaten) == (108, 87)
+  expect (party.circles.occupied().size, party.carpet.size) == (69, 50)
+  expect party.guests.sum(guest => F64(guest.at.length())).to_fixed(2) == "6978.11"
+}
+
 expect seed_in("/?evening=7") == 7
 expect seed_in("/?evening=7&from=a-friend") == 7
 expect seed_in("/") is none
