@@ -36,23 +36,25 @@ task play {
   run while stage.canvas is some(canvas)
 
   var tonight = Evening(evening.seed_in(Window.address()) else Random.below(1_000_000))
+  panel.refresh(tonight.party)
   var last_frame = await Window.next_frame(), last_report = 0.0
   loop {
     now = await Window.next_frame()
     seconds = (now - replace(edit last_frame, now)) / 1000.0
     for act in stage.take_acts() { tonight.perform(act) }
     following.settle_tap(tonight.party)
-    if @has_gpu != true { continue }
+    if @has_gpu == true {
+      focus = Focus {
+        lens: lenses.lens,
+        story: lenses.story?.find(tonight.party),
+        guest: following.guest?.find(tonight.party),
+      }
 
-    focus = Focus {
-      lens: lenses.lens,
-      story: lenses.story?.find(tonight.party),
-      guest: following.guest?.find(tonight.party),
+      tonight.advance(seconds, controls.pace, focus)
+      graphics.resize_to_display(canvas)
+      tonight.scene.draw(canvas, tonight.party, stage.camera_for(canvas))
     }
 
-    tonight.advance(seconds, controls.pace, focus)
-    graphics.resize_to_display(canvas)
-    tonight.scene.draw(canvas, tonight.party, stage.camera_for(canvas))
     if now - last_report > between_reports {
       last_report = now
       panel.refresh(tonight.party)

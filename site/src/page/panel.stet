@@ -10,18 +10,18 @@ import ./report { Report, StoryLine, din_word }
 // The gauges' graphs have a point for every other second, over this many points.
 const graph_points = 90
 
-var latest = Report {}
+var latest: Report? = none
 var history: List<Report> = []
 var last_graphed = 0.0
 var last_arrival: Text? = none
 var last_toast: Text? = none
 
 pub fn refresh(party: Party) {
-  before = replace(edit @latest, report.of(party))
-  chimes.mark_learning(before, @latest)
+  fresh = report.of(party)
+  if replace(edit @latest, fresh) is some(before) { chimes.mark_learning(before, fresh) }
   if party.time - @last_graphed >= 2.0 {
     @last_graphed = party.time
-    @history.push(Report { cheer: @latest.cheer, din: @latest.din })
+    @history.push(fresh)
     if @history.size > graph_points { _ = @history.remove(0) }
   }
 
@@ -35,9 +35,11 @@ fn announce(edit last: Text?, news: Text?) {
 }
 
 pub view Gauges() {
+  shown = @latest else return
+
   <dl class="gauges">
-    <Gauge label="Good cheer" reading="{@latest.cheer}%" levels={@history.map(past => past.cheer)}/>
-    <Gauge label="Noise" reading={din_word(@latest.din)} levels={@history.map(past => past.din)}/>
+    <Gauge label="Good cheer" reading="{shown.cheer}%" levels={@history.map(past => past.cheer)}/>
+    <Gauge label="Noise" reading={din_word(shown.din)} levels={@history.map(past => past.din)}/>
   </dl>
 }
 
@@ -56,10 +58,12 @@ view Gauge(label: Str, reading: Str, levels: [Int]) {
 }
 
 pub view Stories() {
+  shown = @latest else return
+
   <section class="stories">
     <h2>"Stories going around" <small>"known by"</small></h2>
     <ul>
-      for line in @latest.stories {
+      for line in shown.stories {
         <li><Story line={line}/></li>
       }
     </ul>
@@ -90,8 +94,10 @@ pub view Swatch(story: StoryId, ...i) {
 }
 
 pub view Tally() {
+  shown = @latest else return
+
   <p class="tally">
-    <span>"{guest_count} guests, {@latest.circles} circles"</span>
-    <span>"{@latest.served} snacks served = {@latest.held} held + {@latest.eaten} eaten"</span>
+    <span>"{guest_count} guests, {shown.circles} circles"</span>
+    <span>"{shown.served} snacks served = {shown.held} held + {shown.eaten} eaten"</span>
   </p>
 }

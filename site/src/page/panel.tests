@@ -19,7 +19,7 @@ test "the panel never opens with zeros, and has its figures by the first picture
   expect tab.count(css(".stories li")) == 8
   expect tab.texts(css(".gauges dd")) == ["70%", "Murmur"]
   expect tab.texts(css(".tally span"))
-    == ["400 guests, 57 circles", "36 snacks served = 36 held + 0 eaten"]
+    == ["400 guests, 58 circles", "36 snacks served = 36 held + 0 eaten"]
 }
 
 // Without a GPU the party waits, so its figures are known at every moment.

@@ -8,15 +8,16 @@ import ../rules/ids { StoryId, guest_count, story_count }
 
 pub data StoryLine { key mark: StoryMark, story: StoryId, title: Text, known_by: Size }
 
-// `cheer` and `din` are percentages.
-pub data Report {
-  stories: List<StoryLine> = [],
-  circles: Size = 0,
-  cheer: Int = 0,
-  din: Int = 0,
-  served: Int = 0,
-  held: Int = 0,
-  eaten: Int = 0,
+// Other modules can get one only from a party, so they have no made-up figures to show. `cheer` and
+// `din` are percentages.
+pub type Report {
+  pub readonly stories: List<StoryLine>,
+  pub readonly circles: Size,
+  pub readonly cheer: Int,
+  pub readonly din: Int,
+  pub readonly served: Int,
+  pub readonly held: Int,
+  pub readonly eaten: Int,
 }
 
 pub fn of(party: Party) -> Report {
