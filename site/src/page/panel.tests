@@ -1,4 +1,5 @@
-import test_tabs { BrowserTab, css, open_blank_tab, open_tab, wait }
+import test_tabs { BoundingBox, BrowserTab, css, open_blank_tab, open_tab, wait }
+import ../watching { Watch, gown_of }
 
 with test_tabs
 
@@ -45,4 +46,47 @@ fn figures_of(party: Party) -> List<Text> {
   ["{figures.cheer}%", "{din_word(figures.din)}"]
     + figures.stories.map(line => "{line.known_by}")
     + ["400 guests, {figures.circles} circles", "36 snacks served = 36 held + 0 eaten"]
+}
+
+test "a guest's whole card and the tally are in sight, and each story can still be picked" {
+  set_time_limit(5m)
+  var watch = Watch()
+  watch.tab.click("Look")
+  watch.tap(gown_of(watch.plain_guests()[20]))
+  watch.run(1)
+  for (width, height) in [(960, 600), (1280, 800)] {
+    watch.tab.resize(width, height)
+    expect_card_in_sight(watch.tab, width, height)
+    expect_stories_can_be_picked(watch.tab)
+    expect_card_in_sight(watch.tab, width, height)
+  }
+}
+
+// From the top, these are the name, what they're doing, four wants, their stories, their friends
+// and the tally.
+fn expect_card_in_sight(tab: BrowserTab, width: Int, height: Int) {
+  window = BoundingBox { x: 0.0, y: 0.0, width: F64(width), height: F64(height) }
+  (card, tally) = (tab.bounding_box(css(".guest")), tab.bounding_box(css(".tally")))
+  lines = tab.bounding_boxes(css(".guest :is(h3, p, label)"))
+  expect lines.size == 8 and lines.all(line => is_within(line, card))
+  expect is_within(card, window) and is_within(tally, window) and not card.overlaps(tally)
+  expect is_within(tab.bounding_box(css("h1")), window)
+}
+
+fn expect_stories_can_be_picked(tab: BrowserTab) {
+  titles = tab.texts(css(".stories .title"))
+  expect titles.size == 8
+  for title in titles {
+    tab.click("Show who knows {title}")
+    picked = css(`.stories [aria-pressed="true"] .title`)
+    expect tab.texts(picked) == [title]
+    expect is_within(tab.bounding_box(picked), tab.bounding_box(css(".stories ul")))
+  }
+}
+
+fn is_within(inner: BoundingBox, outer: BoundingBox) -> Bool {
+  outer.x <= inner.x
+    and inner.x + inner.width <= outer.x + outer.width
+    and outer.y <= inner.y
+    and inner.y + inner.height <= outer.y + outer.height
 }
