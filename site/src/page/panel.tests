@@ -1,5 +1,7 @@
 import test_tabs { BoundingBox, BrowserTab, css, open_blank_tab, open_tab, wait }
+import ../rules/ids { GuestId }
 import ../watching { Watch, gown_of }
+import ./portrait
 
 with test_tabs
 
@@ -59,6 +61,36 @@ test "a guest's whole card and the tally are in sight, and each story can still 
     expect_card_in_sight(watch.tab, width, height)
     expect_stories_can_be_picked(watch.tab)
     expect_card_in_sight(watch.tab, width, height)
+  }
+}
+
+test "in any window from 960 by 600 up, the tally is in sight, and so is the wordiest card" {
+  set_time_limit(5m)
+  var watch = Watch()
+  tab = watch.tab
+  tab.click("Look")
+  watch.run(1)
+  tab.press("p")
+  wordiest = List.filled_by(guest_count, id => GuestId(id)).max_by(id => {
+    card = portrait.of(watch.twin, id)
+    card.doing.size + card.friends.size
+  }) else panic("there are guests")
+
+  watch.tap(gown_of(watch.twin.guests[wordiest]))
+  wait(250ms)
+  expect tab.is_visible(portrait.of(watch.twin, wordiest).doing)
+
+  for has_card in [true, false] {
+    for width in [960, 1050, 1051, 1920] {
+      for height in [600, 650, 720, 721, 800, 900, 1200] {
+        tab.resize(width, height)
+        expect tab.bounding_box(css(".stories ul")).height >= 60.0
+        expect is_within(tab.bounding_box(css(".tally")), tab.bounding_box(css("aside")))
+        if has_card { expect_card_in_sight(tab, width, height) }
+      }
+    }
+
+    if has_card { tab.click("Stop following") }
   }
 }
 
