@@ -120,14 +120,14 @@ h2 small { font: inherit; font-weight: 400; }
 
 .about { margin: 0; font: italic 0.95rem/1.45 var(--font-heading); color: var(--faint); }
 
-.guest { padding: 8px 12px 12px; border: 1px solid var(--rule); border-radius: 10px; font-size: 0.8rem; background: #171226; }
+.guest { padding: 4px 12px 8px; border: 1px solid var(--rule); border-radius: 10px; font-size: 0.8rem; background: #171226; }
 .guest header { display: flex; align-items: center; justify-content: space-between; }
 .guest h3 { margin: 0; font: 1.2rem var(--font-heading); }
 .guest p { margin: 6px 0 0; color: var(--faint); }
 .guest .doing { min-height: 2.7em; margin: 0 0 4px; line-height: 1.35; color: var(--gold); }
 .guest .known { display: flex; align-items: center; gap: 5px; }
 .guest label { display: grid; gap: 0; grid-template-columns: 7.5rem 1fr; align-items: center; font: inherit; }
-.guest meter { width: 100%; height: 6px; }
+.guest meter { grid-column: 2; width: 100%; height: 6px; }
 
 .controls { display: flex; gap: 2px; }
 .controls button { color: var(--faint); }
@@ -137,6 +137,18 @@ h2 small { font: inherit; font-weight: 400; }
 .help h3 { margin: 0; font: italic 1.5rem var(--font-heading); color: var(--gold); }
 .help ul { margin: 12px 0; padding-inline-start: 1.1rem; }
 .help .shortcuts { display: block; columns: 2; column-gap: 24px; margin-bottom: 16px; }
+
+/* The stories give way and scroll, so that a guest's card and the tally stay in sight. */
+@media (min-width: 701px) and (min-height: 600px) {
+  .stories { display: flex; flex-direction: column; min-height: 3.5rem; }
+  .stories ul { overflow-y: auto; scrollbar-width: thin; scrollbar-color: var(--faint) transparent; }
+  .stories button { outline-offset: -2px; }
+}
+
+@media (min-width: 701px) and (min-height: 600px) and (max-height: 720px) {
+  aside { gap: 8px; padding-block: 10px; }
+  .gauges svg { height: 20px; }
+}
 
 @media (max-height: 560px) and (min-width: 701px) {
   .hint, .about { display: none; }
