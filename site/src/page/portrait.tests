@@ -1,5 +1,7 @@
 import shading { vec2 }
+import ../party/doors
 import ../party/fixtures { add_circle, empty_floor }
+import ../party/opening
 
 test "a tap finds the guest under it, and nobody on open floor" {
   var party = empty_floor()
@@ -24,3 +26,27 @@ test "a portrait says what a guest is doing" {
   party.rings[id].power = 5
   expect doing(party, 0) == "Shouting “The duchess and the lost will”"
 }
+
+test "two thousand newcomers take no name that's in the room, while Lady Ashby stays" {
+  set_time_limit(5m)
+  var party = opening.full_room(3)
+  for arrival in 0..2000 {
+    id: GuestId = 1 + arrival * arrival % 399
+    leaver = name_of(party, id)
+    replace_guest(edit party, id)
+    in_the_room = names_in(party)
+    expect Set.of(in_the_room).size == 400
+    expect in_the_room[0] == "Lady Ashby" and in_the_room[id] != leaver
+  }
+
+  expect party.doors.arrivals == 2000
+}
+
+fn replace_guest(edit party: Party, id: GuestId) {
+  party.circles.leave(id)
+  party.guests[id].at = doors.places[0]
+  party.guests[id].errand = :go_home(doors.places[0])
+  doors.come_and_go(edit party)
+}
+
+fn names_in(party: Party) -> List<Text> { List.filled_by(guest_count, id => name_of(party, id)) }
