@@ -4,9 +4,11 @@ stet 56 sha384:658c0ceddce032c2ec93ad0d6c2df790ca35b82e3f3ce2910de0543e517042ed5
 limits site
   may connect to self
 
-  // The claims on a step, an act and the opening say how the stories and the snacks may change.
+  // The claims on a step, an act and the opening say how the stories, snacks and names may change.
   // These lines keep other modules from changing them where those claims wouldn't see it.
   only site/src/party/party may use site/src/rules/stories.Lore.new, site/src/rules/snacks.Snacks.new
+  only site/src/party/party may use site/src/rules/roster.Roster.new
+  only site/src/party/doors may use site/src/rules/roster.Roster.name_newcomer
   only site/src/party/opening, site/src/party/doors may use site/src/rules/stories.Lore.admit
   only site/src/party/doors may use site/src/rules/stories.Lore.forget
   only site/src/party/listening may use site/src/rules/stories.Lore.listen

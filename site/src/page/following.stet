@@ -26,7 +26,7 @@ pub fn settle_tap(party: Party) {
 
 pub fn refresh(party: Party) {
   if @guest is some(followed) and followed.find(party) is none {
-    toasts.show("{names.of_guest(followed.number)} has gone home.")
+    toasts.show("{names.of_guest(followed.name)} has gone home.")
     stop()
   }
 

@@ -1,12 +1,11 @@
 // What the page says about the one guest whom the viewer is following.
 import shading { Vec2 }
-import ../party/names
 import ../party/party { Party }
 import ../party/room { distance }
 import ../party/toast { is_toasting }
 import ../party/wants { friends_of }
 import ../rules/ids { GuestId, StoryId, guest_count }
-import ./report { percent, title_of }
+import ./report { name_of, percent, title_of }
 
 // Each want is a label and a percentage.
 pub data Portrait {
@@ -39,8 +38,6 @@ pub fn of(party: Party, id: GuestId) -> Portrait {
     friends: friends_of(id).map(friend => name_of(party, friend)).join(", "),
   }
 }
-
-fn name_of(party: Party, id: GuestId) -> Text { names.of_guest(party.guests[id].number) }
 
 fn doing(party: Party, id: GuestId) -> Text {
   guest = party.guests[id]

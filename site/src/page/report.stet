@@ -4,7 +4,7 @@ import ../party/names
 import ../party/party { Party }
 import ../party/talk { loudest_voice }
 import ../party/toast { speech_end }
-import ../rules/ids { StoryId, guest_count, story_count }
+import ../rules/ids { GuestId, StoryId, guest_count, story_count }
 
 pub data StoryLine { key mark: StoryMark, story: StoryId, title: Text, known_by: Size }
 
@@ -57,6 +57,8 @@ fn story_lines(party: Party) -> List<StoryLine> {
   lines.sorted_by(line => -line.mark.number)
 }
 
+pub fn name_of(party: Party, guest: GuestId) -> Text { names.of_guest(party.roster.name_of(guest)) }
+
 pub fn title_of(party: Party, story: StoryId) -> Text {
   names.of_story(party.doors.tales[story].number)
 }
@@ -70,14 +72,14 @@ pub table din_word(din: Int) -> Str {
 
 pub fn arrival_news(party: Party) -> Text? {
   (newcomer, story) = try party.doors.newcomer
-  "{names.of_guest(party.guests[newcomer].number)} arrives with “{title_of(party, story)}”."
+  "{name_of(party, newcomer)} arrives with “{title_of(party, story)}”."
 }
 
 // How a toast went, once it's over.
 pub fn toast_news(party: Party) -> Text? {
   toast = try party.toast
   if toast.age < speech_end { return none }
-  giver = names.of_guest(party.guests[try toast.giver].number)
+  giver = name_of(party, try toast.giver)
   story = toast.story else return "{giver} had no story to tell."
   title = names.of_story(story.number)
   "{toast.learners.with_noun("guest", "guests")} learned “{title}” from {giver}."

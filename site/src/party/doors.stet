@@ -95,6 +95,7 @@ fn welcome(edit party: Party, id: GuestId, door: Vec2) {
   story: StoryId = party.doors.arrivals % story_count
   forget(edit party, story)
   party.lore.admit(id, story)
+  party.roster.name_newcomer(id, party.doors.arrivals)
 
   edit doors = party.doors
   doors.tales[story] = Tale { number: story_count + doors.arrivals, since: party.time }

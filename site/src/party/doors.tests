@@ -1,3 +1,4 @@
+import ../rules/ids { name_count }
 import ./fixtures { add_circle, empty_floor, run_for }
 import ./mingling
 import ./names
@@ -129,7 +130,7 @@ test "those who wore a forgotten story change into another, or into ivory" {
   expect party.guests[102].wearing == 2 and party.guests[100].wearing is none
 }
 
-test "no two guests or stories in the room at the start share a name" {
-  expect Set.of(List.filled_by(guest_count, number => names.of_guest(number))).size == guest_count
+test "no two of the guests' names are spelled alike, nor two of the first stories' titles" {
+  expect Set.of(List.filled_by(name_count, name => names.of_guest(name))).size == name_count
   expect Set.of(List.filled_by(story_count, number => names.of_story(number))).size == story_count
 }

@@ -1,10 +1,11 @@
-// One guest's body and mind. Their circle, their stories and their snack are kept by the rules.
+// One guest's body and mind. The rules keep their name, their circle, their stories and their
+// snack.
 import shading { Vec2, vec2 }
 import ../rules/ids { CircleId, GuestId, StoryId, TrayId }
 import ./wants { Wants }
 
 pub data Guest {
-  // This counts all the guests of the evening, and gives them their name.
+  // This counts all the guests of the evening.
   number: Size = 0,
   at: Vec2,
   velocity: Vec2 = Vec2.zero(),

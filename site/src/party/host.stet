@@ -33,6 +33,7 @@ pub data Hand {
 pub fn perform(edit party: Party, act: Act) {
   // The host only arranges the room. No act teaches anyone anything, or changes any circle.
   claim identical(party.lore, old party.lore) and identical(party.circles, old party.circles)
+  claim identical(party.roster, old party.roster)
   claim if act is :take_tray(_) {
     party.hand.holding is :tray(tray) and is_topped_up(old party.snacks, party.snacks, tray)
   } else {

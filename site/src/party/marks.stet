@@ -1,13 +1,13 @@
 // A newcomer takes over a guest's id and a story's. So whatever has to remember one of those for
 // longer than a beat keeps a mark, which never comes to mean another.
-import ../rules/ids { GuestId, StoryId }
+import ../rules/ids { GuestId, NameId, StoryId }
 import ./party { Party }
 
-pub type GuestMark { id: GuestId, pub readonly number: Size }
+pub type GuestMark { id: GuestId, number: Size, pub readonly name: NameId }
 pub type StoryMark { id: StoryId, pub readonly number: Size }
 
 pub fn of_guest(party: Party, id: GuestId) -> GuestMark {
-  GuestMark { id, number: party.guests[id].number }
+  GuestMark { id, number: party.guests[id].number, name: party.roster.name_of(id) }
 }
 
 pub fn of_story(party: Party, id: StoryId) -> StoryMark {

@@ -1,5 +1,6 @@
 // What guests and stories are called. Each list's length is a different prime, so stepping through
 // two of them together goes a long way before any pair comes up again.
+import ../rules/ids { NameId }
 
 const titles: List<Text> = [
   "Lady", "Colonel", "Dr.", "Madame", "Captain", "Aunt", "Professor", "Count", "Miss", "Judge",
@@ -23,8 +24,8 @@ const troubles: List<Text> = [
   "the duel", "the parrot", "the pearls", "the ghost", "the tuba", "the love letter", "the bear",
 ]
 
-pub fn of_guest(number: Size) -> Text {
-  "{titles[number % titles.size]} {surnames[number % surnames.size]}"
+pub fn of_guest(name: NameId) -> Text {
+  "{titles[name % titles.size]} {surnames[name % surnames.size]}"
 }
 
 pub fn of_story(number: Size) -> Text {

@@ -2,6 +2,7 @@
 import shading { Vec2 }
 import ../rules/circles { Circles }
 import ../rules/ids { circle_count, guest_count, story_count }
+import ../rules/roster { Roster }
 import ../rules/snacks { Snacks }
 import ../rules/stories { Lore }
 import ./acoustics { Voice }
@@ -35,6 +36,7 @@ pub data Party {
   circles: Circles = Circles(),
   lore: Lore = Lore(),
   snacks: Snacks = Snacks(),
+  roster: Roster = Roster(),
   guests: List<Guest> = List.filled(guest_count, Guest { at: Vec2.zero() }),
   rings: List<Ring> = List.filled(circle_count, Ring {}),
   voices: List<Voice> = [],
@@ -74,7 +76,9 @@ pub fn Party.step(edit self, seconds: F32) {
   claim if has_beat { promises.only_speakers_sound(old self, self) }
   claim if has_beat { promises.arrives_only_at_a_door(old self, self) }
   claim if not has_beat {
-    identical(@lore, old @lore) and identical(@doors, old @doors)
+    identical(@lore, old @lore)
+      and identical(@doors, old @doors)
+      and identical(@roster, old @roster)
   }
 
   claim promises.serves_nothing(old @snacks, @snacks)
@@ -151,6 +155,7 @@ fn Party.take_stock(edit self) {
 spec fn is_undisturbed(before: Party, after: Party) -> Bool {
   identical(after.lore, before.lore)
     and identical(after.doors, before.doors)
+    and identical(after.roster, before.roster)
     and identical(after.screens, before.screens)
     and every id in 0..guest_count {
       after.guests[id].number == before.guests[id].number

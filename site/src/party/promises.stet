@@ -64,8 +64,8 @@ pub spec fn is_circles_story(voice: Voice, party: Party) -> Bool {
 }
 
 // At most one newcomer arrives, in the place of a guest who was at a door, and retires the oldest
-// story. The two of them get new numbers, and so new names, and every other guest and story keeps
-// its own.
+// story. The two of them get new numbers, the newcomer's name isn't that of the guest who left, and
+// every other guest and story keeps its own.
 pub spec fn arrives_only_at_a_door(before: Party, after: Party) -> Bool {
   count = before.doors.arrivals
   is_counted = match arrival(before, after) {
@@ -81,13 +81,18 @@ pub spec fn arrives_only_at_a_door(before: Party, after: Party) -> Bool {
       == (if is_new { guest_count + count } else { before.guests[guest].number })
   }
 
+  guests_are_named = every guest in 0..guest_count {
+    is_new = arrival(before, after)?.0 == guest
+    (after.roster.name_of(guest) != before.roster.name_of(guest)) == is_new
+  }
+
   stories_are_numbered = every story in 0..story_count {
     is_new = arrival(before, after)?.1 == story
     after.doors.tales[story].number
       == (if is_new { story_count + count } else { before.doors.tales[story].number })
   }
 
-  is_counted and guests_are_numbered and stories_are_numbered
+  is_counted and guests_are_numbered and guests_are_named and stories_are_numbered
 }
 
 // The guest who has walked in, and the story that they brought.
