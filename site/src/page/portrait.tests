@@ -1,7 +1,10 @@
 import shading { vec2 }
 import ../party/doors
 import ../party/fixtures { add_circle, empty_floor }
+import ../party/marks
+import ../party/names
 import ../party/opening
+import ../party/toast { Toast }
 
 test "a tap finds the guest under it, and nobody on open floor" {
   var party = empty_floor()
@@ -40,6 +43,22 @@ test "two thousand newcomers take no name that's in the room, while Lady Ashby s
   }
 
   expect party.doors.arrivals == 2000
+}
+
+test "the first guests are named in order, and a newcomer is called one thing everywhere" {
+  var party = opening.full_room(3)
+  expect names_in(party)[..2] == ["Lady Ashby", "Colonel Okafor"]
+  expect names_in(party)[399] == "Miss Singh"
+
+  // The 128th newcomer gets the name of the first guest to leave.
+  for id in 1..=128 { replace_guest(edit party, id) }
+  expect of(party, 128).name == "Colonel Okafor"
+  expect of(party, 129).friends.contains("Colonel Okafor")
+  expect report.arrival_news(party)?.starts_with("Colonel Okafor arrives") == true
+  expect names.of_guest(marks.of_guest(party, 128).name) == "Colonel Okafor"
+
+  party.toast = Toast { at: vec2(0, 0), age: 8.5, giver: 128 }
+  expect report.toast_news(party) == "Colonel Okafor had no story to tell."
 }
 
 fn replace_guest(edit party: Party, id: GuestId) {

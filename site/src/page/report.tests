@@ -30,7 +30,7 @@ test "a toast is reported only once it's over" {
   party.toast = Toast { ..toast, age: 7 }
   expect toast_news(party) is none
   party.toast = Toast { ..toast, age: 8.5 }
-  expect toast_news(party) == "1 guest learned “The bishop and the goose” from Lady Ashby."
+  expect toast_news(party) == "1 guest learned “The bishop and the goose” from Aunt Tanaka."
 }
 
 test "a toast is reported by its own story, even if a newcomer has just retired that" {
