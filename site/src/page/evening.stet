@@ -21,6 +21,8 @@ pub type Evening {
   unspent: F64 = step_seconds / 4.0,
 }
   claim promises.full_mouths_are_quiet(@party)
+  // No step is left owing, to be taken in a pause.
+  claim not (@unspent >= step_seconds)
   // Only steps change what anyone knows.
   claim every method {
     identical(@party.lore, old @party.lore) or is_some_steps_on(old @party, @party)
@@ -40,6 +42,16 @@ spec fn is_some_steps_on(before: Party, after: Party) -> Bool {
   }
 }
 
+// Nobody has moved, learned, eaten, joined or left a circle, or changed their name.
+spec fn leaves_guests_alone(before: Party, after: Party) -> Bool {
+  identical(after.guests, before.guests)
+    and identical(after.lore, before.lore)
+    and identical(after.circles, before.circles)
+    and identical(after.roster, before.roster)
+    and after.snacks.in_hand == before.snacks.in_hand
+    and after.snacks.eaten == before.snacks.eaten
+}
+
 pub fn Evening.new(seed: Int) -> Evening {
   claim identical(result.party, Party(seed))
 
@@ -48,7 +60,7 @@ pub fn Evening.new(seed: Int) -> Evening {
 }
 
 pub fn Evening.perform(edit self, act: Act) {
-  claim identical(@party.lore, old @party.lore)
+  claim leaves_guests_alone(old @party, @party)
 
   host.perform(edit @party, act)
 }
@@ -57,11 +69,15 @@ pub fn Evening.perform(edit self, act: Act) {
 pub fn Evening.advance(edit self, seconds: F64, pace: F64, focus: Focus) {
   // Time changes the party by whole steps, and in no other way.
   claim is_some_steps_on(old @party, @party)
+  claim if pace == 0.0 and seconds.is_finite() { identical(@party, old @party) }
 
   @unspent = min(@unspent + seconds * pace, longest_leap)
   spec var steps = 0
   while @unspent >= step_seconds {
     invariant identical(@party, promises.after_steps(old @party, F32(step_seconds), steps))
+    invariant if pace == 0.0 and seconds.is_finite() {
+      steps == 0 and not (@unspent >= step_seconds)
+    }
 
     spec steps += 1
     @party.step(F32(step_seconds))

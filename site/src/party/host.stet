@@ -31,9 +31,9 @@ pub data Hand {
 }
 
 pub fn perform(edit party: Party, act: Act) {
-  // The host only arranges the room. No act teaches anyone anything, or changes any circle.
+  // The host only arranges the room. No act moves, renames or teaches anyone, or changes a circle.
   claim identical(party.lore, old party.lore) and identical(party.circles, old party.circles)
-  claim identical(party.roster, old party.roster)
+  claim identical(party.guests, old party.guests) and identical(party.roster, old party.roster)
   claim if act is :take_tray(_) {
     party.hand.holding is :tray(tray) and is_topped_up(old party.snacks, party.snacks, tray)
   } else {
