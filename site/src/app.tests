@@ -66,7 +66,7 @@ fn expect_food(watch: Watch) {
   eater = twin.guests.first_where(guest => 1 < guest.since_snack(twin.time) < 4)
     else panic("one tray starts out full")
   expect watch.has_pastry_near(eater.at + eater.facing.perpendicular() * 0.27)
-  expect food.snacks(twin).size == twin.snacks.held()
+  expect food.snacks(twin, false).size == twin.snacks.held()
 }
 
 fn expect_panel(watch: Watch) {

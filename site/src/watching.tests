@@ -15,21 +15,22 @@ pub data Watch {
   twin: Party,
   opened: Moment,
   beats: Int = 0,
+  is_paused: Bool = false,
   middle: Vec2 = Vec2.zero(),
   zoom: F64 = 1.0,
 }
 
 // The GPU is slow in a test, so the page gets a frame for each beat, and draws only when asked.
-pub fn Watch.new() -> Watch {
+pub fn Watch.new(evening: Int = 1) -> Watch {
   tab = open_blank_tab()
   tab.add_gpu()
   tab.resize(1200, 694)
   tab.set_frame_rate(4)
-  tab.visit("/?evening=1")
+  tab.visit("/?evening={evening}")
   tab.set_gpu_drawing(false)
   opened = Clock.now()
   wait(10ms)
-  Watch { tab, twin: Party(1), opened }
+  Watch { tab, twin: Party(evening), opened }
 }
 
 pub fn Watch.run(edit self, beats: Int) {
@@ -40,9 +41,17 @@ pub fn Watch.run(edit self, beats: Int) {
 // A click may take a frame too, so the twin goes by the clock and not by how long a test waited.
 fn Watch.catch_up(edit self) {
   while @beats < (Clock.now() - @opened).ms() / 250 {
-    for _ in 0..15 { @twin.step(F32(step_seconds)) }
+    if not @is_paused {
+      for _ in 0..15 { @twin.step(F32(step_seconds)) }
+    }
     @beats += 1
   }
+}
+
+pub fn Watch.toggle_pause(edit self) {
+  @catch_up()
+  @tab.press("p")
+  @is_paused = not @is_paused
 }
 
 // Does to the twin what a step of the test is about to do to the page.

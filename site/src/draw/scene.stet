@@ -27,6 +27,8 @@ pub type Scene {
   focus: Focus = Focus {},
   noise_lens: F32 = 0,
   carpet_lens: F32 = 0,
+  // An act takes time to have its effect, so a pause shows what the host has ordered.
+  pub readonly is_paused: Bool = false,
 }
 
 pub fn Scene.new(party: Party) -> Scene {
@@ -43,6 +45,8 @@ pub fn Scene.follow(edit self, party: Party, focus: Focus, seconds: F32) {
   for id in 0..guest_count { @petals[id].follow(party, id, focus.story, seconds) }
   for id in 0..circle_count { @glows[id].follow(party, id, focus.story, seconds) }
 }
+
+pub fn Scene.set_paused(edit self, is_paused: Bool) { @is_paused = is_paused }
 
 pub fn Scene.draw(self, canvas: HTMLCanvasElement, party: Party, camera: Camera2d) {
   var frame = Frame.new(canvas)
@@ -75,7 +79,7 @@ pub fn Scene.draw(self, canvas: HTMLCanvasElement, party: Party, camera: Camera2
     halos.draw(edit pass, party, @focus.guest, shot)
     sparks.draw(edit pass, party, @focus.story, shot)
     screens.draw(edit pass, party, shot)
-    food.draw(edit pass, party, shot)
+    food.draw(edit pass, party, @is_paused, shot)
     glass.draw(edit pass, party, shot)
   })
 }
