@@ -91,7 +91,15 @@ test "in a pause, a tray is shown where it's set down, and follows a drag" {
   expect host.watch.has_pastry_near(last) and not host.watch.has_pastry_near(first)
   expect gowns.map(gown => host.watch.color_at(gown)) == before
 
+  // It can be picked up again where it's shown, and no other tray is sent for.
   host.let_go()
+  host.press(last, :retake_tray(1, last))
+  host.drag(first)
+  host.let_go()
+  host.watch.draw()
+  expect host.watch.has_pastry_near(first) and not host.watch.has_pastry_near(last)
+  expect host.watch.tab.is_visible("72 snacks served = 72 held + 0 eaten")
+
   host.go_on(4)
-  expect host.watch.has_pastry_near(last)
+  expect host.watch.has_pastry_near(first) and not host.watch.has_pastry_near(last)
 }

@@ -12,8 +12,12 @@ import ./walking { ease }
 // In meters a second. A screen that moved much faster would jump over guests and not sweep them.
 const screen_speed: F32 = 20
 
+// A press within this many meters of a tray's middle is on the tray.
+const tray_reach: F32 = tray_radius + 0.5
+
 pub type Act =
   | take_tray(at: Vec2)
+  | retake_tray(tray: TrayId, at: Vec2)
   | take_screen(at: Vec2)
   | move_to(at: Vec2)
   | let_go
@@ -34,7 +38,7 @@ pub fn perform(edit party: Party, act: Act) {
   // The host only arranges the room. No act moves, renames or teaches anyone, or changes a circle.
   claim identical(party.lore, old party.lore) and identical(party.circles, old party.circles)
   claim identical(party.guests, old party.guests) and identical(party.roster, old party.roster)
-  claim if act is :take_tray(_) {
+  claim if act is :take_tray(_) | :retake_tray(_, _) {
     party.hand.holding is :tray(tray) and is_topped_up(old party.snacks, party.snacks, tray)
   } else {
     identical(party.snacks, old party.snacks)
@@ -42,6 +46,7 @@ pub fn perform(edit party: Party, act: Act) {
 
   match act {
     :take_tray(at) => take_tray(edit party, at)
+    :retake_tray(tray, at) => hold_tray(edit party, tray, at)
     :take_screen(at) => take_screen(edit party, at)
     :move_to(at) => party.hand.at = at
     :let_go => party.hand.holding = :nothing
@@ -69,11 +74,27 @@ spec fn is_topped_up(before: Snacks, after: Snacks, tray: TrayId) -> Bool {
 fn take_tray(edit party: Party, at: Vec2) {
   all = List.filled_by(tray_count, tray => TrayId(tray))
   nearest_first = all.sorted_by(tray => distance(party.trays[tray].at, at))
-  is_under_hand = distance(party.trays[nearest_first[0]].at, at) < tray_radius + 0.5
+  is_under_hand = distance(party.trays[nearest_first[0]].at, at) < tray_reach
   emptiest = nearest_first.min_by(tray => party.snacks.on_tray[tray]) else return
-  tray = if is_under_hand { nearest_first[0] } else { emptiest }
+  hold_tray(edit party, if is_under_hand { nearest_first[0] } else { emptiest }, at)
+}
+
+fn hold_tray(edit party: Party, tray: TrayId, at: Vec2) {
   party.snacks.refill(tray)
   (party.hand.at, party.hand.holding) = (at, :tray(tray))
+}
+
+// A pause shows a tray at its goal before it gets there, so a press on it is meant for that tray.
+pub fn as_meant_in_a_pause(party: Party, act: Act) -> Act {
+  :take_tray(at) = act else return act
+  all = List.filled_by(tray_count, tray => TrayId(tray))
+  shown = all.min_by(tray => distance(party.trays[tray].goal, at)) else return act
+  tray = party.trays[shown]
+  if distance(tray.goal, at) < tray_reach <= distance(tray.at, at) {
+    :retake_tray(shown, at)
+  } else {
+    act
+  }
 }
 
 // The hand takes the nearest part of the nearest screen, however far away that is.

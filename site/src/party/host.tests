@@ -32,6 +32,27 @@ test "a tray that's picked up is topped up, even if another is emptier" {
   expect party.snacks.on_tray == [36, 0, 0, 0] and party.snacks.served == 38
 }
 
+test "in a pause, a press on a tray that's been set down takes it as a press where it stands does" {
+  var party = Party { dice: Dice(1) }
+  perform(edit party, :take_tray(vec2(0, 5)))
+  perform(edit party, :let_go)
+  var by_its_place = copy party
+  perform(edit by_its_place, :take_tray(party.trays[0].at))
+  perform(edit by_its_place, :move_to(vec2(1, 5)))
+
+  perform(edit party, as_meant_in_a_pause(party, :take_tray(vec2(1, 5))))
+  expect party.trays == by_its_place.trays and party.hand == by_its_place.hand
+  expect party.snacks.served == 36
+
+  // Any other press is left as it is.
+  for act in [
+    Act.take_tray(vec2(2.6, 5)), :take_tray(party.trays[0].at), :take_tray(party.trays[2].at),
+    :take_screen(vec2(1, 5)), :tap_glass(vec2(1, 5)),
+  ] {
+    expect as_meant_in_a_pause(party, act) == act
+  }
+}
+
 test "a hungry guest follows a tray that's carried" {
   var party = empty_floor()
   party.guests[7] = Guest { at: vec2(-6, 0), appetite: 1 }
