@@ -1,7 +1,11 @@
 // What the picture shows of the host's acts while the party is paused.
 import shading { Vec2, vec2 }
 import test_tabs { role }
+import ./page/evening { step_seconds }
 import ./party/host { Act }
+import ./party/party { Party }
+import ./party/room
+import ./party/screen { Screen, half_length }
 import ./watching { Watch, gown_of }
 
 with test_tabs
@@ -102,4 +106,69 @@ test "in a pause, a tray is shown where it's set down, and follows a drag" {
 
   host.go_on(4)
   expect host.watch.has_pastry_near(first) and not host.watch.has_pastry_near(last)
+}
+
+test "in a pause, screens stand still, and each comes to rest on its outline" {
+  set_time_limit(5m)
+  var host = paused_host()
+  host.watch.tab.click("Screens")
+  host.press(vec2(0, 0), :take_screen(vec2(0, 0)))
+  host.drag(vec2(-9, 12))
+  host.watch.draw()
+  first = Screen { ..host.watch.twin.screens[6], center: vec2(-9, 12) }
+  expect has_outline(host.watch, first)
+
+  host.drag(vec2(0, 15))
+  host.let_go()
+  host.press(vec2(23, 9), :take_screen(vec2(23, 9)))
+  host.drag(vec2(29, 3))
+  host.let_go()
+  host.watch.draw()
+  rested = screens_at_rest(host.watch.twin)
+  expect (rested[6].center - vec2(0, 15)).length() < 0.01
+  expect 0 < room.inset(rested[3].point(half_length)) < 0.21
+  expect not has_outline(host.watch, first)
+  for id, standing in host.watch.twin.screens {
+    expect host.watch.has_paper_at(standing.point(0.22))
+    expect has_outline(host.watch, rested[id]) == (id == 3 or id == 6)
+  }
+
+  host.go_on(0)
+  expect not has_outline(host.watch, rested[6])
+  host.watch.run(16)
+  host.watch.draw()
+  for screen in [rested[3], rested[6]] {
+    expect host.watch.has_paper_at(screen.point(0.22)) and not has_outline(host.watch, screen)
+  }
+}
+
+test "a screen that was moving when the pause began has an outline" {
+  set_time_limit(5m)
+  var watch = Watch(evening: 3)
+  watch.tab.click("Screens")
+  watch.tap(vec2(0, -17), doing: :take_screen(vec2(0, -17)))
+  watch.mirror(:let_go)
+  watch.run(1)
+  watch.toggle_pause()
+  watch.draw()
+  rested = screens_at_rest(watch.twin)
+  moving =
+    List.filled_by(7, id => id).filter(id => rested[id].distance_to(watch.twin.screens[id]) > 3)
+  expect moving.size == 1 and has_outline(watch, rested[moving[0]])
+  expect watch.has_paper_at(watch.twin.screens[moving[0]].point(0.22))
+}
+
+fn screens_at_rest(take party: Party) -> List<Screen> {
+  for _ in 0..600 { host.step(edit party, F32(step_seconds)) }
+  party.screens[..]
+}
+
+// An outline is pure white, and crosses a line over the middle of each panel on both sides.
+fn has_outline(watch: Watch, screen: Screen) -> Bool {
+  [F32(-2.19), -0.44, 2.19].all(grip => [F32(-1), 1].all(side => {
+    [F32(0.26), 0.31, 0.36].any(across => {
+      color = watch.color_at(screen.point(grip) + screen.along.perpendicular() * (side * across))
+      min(color.r, min(color.g, color.b)) > 225
+    })
+  }))
 }

@@ -4,7 +4,9 @@ import browser
 import gpu
 import graphics { Frame, RenderPass }
 import shading { Camera2d, mix }
+import ../party/host
 import ../party/party { Party }
+import ../party/screen { Screen, screen_count }
 import ../party/walking { ease }
 import ../rules/ids { circle_count, guest_count }
 import ./floor
@@ -29,6 +31,7 @@ pub type Scene {
   carpet_lens: F32 = 0,
   // An act takes time to have its effect, so a pause shows what the host has ordered.
   pub readonly is_paused: Bool = false,
+  outlines: List<Screen> = [],
 }
 
 pub fn Scene.new(party: Party) -> Scene {
@@ -46,7 +49,15 @@ pub fn Scene.follow(edit self, party: Party, focus: Focus, seconds: F32) {
   for id in 0..circle_count { @glows[id].follow(party, id, focus.story, seconds) }
 }
 
-pub fn Scene.set_paused(edit self, is_paused: Bool) { @is_paused = is_paused }
+// The party will go on in steps of `step_seconds`.
+pub fn Scene.set_paused(edit self, is_paused: Bool, party: Party, step_seconds: F32) {
+  @is_paused = is_paused
+  @outlines = if is_paused {
+    List.filled_by(screen_count, id => id).filter_map(id => host.resting_place(party, id, step_seconds))
+  } else {
+    []
+  }
+}
 
 pub fn Scene.draw(self, canvas: HTMLCanvasElement, party: Party, camera: Camera2d) {
   var frame = Frame.new(canvas)
@@ -80,6 +91,7 @@ pub fn Scene.draw(self, canvas: HTMLCanvasElement, party: Party, camera: Camera2
     sparks.draw(edit pass, party, @focus.story, shot)
     screens.draw(edit pass, party, shot)
     food.draw(edit pass, party, @is_paused, shot)
+    screens.draw_outlines(edit pass, @outlines, shot)
     glass.draw(edit pass, party, shot)
   })
 }

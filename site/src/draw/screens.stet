@@ -3,6 +3,7 @@ import gpu
 import graphics { RenderPass }
 import shading { Quad, Rgb, Rgba, Vec2, black, floor, fract, smoothstep, srgb, vec2, white }
 import ../party/party { Party }
+import ../party/room
 import ../party/screen { Screen, half_length }
 import ./light { Shot, gold, lamplight, shadow_slant, tile, wedge }
 
@@ -49,11 +50,28 @@ fn panel(local: Vec2, shot: Shot) -> Rgb {
   painted.mix(black, shot.line(edge, 0.03) * 0.6) * (if is_shaded { 0.45 } else { 0.85 })
 }
 
+// A white line on a dark ground, which shows over gowns and in any lens. It stops at the walls.
+fn outline_at(screen: Screen, at: Vec2, shot: Shot) -> Rgba {
+  edge = max(outline(local(screen, at)), 0.1 - room.inset(at))
+  line = shot.line(edge, 0.12)
+  ground = shot.cover(edge - 0.15) * shot.cover(-room.inset(at)) * 0.75
+  (white * line).with_alpha(line + ground * (1 - line))
+}
+
 pub fn draw(edit pass: RenderPass, party: Party, shot: Shot) {
   pass.draw_quads(
     gpu.Buffer.of(party.screens),
     :premultiplied,
     screen => quad(screen),
     (pixel, screen) => color_at(screen, pixel.position_2d(), shot),
+  )
+}
+
+pub fn draw_outlines(edit pass: RenderPass, outlines: [Screen], shot: Shot) {
+  pass.draw_quads(
+    gpu.Buffer.of(outlines),
+    :premultiplied,
+    screen => quad(screen),
+    (pixel, screen) => outline_at(screen, pixel.position_2d(), shot),
   )
 }

@@ -85,7 +85,7 @@ pub fn Evening.advance(edit self, seconds: F64, pace: F64, focus: Focus) {
   }
 
   @scene.follow(@party, focus, F32(seconds * max(pace, 1.0)))
-  @scene.set_paused(pace == 0.0)
+  @scene.set_paused(pace == 0.0, @party, F32(step_seconds))
 }
 
 // An address such as /?evening=7 asks for a particular evening.

@@ -4,13 +4,18 @@ import ../rules/ids { TrayId, tray_count }
 import ../rules/snacks { Snacks, snacks_per_tray }
 import ./party { Party }
 import ./room { distance, keep_inside }
-import ./screen { screen_count }
+import ./screen { Screen, screen_count }
 import ./toast { tap_glass }
 import ./trays { tray_radius }
 import ./walking { ease }
 
 // In meters a second. A screen that moved much faster would jump over guests and not sweep them.
 const screen_speed: F32 = 20
+
+// A screen that's held against a wall can creep on without end. It counts as at rest once a step
+// moves it by less than this many meters, or after this many steps.
+const slowest_creep: F32 = 0.0001
+const longest_journey = 10_000
 
 // A press within this many meters of a tray's middle is on the tray.
 const tray_reach: F32 = tray_radius + 0.5
@@ -107,13 +112,30 @@ fn take_screen(edit party: Party, at: Vec2) {
 pub fn step(edit party: Party, seconds: F32) {
   for edit tray in party.trays { tray.at = tray.at.mix(tray.goal, ease(seconds, 12)) }
   for id in 0..screen_count {
-    Pull { grip, toward } = party.hand.pulls[id] else continue
-    edit screen = party.screens[id]
-    gap = distance(screen.point(grip), toward)
-    screen.pull(grip, toward, screen_speed * seconds)
-
-    // One that gets no nearer has either arrived or run into a wall.
-    has_stopped = distance(screen.point(grip), toward) > gap - 0.001
-    if has_stopped and party.hand.holding != :screen(id, grip) { party.hand.pulls[id] = none }
+    pull = party.hand.pulls[id] else continue
+    has_stopped = pull.step(edit party.screens[id], seconds)
+    if has_stopped and party.hand.holding != :screen(id, pull.grip) { party.hand.pulls[id] = none }
   }
+}
+
+// Returns true if the screen got no nearer, as it has either arrived or run into a wall.
+fn Pull.step(self, edit screen: Screen, seconds: F32) -> Bool {
+  gap = distance(screen.point(@grip), @toward)
+  screen.pull(@grip, @toward, screen_speed * seconds)
+  distance(screen.point(@grip), @toward) > gap - 0.001
+}
+
+// Where a screen that's on its way will come to rest, in steps of this length, if the host does
+// nothing more. One that's still held goes on turning and sliding after it has met a wall.
+pub fn resting_place(party: Party, id: Size, seconds: F32) -> Screen? {
+  pull = try party.hand.pulls[id]
+  is_held = party.hand.holding == :screen(id, pull.grip)
+  var screen = party.screens[id]
+  for _ in 0..longest_journey {
+    before = copy screen
+    has_stopped = pull.step(edit screen, seconds)
+    if has_stopped and (not is_held or screen.distance_to(before) < slowest_creep) { break }
+  }
+
+  screen
 }

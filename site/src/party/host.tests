@@ -113,3 +113,41 @@ test "whatever is dragged ends up where it was let go, however soon" (drags: [Dr
   ends = [party.screens[1].point(grips[0]), party.screens[4].point(grips[1]), party.trays[2].at]
   for k, end in ends { expect distance(end, goals[k]) < 0.01 }
 }
+
+type ScreenId = Int where 0 <= it < screen_count
+
+// These drags reach well past the walls.
+test "each screen that's on its way comes to rest where it was foreseen to" (
+  drags: [(Drag, ScreenId); 3],
+  is_still_held: Bool,
+) {
+  set_time_limit(5m)
+  var party = Party { dice: Dice(1) }
+  seconds: F32 = 1.0 / 60.0
+  for (drag, id) in drags {
+    perform(
+      edit party,
+      :take_screen(party.screens[id].point(F32(drag.grip) * screen.half_length / 128)),
+    )
+    perform(edit party, :move_to(vec2(F32(drag.to.0) * 45, F32(drag.to.1) * 30) / 128))
+    for _ in 0..drag.steps_held { step(edit party, seconds) }
+  }
+
+  if not is_still_held { perform(edit party, :let_go) }
+  for id in 0..screen_count {
+    foreseen = resting_place(party, id, seconds) else party.screens[id]
+    var later = copy party, steps = 0
+    while later.screens[id] != foreseen and steps < longest_journey {
+      step(edit later, seconds)
+      steps += 1
+    }
+
+    expect later.screens[id] == foreseen
+    for _ in 0..60 { step(edit later, seconds) }
+    if party.hand.holding is :screen(held, _) and held == id {
+      expect later.screens[id].distance_to(foreseen) < 0.01 or steps == longest_journey
+    } else {
+      expect later.screens[id] == foreseen and resting_place(later, id, seconds) is none
+    }
+  }
+}

@@ -1,6 +1,6 @@
 // A folding screen, which muffles the sounds that cross it and stands in the guests' way.
 import shading { Vec2, clamp, direction, mix, saturate, sign, vec2 }
-import ./room { keep_inside, limit }
+import ./room { distance, keep_inside, limit }
 
 pub const screen_count = 7
 pub const half_length: F32 = 3.5
@@ -53,6 +53,11 @@ pub fn Screen.point(self, grip: F32) -> Vec2 { @center + @along * grip }
 
 // The way from the nearest part of the screen to this place.
 pub fn Screen.offset_of(self, at: Vec2) -> Vec2 { at - @point(@grip_near(at)) }
+
+// How far it is from another screen, at whichever end is farther.
+pub fn Screen.distance_to(self, other: Screen) -> F32 {
+  max(distance(@point(half_length), other.point(half_length)), distance(@point(-half_length), other.point(-half_length)))
+}
 
 // Pulls one point of the screen toward a place, by at most `reach`. Held by the middle it slides,
 // and held toward an end it swings around to trail behind the hand.
