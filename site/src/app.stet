@@ -43,7 +43,9 @@ task play {
     now = await Window.next_frame()
     seconds = (now - replace(edit last_frame, now)) / 1000.0
     for act in stage.take_acts() {
-      tonight.perform(if tonight.scene.is_paused { host.as_meant_in_a_pause(tonight.party, act) } else { act })
+      tonight.perform(
+        if tonight.scene.is_paused { host.as_meant_in_a_pause(tonight.party, act) } else { act }
+      )
     }
 
     following.settle_tap(tonight.party)

@@ -1,7 +1,8 @@
 // What the picture shows of the host's acts while the party is paused.
-import shading { Vec2, vec2 }
-import test_tabs { role }
+import shading { Vec2, direction, vec2 }
+import test_tabs { css, role }
 import ./page/evening { step_seconds }
+import ./page/report
 import ./party/host { Act }
 import ./party/party { Party }
 import ./party/room
@@ -171,4 +172,46 @@ fn has_outline(watch: Watch, screen: Screen) -> Bool {
       min(color.r, min(color.g, color.b)) > 225
     })
   }))
+}
+
+test "in a pause, the last glass is shown with its hush, and whoever will give the toast is marked" {
+  set_time_limit(5m)
+  var host = paused_host()
+  host.watch.tab.click("Glass")
+  (first, second) = (vec2(-11, 3), vec2(12, -2))
+  first_giver = host.tap_glass(first)
+  expect shown_of_toast(host.watch, first, first_giver) == [true, true, true]
+
+  giver = host.tap_glass(second)
+  expect shown_of_toast(host.watch, second, giver) == [true, true, true]
+  expect shown_of_toast(host.watch, first, first_giver) == [false, false, false]
+
+  // The glass stays when the party goes on, and the marks of the pause go.
+  host.go_on(7)
+  expect shown_of_toast(host.watch, second, giver) == [true, false, false]
+  host.watch.run(26)
+  expect host.watch.tab.has_text(css(".toasts"), "from {report.name_of(host.watch.twin, giver)}.")
+}
+
+// Returns the guest who's nearest, who in a party that has just opened is in a circle and not
+// eating.
+fn Host.tap_glass(edit self, at: Vec2) -> Size {
+  @press(at, :tap_glass(at))
+  if @device != :keys { @let_go() }
+  @watch.draw()
+  nearest =
+    @watch.twin.guests.min_by(guest => (guest.at - at).length()) else panic("there are guests")
+  nearest.number
+}
+
+// Whether the glass is seen, the edge of its hush, and a halo around the giver.
+fn shown_of_toast(watch: Watch, at: Vec2, giver: Size) -> List<Bool> {
+  wine = watch.color_at(at + vec2(1.1, -0.9))
+  edge = List.filled_by(12, hour => at + direction(F32(hour) * 0.52) * 16)
+  moonlit = [edge, watch.halo_of(giver, 1.1)].map(places => places.count(place => {
+    color = watch.color_at(place)
+    color.b > 200 and color.g > 140
+  }))
+
+  [wine.r > wine.b and wine.g > 170, moonlit[0] >= 7, moonlit[1] >= 7]
 }

@@ -44,6 +44,7 @@ fn Watch.catch_up(edit self) {
     if not @is_paused {
       for _ in 0..15 { @twin.step(F32(step_seconds)) }
     }
+
     @beats += 1
   }
 }

@@ -22,7 +22,9 @@ const golden_angle: F32 = 2.39996
 data Platter { at: Vec2, fullness: F32 }
 
 // In a pause, a tray is shown where it's going.
-fn shown_at(tray: Tray, is_paused: Bool) -> Vec2 { if is_paused { tray.goal } else { tray.at } }
+fn shown_at(tray: Tray, is_paused: Bool) -> Vec2 {
+  if is_paused { tray.goal } else { tray.at }
+}
 
 fn platters(party: Party, is_paused: Bool) -> List<Platter> {
   List.filled_by(tray_count, tray => Platter {

@@ -7,18 +7,26 @@ import ../party/room
 import ../party/toast { Toast, hush_end, hush_radius, hush_speed }
 import ./light { Shot, shadow_slant }
 
-const moonlight = srgb(0x8fb0ff)
+pub const moonlight = srgb(0x8fb0ff)
 const champagne = srgb(0xf2cf6b)
 const rim_radius: F32 = 0.55
 
-data Glass { at: Vec2, age: F32 }
+// By this age the chimes have run out, and the hush has its full reach.
+const settled_age: F32 = 2
+
+// `boundary` is how brightly the edge of the hush is marked.
+data Glass { at: Vec2, age: F32, boundary: F32 = 0 }
 
 // The glass stands a little to one side of the tap, so that it doesn't hide whoever gives the
 // toast.
 const aside = vec2(0.9, -0.9)
 
-fn of(toast: Toast?) -> List<Glass> {
+fn of(toast: Toast?, is_paused: Bool) -> List<Glass> {
   current = toast else return []
+  if is_paused {
+    return [Glass { at: current.at, age: settled_age, boundary: 1 }]
+  }
+
   [Glass { at: current.at, age: current.age }]
 }
 
@@ -31,7 +39,7 @@ fn Glass.hush_quad(self) -> Quad { Quad.square(@at, hush_radius + 0.5) }
 // Three chimes run out to the edge of the hush, and leave a pale light on the floor inside it.
 fn Glass.hush_at(self, at: Vec2, shot: Shot) -> Rgba {
   distance = (at - @at).length()
-  var glow: F32 = 0
+  var glow = shot.line(distance - hush_radius, 0.16) * @boundary
   for chime in 0..3 {
     front = min((@age - F32(chime) * 0.22) * hush_speed, hush_radius)
     wake = exp(min(distance - front, 0) * 1.2) * shot.cover(distance - front)
@@ -62,18 +70,18 @@ fn Glass.color_at(self, at: Vec2, shot: Shot) -> Rgba {
   (wine.mix(white, min(sparkle, 1)) * body).with_alpha(body + shadow * (1 - body)) * @presence()
 }
 
-pub fn draw_hush(edit pass: RenderPass, party: Party, shot: Shot) {
+pub fn draw_hush(edit pass: RenderPass, party: Party, is_paused: Bool, shot: Shot) {
   pass.draw_quads(
-    gpu.Buffer.of(of(party.toast)),
+    gpu.Buffer.of(of(party.toast, is_paused)),
     :add,
     glass => glass.hush_quad(),
     (pixel, glass) => glass.hush_at(pixel.position_2d(), shot),
   )
 }
 
-pub fn draw(edit pass: RenderPass, party: Party, shot: Shot) {
+pub fn draw(edit pass: RenderPass, party: Party, is_paused: Bool, shot: Shot) {
   pass.draw_quads(
-    gpu.Buffer.of(of(party.toast)),
+    gpu.Buffer.of(of(party.toast, is_paused)),
     :premultiplied,
     glass => glass.quad(),
     (pixel, glass) => glass.color_at(pixel.position_2d(), shot),

@@ -1,11 +1,12 @@
 // Turning rings of light that pick a few guests out of the crowd: a newcomer, the guest whom the
-// viewer is following, and that guest's friends.
+// viewer is following, that guest's friends, and in a pause whoever gives the toast.
 import gpu
 import graphics { RenderPass }
 import shading { Quad, Rgb, Rgba, Vec2, cos, exp, fract, saturate, smoothstep, white }
 import ../party/party { Party }
 import ../party/wants { friends_of }
 import ../rules/ids { GuestId }
+import ./glass { moonlight }
 import ./light { Shot, gold, to_segment }
 import ./palette
 
@@ -36,6 +37,12 @@ fn of_followed(party: Party, followed: GuestId?) -> List<Halo> {
     + [own]
 }
 
+fn of_giver(party: Party, is_paused: Bool) -> List<Halo> {
+  if not is_paused { return [] }
+  giver = party.toast?.giver else return []
+  [around(party, giver, moonlight * 1.4, 1.1)]
+}
+
 fn Halo.quad(self) -> Quad { Quad.stroke(@tether, @center, @radius * 1.5 + 0.1) }
 
 fn Halo.light_at(self, at: Vec2, shot: Shot) -> Rgba {
@@ -48,9 +55,9 @@ fn Halo.light_at(self, at: Vec2, shot: Shot) -> Rgba {
   @color.with_alpha(shot.line(outside, 0.08) + (corona + thread) * shot.cover(-outside))
 }
 
-pub fn draw(edit pass: RenderPass, party: Party, followed: GuestId?, shot: Shot) {
+pub fn draw(edit pass: RenderPass, party: Party, followed: GuestId?, is_paused: Bool, shot: Shot) {
   pass.draw_quads(
-    gpu.Buffer.of(of_newcomer(party) + of_followed(party, followed)),
+    gpu.Buffer.of(of_newcomer(party) + of_followed(party, followed) + of_giver(party, is_paused)),
     :add,
     halo => halo.quad(),
     (pixel, halo) => halo.light_at(pixel.position_2d(), shot),

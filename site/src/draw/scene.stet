@@ -53,7 +53,9 @@ pub fn Scene.follow(edit self, party: Party, focus: Focus, seconds: F32) {
 pub fn Scene.set_paused(edit self, is_paused: Bool, party: Party, step_seconds: F32) {
   @is_paused = is_paused
   @outlines = if is_paused {
-    List.filled_by(screen_count, id => id).filter_map(id => host.resting_place(party, id, step_seconds))
+    List
+      .filled_by(screen_count, id => id)
+      .filter_map(id => host.resting_place(party, id, step_seconds))
   } else {
     []
   }
@@ -84,14 +86,14 @@ pub fn Scene.draw(self, canvas: HTMLCanvasElement, party: Party, camera: Camera2
       pass.fill_with_alpha(:alpha, pixel => noise.color_at(pixel, map, shot))
     }
 
-    glass.draw_hush(edit pass, party, shot)
+    glass.draw_hush(edit pass, party, @is_paused, shot)
     voices.draw(edit pass, glows, party.screens, shot)
     petals.draw(edit pass, @petals, shot)
-    halos.draw(edit pass, party, @focus.guest, shot)
+    halos.draw(edit pass, party, @focus.guest, @is_paused, shot)
     sparks.draw(edit pass, party, @focus.story, shot)
     screens.draw(edit pass, party, shot)
     food.draw(edit pass, party, @is_paused, shot)
     screens.draw_outlines(edit pass, @outlines, shot)
-    glass.draw(edit pass, party, shot)
+    glass.draw(edit pass, party, @is_paused, shot)
   })
 }

@@ -56,7 +56,10 @@ pub fn Screen.offset_of(self, at: Vec2) -> Vec2 { at - @point(@grip_near(at)) }
 
 // How far it is from another screen, at whichever end is farther.
 pub fn Screen.distance_to(self, other: Screen) -> F32 {
-  max(distance(@point(half_length), other.point(half_length)), distance(@point(-half_length), other.point(-half_length)))
+  max(
+    distance(@point(half_length), other.point(half_length)),
+    distance(@point(-half_length), other.point(-half_length)),
+  )
 }
 
 // Pulls one point of the screen toward a place, by at most `reach`. Held by the middle it slides,
