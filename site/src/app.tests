@@ -147,7 +147,7 @@ fn expect_ripples(edit watch: Watch) {
   expect around.size > 10 and changes.count(change => change > 10) > around.size / 3
 }
 
-test "later on, the carpet has rosettes where circles stood, and a newcomer has a halo" {
+test "later on, the carpet has faint rosettes where circles stood, and a newcomer has a halo" {
   set_time_limit(5m)
   var watch = Watch()
   watch.drag(vec2(10, 4), vec2(10, 5), :take_tray(vec2(10, 4)))
@@ -155,7 +155,10 @@ test "later on, the carpet has rosettes where circles stood, and a newcomer has 
   watch.draw()
   left = watch.twin.carpet.filter(rosette => rosette.growth > 0.3 and watch.is_bare(rosette.center))
   expect left.size >= 3
-  for rosette in left { expect watch.has_thread_near(rosette.center) }
+
+  // They can all be made out, but those that no ripple is crossing are faint.
+  contrasts = left.map(rosette => watch.thread_contrast(rosette.center)).sorted()
+  expect contrasts[0] > 35 and contrasts[2] < 70
 
   (newcomer, story) = watch.twin.doors.newcomer else panic("someone arrives in the first minute")
   rim = watch.halo_of(newcomer, 1.3)
@@ -165,6 +168,12 @@ test "later on, the carpet has rosettes where circles stood, and a newcomer has 
   expect snacks.eaten > 36
   expect watch.tab.is_visible("72 snacks served = {72 - snacks.eaten} held + {snacks.eaten} eaten")
   expect watch.tab.texts(css(".stories .title"))[0] == "The widow and the ghost"
+
+  watch.toggle_pause()
+  watch.tab.click("Carpet")
+  watch.run(4)
+  watch.draw()
+  for rosette in left { expect watch.thread_contrast(rosette.center) > 200 }
 }
 
 test "the lenses show who knows a story, where it's loud, and the carpet alone" {

@@ -166,12 +166,12 @@ pub fn Watch.has_pastry_near(self, place: Vec2) -> Bool {
     .any(color => color.r > 180 and color.r > color.g > color.b and color.r - color.b > 80)
 }
 
-// A rosette's threads are much brighter than its wool. A ripple may be passing over any one spot,
-// so this compares the brightest of several with the darkest.
-pub fn Watch.has_thread_near(self, center: Vec2) -> Bool {
+// How much brighter a rosette's threads are than its wool. A ripple may be passing over any one
+// spot, so this compares the brightest of several with the darkest.
+pub fn Watch.thread_contrast(self, center: Vec2) -> Int {
   spiral = List.filled_by(40, step => center + direction(F32(step) * 2.4) * (F32(step) * 0.025))
   levels = spiral.map(place => @brightness_at(place)).sorted()
-  levels[39] > levels[0] + 70
+  levels[39] - levels[0]
 }
 
 pub fn gown_of(guest: Guest) -> Vec2 { guest.at - guest.facing * 0.75 }

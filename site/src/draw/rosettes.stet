@@ -3,7 +3,7 @@ import gpu
 import graphics { RenderPass }
 import math { tau }
 import shading {
-  Quad, Rgb, Rgba, Vec2, direction, saturate, sin, smoothstep, transparent, vec2, white,
+  Quad, Rgb, Rgba, Vec2, direction, mix, saturate, sin, smoothstep, transparent, vec2, white,
 }
 import ../party/carpet { Rosette, full_radius, tier_count }
 import ../party/party { Party }
@@ -11,6 +11,9 @@ import ../party/room
 import ./floor
 import ./light { Shot, gold, lamplight, wedge }
 import ./palette
+
+// Outside their own lens, rosettes show only this much, so that they aren't taken for guests.
+const sunken: F32 = 0.35
 
 data Embroidery { center: Vec2, points: F32, growth: F32, wools: [Rgb; tier_count] }
 
@@ -35,7 +38,8 @@ fn Embroidery.color_at(self, at: Vec2, shot: Shot) -> Rgba {
 
   // The lens lights the wool in white, so that its colors can be matched with the stories.
   light = lamplight(at).mix(white, shot.carpet_lens)
-  (color.rgb() * light * stitches).with_alpha(color.a) * shot.cover(1 - room.inset(at))
+  strength = mix(sunken, 1, shot.carpet_lens) * shot.cover(1 - room.inset(at))
+  (color.rgb() * light * stitches).with_alpha(color.a) * strength
 }
 
 // One ring of pointed leaves, each with a bead. The color is premultiplied.
