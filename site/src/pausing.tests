@@ -174,7 +174,7 @@ fn has_outline(watch: Watch, screen: Screen) -> Bool {
   }))
 }
 
-test "in a pause, the last glass is shown with its hush, and whoever will give the toast is marked" {
+test "in a pause, the last glass is shown with its hush, and its giver is marked" {
   set_time_limit(5m)
   var host = paused_host()
   host.watch.tab.click("Glass")
