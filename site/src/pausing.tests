@@ -98,7 +98,7 @@ test "in a pause, a tray is shown where it's set down, and follows a drag" {
 
   // It can be picked up again where it's shown, and no other tray is sent for.
   host.let_go()
-  host.press(last, :retake_tray(1, last))
+  host.press(last, :take_shown_tray(1, last))
   host.drag(first)
   host.let_go()
   host.watch.draw()
@@ -107,6 +107,27 @@ test "in a pause, a tray is shown where it's set down, and follows a drag" {
 
   host.go_on(4)
   expect host.watch.has_pastry_near(first) and not host.watch.has_pastry_near(last)
+}
+
+test "in a pause, a press where a tray came from sets down another" {
+  set_time_limit(5m)
+  var host = Host { watch: Watch(evening: 3), device: :mouse }
+  host.watch.toggle_pause()
+  host.watch.run(1)
+  (from, to) = (vec2(-8, -7), vec2(12, -7))
+  host.press(from, :take_tray(from))
+  host.drag(to)
+  host.let_go()
+  host.press(to, :take_shown_tray(0, to))
+  host.let_go()
+  host.watch.run(1)
+  expect host.watch.tab.is_visible("36 snacks served = 36 held + 0 eaten")
+
+  host.press(from, :take_shown_tray(2, from))
+  host.let_go()
+  host.watch.draw()
+  expect host.watch.has_pastry_near(from) and host.watch.has_pastry_near(to)
+  expect host.watch.tab.is_visible("72 snacks served = 72 held + 0 eaten")
 }
 
 test "in a pause, screens stand still, and each comes to rest on its outline" {
