@@ -3,6 +3,7 @@
 import shading { Vec2, vec2 }
 import ../rules/ids { GuestId, StoryId, guest_count, story_count }
 import ./guest { Guest }
+import ./marks
 import ./party { Party }
 import ./promises
 import ./room { distance, half_size }
@@ -77,7 +78,8 @@ fn send_home(edit party: Party, door: Vec2) {
   free_to_go = List.filled_by(guest_count, id => GuestId(id)).filter(id => {
     has_news = party.guests[id].wearing is some(story) and is_young(party, story)
     has_floor = party.circles.is_speaking(id) or is_toasting(party, id)
-    not (has_news or has_floor or party.snacks.in_hand[id])
+    is_named = party.favors.names(marks.of_guest(party, id))
+    not (has_news or has_floor or is_named or party.snacks.in_hand[id])
   })
 
   weariest = free_to_go.min_by(id => {

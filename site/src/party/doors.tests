@@ -1,5 +1,5 @@
 import ../rules/ids { name_count }
-import ./fixtures { add_circle, empty_floor, run_for }
+import ./fixtures { add_circle, ask, empty_floor, run_for }
 import ./mingling
 import ./names
 import ./trays { Tray }
@@ -98,6 +98,15 @@ test "nobody goes home while they're speaking, or wearing a young story" {
   party.doors.tales[2].since = party.time - 119.0
   send_home(edit party, places[0])
   expect party.guests.find_where(guest => guest.errand is :go_home(_)) == 5
+}
+
+test "an asker and their bore aren't sent home, however weary" {
+  var party = about_to_leave()
+  party.guests[4].wants.news = 1
+  party.guests[5].wants.news = 1
+  _ = ask(edit party, 4, :shelter(marks.of_guest(party, 5)))
+  send_home(edit party, places[0])
+  expect party.guests.find_where(guest => guest.errand is :go_home(_)) == 3
 }
 
 test "a retired story is dropped by whoever was telling it or learning it" {

@@ -8,10 +8,7 @@ fn wait(edit favors: Favors, beats: Int) {
 // Waits until it's time, and has a guest who hasn't asked before ask for a snack.
 fn ask_next(edit favors: Favors) -> Favor {
   while not favors.is_time_to_ask() { wait(edit favors, 1) }
-  if favors.is_time_to_ask() {
-    favors.ask(marks.of_guest(empty_floor(), favors.asked), :snack)
-  }
-
+  favors.ask(marks.of_guest(empty_floor(), favors.asked), :snack)
   favors.open.last() else panic("one has just been asked")
 }
 

@@ -4,7 +4,10 @@ import shading { Vec2, direction, vec2 }
 import ../rules/ids { CircleId, GuestId, guest_count, tray_count }
 import ./dice { Dice }
 import ./doors { Doors }
+import ./favors { Favor, Wish }
 import ./guest { Guest }
+import ./guest_book { Outcome }
+import ./marks
 import ./party { Party, beat_seconds }
 import ./ring { Ring, radius_for }
 import ./screen
@@ -41,4 +44,16 @@ pub fn add_circle(edit party: Party, first: GuestId, size: Size, center: Vec2) -
 
 pub fn run_for(edit party: Party, seconds: Int) {
   for _ in 0..seconds * 4 { party.step(beat_seconds) }
+}
+
+// Winds the favors' clock on to the next asking, and has this guest ask.
+pub fn ask(edit party: Party, asker: GuestId, wish: Wish) -> Favor {
+  while not party.favors.is_time_to_ask() { _ = party.favors.pass_beat([], []) }
+  party.favors.ask(marks.of_guest(party, asker), wish)
+  party.favors.open.last() else panic("one has just been asked")
+}
+
+// It's none while the favor is open.
+pub fn outcome_of(party: Party, favor: Favor) -> Outcome? {
+  party.favors.book.latest.first_where(ending => ending.favor == favor)?.outcome
 }

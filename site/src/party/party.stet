@@ -6,11 +6,14 @@ import ../rules/roster { Roster }
 import ../rules/snacks { Snacks }
 import ../rules/stories { Lore }
 import ./acoustics { Voice }
+import ./asking
 import ./budding
 import ./carpet { Rosette }
 import ./dice { Dice }
 import ./doors { Doors }
 import ./drifting
+import ./favors { Favors }
+import ./granting
 import ./guest { Guest }
 import ./host { Hand }
 import ./listening
@@ -46,6 +49,9 @@ pub data Party {
   toast: Toast? = none,
   carpet: List<Rosette> = [],
   doors: Doors = Doors {},
+  favors: Favors = Favors(beats_before_opening),
+  // For how many unbroken seconds each asker has had shelter, by the number of their favor.
+  shelters: Map<Size, F64> = Map(),
   dice: Dice,
   time: F64 = 0.0,
   since_beat: F32 = 0,
@@ -86,6 +92,7 @@ pub fn Party.step(edit self, seconds: F32) {
 
   @time += seconds
   @since_beat += seconds
+  granting.time_shelters(edit self, seconds)
   if @since_beat >= beat_seconds {
     @since_beat -= beat_seconds
     @beat()
@@ -149,6 +156,8 @@ fn Party.take_stock(edit self) {
   talk.adjust_voices(edit self)
   wants.grow(edit self)
   carpet.remember(edit self)
+  granting.settle(edit self)
+  asking.ask_when_due(edit self)
 }
 
 // Nobody has learned anything, come or gone, and no guest or screen has moved.

@@ -69,27 +69,35 @@ pub fn serve_and_eat(edit party: Party) {
   }
 }
 
-// The nearest hungry guest helps themselves, unless they're speaking or a screen is in the way.
+// The nearest hungry guest helps themselves, unless they're speaking or a screen is in the way. One
+// who has asked for a snack goes first, or the crowd could empty the tray under their nose.
 fn hand_one_out(edit party: Party, tray: TrayId) {
   claim if full_mouths_are_quiet(old party) { full_mouths_are_quiet(party) }
   claim serves_nothing(old party.snacks, party.snacks)
 
   from = party.trays[tray].at
-  var taker: GuestId? = none, nearest = arms_reach
+  var taker: GuestId? = none, foremost = arms_reach
   for id, guest in party.guests {
     invariant if taker is some(chosen) { not party.circles.is_speaking(chosen) }
 
     if party.circles.is_speaking(id) or is_toasting(party, id) { continue }
     gap = distance(nearest_hand(party, id, from), from)
-    if gap < nearest and is_hungry(party, id) and not party.is_screened(from, guest.at) {
-      (taker, nearest) = (id, gap)
+    if gap >= arms_reach or not is_hungry(party, id) or party.is_screened(from, guest.at) {
+      continue
     }
+
+    place_in_line = if has_asked_for_a_snack(party, id) { gap - arms_reach } else { gap }
+    if place_in_line < foremost { (taker, foremost) = (id, place_in_line) }
   }
 
   if taker is some(id) and party.snacks.offer(tray, id) {
     party.guests[id].snack_from = from
     party.guests[id].snack_time = party.time
   }
+}
+
+fn has_asked_for_a_snack(party: Party, guest: GuestId) -> Bool {
+  party.favors.open.any(favor => favor.wish == :snack and favor.asker.find(party) == guest)
 }
 
 // In a circle, snacks are passed around from whichever side is nearest.

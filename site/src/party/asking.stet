@@ -1,0 +1,72 @@
+// Who asks the next favor, and for what.
+import ../rules/ids { GuestId, StoryId, guest_count, story_count }
+import ./favors { Kind, Wish }
+import ./marks
+import ./party { Party }
+import ./room { distance }
+import ./trays { is_hungry, tempting }
+
+// The oldest stories may soon be retired, so nobody asks for them.
+const freshest_count = 6
+
+data Request { asker: GuestId, wish: Wish }
+
+pub fn ask_when_due(edit party: Party) {
+  if not party.favors.is_time_to_ask() { return }
+  request = next_request(party) else return party.favors.skip_asking()
+  party.favors.ask(marks.of_guest(party, request.asker), request.wish)
+}
+
+// It rolls a copy of the dice, so that asking changes nothing else in the evening.
+fn next_request(party: Party) -> Request? {
+  var kind = party.favors.turn, dice = copy party.dice
+  for _ in Kind.all {
+    fitting = requests_of(party, kind)
+    if not fitting.is_empty() { return fitting[dice.below(fitting.size)] }
+    kind = kind.next()
+  }
+
+  none
+}
+
+fn requests_of(party: Party, kind: Kind) -> List<Request> {
+  available = List.filled_by(guest_count, id => GuestId(id)).filter(id => can_be_named(party, id))
+  available.flat_map(asker => {
+    wishes_of(party, asker, kind, available).map(wish => Request { asker, wish })
+  })
+}
+
+fn can_be_named(party: Party, id: GuestId) -> Bool {
+  party.circles.circle_of(id) is not none and not party.favors.names(marks.of_guest(party, id))
+}
+
+fn wishes_of(party: Party, asker: GuestId, kind: Kind, others: [GuestId]) -> List<Wish> {
+  match kind {
+    :snack => if is_hungry(party, asker) and tempting(party, asker) is none { [:snack] } else { [] }
+    :story => List
+      .filled_by(story_count, story => StoryId(story))
+      .filter(story => would_ask_for(party, asker, story))
+      .map(story => Wish.story(marks.of_story(party, story)))
+    :shelter => others
+      .filter(other => is_bore_to(party, asker, other))
+      .map(bore => Wish.shelter(marks.of_guest(party, bore)))
+  }
+}
+
+fn would_ask_for(party: Party, asker: GuestId, story: StoryId) -> Bool {
+  tales = party.doors.tales
+  is_fresh = tales.count(tale => tale.number > tales[story].number) < freshest_count
+  if not is_fresh or party.lore.parts_heard(asker, story) > 0 { return false }
+  gaps = party.guests.filter_map(guest => {
+    if guest.wearing == story { distance(guest.at, party.guests[asker].at) } else { none }
+  })
+
+  gaps.any(gap => gap <= 25) and gaps.all(gap => gap >= 12)
+}
+
+fn is_bore_to(party: Party, asker: GuestId, other: GuestId) -> Bool {
+  (here, there) = (party.guests[asker].at, party.guests[other].at)
+  party.circles.circle_of(other) != party.circles.circle_of(asker)
+    and 5 <= distance(here, there) <= 10
+    and not party.is_screened(here, there)
+}
