@@ -7,6 +7,7 @@
   --night: #0b0912;
   --gold: #d9a94e;
   --ivory: #efe6d5;
+  --rose: #ff8fa0;
   --faint: #a99fb8;
   --rule: #2b2440;
 }
@@ -125,6 +126,7 @@ h2 small { font: inherit; font-weight: 400; }
 .guest h3 { margin: 0; font: 1.2rem var(--font-heading); }
 .guest p { margin: 6px 0 0; color: var(--faint); }
 .guest .doing { min-height: 2.7em; margin: 0 0 4px; line-height: 1.35; color: var(--gold); }
+.guest .offended { margin: 0; color: var(--rose); }
 .guest .known { display: flex; align-items: center; gap: 5px; }
 .guest label { display: grid; gap: 0; grid-template-columns: 7.5rem 1fr; align-items: center; font: inherit; }
 .guest meter { grid-column: 2; width: 100%; height: 6px; }

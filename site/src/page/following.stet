@@ -44,6 +44,7 @@ pub view GuestCard() {
           <Icon name={icons.x}/>
         </button>
       </header>
+      if shown.is_offended { <p class="offended">"Offended by a missed favor"</p> }
       <p class="doing">{shown.doing}</p>
       <h2>"Wants"</h2>
       for (label, level) in shown.wants key label {

@@ -1,5 +1,6 @@
 // What the page says about the one guest whom the viewer is following.
 import shading { Vec2 }
+import ../party/marks
 import ../party/party { Party }
 import ../party/room { distance }
 import ../party/toast { is_toasting }
@@ -11,6 +12,7 @@ import ./report { name_of, percent, title_of }
 pub data Portrait {
   name: Text,
   doing: Text,
+  is_offended: Bool,
   wants: List<(Text, Int)>,
   stories: List<StoryId>,
   friends: Text,
@@ -28,6 +30,7 @@ pub fn of(party: Party, id: GuestId) -> Portrait {
   Portrait {
     name: name_of(party, id),
     doing: doing(party, id),
+    is_offended: party.favors.has_offended(marks.of_guest(party, id)),
     wants: [
       ("Something new", percent(wants.news)),
       ("A turn to speak", percent(wants.turn)),

@@ -1,6 +1,6 @@
 import shading { vec2 }
 import ../party/doors
-import ../party/fixtures { add_circle, empty_floor }
+import ../party/fixtures { add_circle, ask, empty_floor, miss_all }
 import ../party/marks
 import ../party/names
 import ../party/opening
@@ -28,6 +28,16 @@ test "a portrait says what a guest is doing" {
 
   party.rings[id].power = 5
   expect doing(party, 0) == "Shouting “The duchess and the lost will”"
+}
+
+test "a portrait says that a guest is offended, and not that the newcomer in their place is" {
+  var party = empty_floor()
+  _ = ask(edit party, 7, :snack)
+  expect not of(party, 7).is_offended
+  miss_all(edit party)
+  expect of(party, 7).is_offended and not of(party, 8).is_offended
+  replace_guest(edit party, 7)
+  expect not of(party, 7).is_offended
 }
 
 test "two thousand newcomers take no name that's in the room, while Lady Ashby stays" {

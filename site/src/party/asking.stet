@@ -31,7 +31,8 @@ fn next_request(party: Party) -> Request? {
 
 fn requests_of(party: Party, kind: Kind) -> List<Request> {
   available = List.filled_by(guest_count, id => GuestId(id)).filter(id => can_be_named(party, id))
-  available.flat_map(asker => {
+  willing = available.filter(id => not party.favors.has_offended(marks.of_guest(party, id)))
+  willing.flat_map(asker => {
     wishes_of(party, asker, kind, available).map(wish => Request { asker, wish })
   })
 }

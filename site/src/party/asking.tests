@@ -2,7 +2,7 @@ import shading { vec2 }
 import ../page/evening { step_seconds }
 import ../rules/stories
 import ./favors { kind_of }
-import ./fixtures { add_circle, ask, empty_floor, run_for }
+import ./fixtures { add_circle, ask, empty_floor, miss_all, run_for }
 import ./guest { Guest }
 import ./screen
 import ./trays { Tray }
@@ -105,6 +105,19 @@ test "an asker or a bore is named in no second favor" {
   expect askers_of(party, :snack) == [0, 1, 2] and askers_of(party, :shelter).has(2)
   _ = ask(edit party, 0, :shelter(marks.of_guest(party, 1)))
   expect askers_of(party, :snack) == [2] and askers_of(party, :shelter).is_empty()
+}
+
+test "a guest whose favor is missed asks nothing for two minutes" {
+  var party = lone_guest()
+  party.guests[0].appetite = 1
+  _ = ask(edit party, 0, :snack)
+  miss_all(edit party)
+  for _ in 0..120 * 4 {
+    expect askers_of(party, :snack).is_empty()
+    _ = party.favors.pass_beat([], [])
+  }
+
+  expect askers_of(party, :snack) == [0]
 }
 
 test "if nobody fits a kind the next is tried, and if none fits nothing is asked for 20 seconds" {

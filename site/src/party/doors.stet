@@ -73,7 +73,8 @@ pub fn door_beside(at: Vec2) -> Vec2? {
 // Where a newcomer first stands.
 pub fn just_inside(door: Vec2) -> Vec2 { door - door.normalize_or_zero() * 0.4 }
 
-// Nobody leaves with a snack, so none is carried out of the room.
+// Nobody leaves with a snack, so none is carried out of the room. The weariest guest leaves by this
+// door, unless one who's offended goes in their place.
 fn send_home(edit party: Party, door: Vec2) {
   free_to_go = List.filled_by(guest_count, id => GuestId(id)).filter(id => {
     has_news = party.guests[id].wearing is some(story) and is_young(party, story)
@@ -82,12 +83,23 @@ fn send_home(edit party: Party, door: Vec2) {
     not (has_news or has_floor or is_named or party.snacks.in_hand[id])
   })
 
+  offended = party.favors.offenses.filter_map(offense => offense.guest.find(party))
+  if offended.last_where(id => free_to_go.has(id)) is some(id) {
+    nearest =
+      places.min_by(place => distance(party.guests[id].at, place)) else panic("there are doors")
+    return say_farewell(edit party, id, nearest)
+  }
+
   weariest = free_to_go.min_by(id => {
     party.guests[id].wants.contentment() + distance(party.guests[id].at, door) / 10
   }) else return
 
-  party.circles.leave(weariest)
-  party.guests[weariest].set_off(:go_home(door))
+  say_farewell(edit party, weariest, door)
+}
+
+fn say_farewell(edit party: Party, id: GuestId, door: Vec2) {
+  party.circles.leave(id)
+  party.guests[id].set_off(:go_home(door))
 }
 
 fn is_young(party: Party, story: StoryId) -> Bool { party.doors.age_of(story, party.time) < youth }

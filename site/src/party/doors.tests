@@ -1,5 +1,5 @@
 import ../rules/ids { name_count }
-import ./fixtures { add_circle, ask, empty_floor, run_for }
+import ./fixtures { add_circle, ask, empty_floor, miss_all, run_for }
 import ./mingling
 import ./names
 import ./trays { Tray }
@@ -107,6 +107,37 @@ test "an asker and their bore aren't sent home, however weary" {
   _ = ask(edit party, 4, :shelter(marks.of_guest(party, 5)))
   send_home(edit party, places[0])
   expect party.guests.find_where(guest => guest.errand is :go_home(_)) == 3
+}
+
+// Guest 10, near the left door, and then guest 20, near the right one, have been let down.
+fn with_two_offended() -> Party {
+  var party = about_to_leave()
+  _ = [add_circle(edit party, 10, 4, vec2(-22, 3)), add_circle(edit party, 20, 4, vec2(22, 3))]
+  for asker in [10, 20] { _ = ask(edit party, asker, :snack) }
+  miss_all(edit party)
+  party
+}
+
+test "the most recently offended guest who's free to go leaves by their nearest door" {
+  (eaters, leaver, door) = each((0, 20, places[1]), (1, 10, places[3]), (2, 3, places[0]))
+  var party = with_two_offended()
+  party.snacks.refill(0)
+  for eater in [20, 10][..eaters] { expect party.snacks.offer(0, eater) }
+  send_home(edit party, places[0])
+  expect party.guests[leaver].errand == :go_home(door)
+  expect party.guests.count(guest => guest.errand is :go_home(_)) == 1
+}
+
+test "farewells come no more often for an offense, and the newcomer inherits none" {
+  var party = with_two_offended()
+  party.doors.next_farewell = 0.0
+  leaver = marks.of_guest(party, 20)
+  run_for(edit party, 39)
+  expect party.doors.arrivals == 1 and party.guests.all(guest => guest.errand is not :go_home(_))
+  expect leaver.find(party) is none and not party.favors.has_offended(marks.of_guest(party, 20))
+  expect party.favors.has_offended(marks.of_guest(party, 10))
+  expect party.favors.book.latest.any(ending => ending.favor.asker.name == 20)
+  expect party.roster.name_of(20) != 20
 }
 
 test "a retired story is dropped by whoever was telling it or learning it" {

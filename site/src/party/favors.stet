@@ -10,6 +10,7 @@ const between_askings = 20 * beats_a_second
 const longest_time = 60 * beats_a_second
 const shortest_time = 30 * beats_a_second
 const cut_for_each_grant = 3 * beats_a_second
+const offense_time = 120 * beats_a_second
 
 // They take turns in this order.
 pub type Kind = snack | story | shelter
@@ -29,11 +30,14 @@ pub data Favor { number: Size, asker: GuestMark, wish: Wish, asked_at: Int, due:
 
 pub fn Favor.names(self, guest: GuestMark) -> Bool { @asker == guest or @wish == :shelter(guest) }
 
-// The oldest of the `open` comes first. While favors are off, there's no `next_asking`.
+pub data Offense { guest: GuestMark, until: Int }
+
+// `open` and `offenses` have their oldest first. While favors are off, there's no `next_asking`.
 pub type Favors {
   pub readonly open: List<Favor> = [],
   pub readonly asked: Size = 0,
   pub readonly book: GuestBook = GuestBook(),
+  pub readonly offenses: List<Offense> = [],
   pub readonly turn: Kind = :snack,
   pub readonly now: Int,
   pub readonly next_asking: Int?,
@@ -50,6 +54,10 @@ pub fn Favors.new(beats_before_opening: Size) -> Favors {
 }
 
 pub fn Favors.names(self, guest: GuestMark) -> Bool { @open.any(favor => favor.names(guest)) }
+
+pub fn Favors.has_offended(self, guest: GuestMark) -> Bool {
+  @offenses.any(offense => offense.guest == guest)
+}
 
 pub fn Favors.seconds_left(self, favor: Favor) -> Int {
   (favor.due - @now).ceil_div(beats_a_second)
@@ -87,6 +95,7 @@ table outcome_of(is_fulfilled: Bool, is_retired: Bool, is_due: Bool) -> Outcome?
 // stories are gone. It returns the endings of this beat, oldest first.
 pub fn Favors.pass_beat(edit self, fulfilled: [Favor], retired: [Favor]) -> List<Ending> {
   @now += 1
+  @offenses = @offenses.filter(offense => offense.until > @now)
   var endings = List<Ending>()
   for favor in replace(edit @open, []) {
     match outcome_of(fulfilled.has(favor), retired.has(favor), favor.due <= @now) {
@@ -94,6 +103,9 @@ pub fn Favors.pass_beat(edit self, fulfilled: [Favor], retired: [Favor]) -> List
       some(outcome) => {
         @book.record(Ending { favor, outcome })
         endings.push(Ending { favor, outcome })
+        if outcome == :missed {
+          @offenses.push(Offense { guest: favor.asker, until: @now + offense_time })
+        }
       }
     }
   }

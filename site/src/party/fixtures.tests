@@ -57,3 +57,8 @@ pub fn ask(edit party: Party, asker: GuestId, wish: Wish) -> Favor {
 pub fn outcome_of(party: Party, favor: Favor) -> Outcome? {
   party.favors.book.latest.first_where(ending => ending.favor == favor)?.outcome
 }
+
+// Winds the favors' clock on until every open one has been missed.
+pub fn miss_all(edit party: Party) {
+  while not party.favors.open.is_empty() { _ = party.favors.pass_beat([], []) }
+}

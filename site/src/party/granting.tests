@@ -80,6 +80,7 @@ test "a story that's retired first is withdrawn, even if the asker knows the new
   party.lore.admit(1, 0)
   settle(edit party)
   expect outcome_of(party, favor) == :withdrawn and party.favors.book.run == 1
+  expect party.favors.offenses.is_empty()
   expect party.favors.book.latest[0].favor.wish is :story(mark) and mark.number == 0
 }
 
