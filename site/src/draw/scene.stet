@@ -20,6 +20,7 @@ import ./petals { Petal }
 import ./rosettes
 import ./screens
 import ./sparks
+import ./stars
 import ./voices { Glow }
 
 // Each lens fades in, from 0 to 1.
@@ -82,6 +83,7 @@ pub fn Scene.draw(self, canvas: HTMLCanvasElement, party: Party, camera: Camera2
     pass.camera = camera
     pass.fill(pixel => floor.color_at(pixel.position_2d(), shot))
     rosettes.draw(edit pass, party, shot)
+    stars.draw(edit pass, party, shot)
     if noise_map is some(map) {
       pass.fill_with_alpha(:alpha, pixel => noise.color_at(pixel, map, shot))
     }

@@ -8,7 +8,7 @@ import ./room { distance }
 pub const tier_count = 4
 pub const full_radius: F32 = 2.8
 
-// These are the seconds that it takes to weave a whole rosette, and to lose one.
+// These are the seconds that it takes to weave a whole rosette, and to lose one or a star.
 const weaving_time: F32 = 30
 const fading_time: F32 = 420
 
@@ -18,7 +18,13 @@ const weaving_reach: F32 = 2.6
 // `growth` runs from 0 to 1. A rosette has a point for each guest in the circle that began it.
 pub data Rosette { center: Vec2, points: Size, growth: F32 = 0, tiers: [StoryId?; tier_count] }
 
+// A star marks a favor that was granted. Its `luster` fades from 1 to 0.
+pub data Star { center: Vec2, luster: F32 = 1 }
+
 pub fn remember(edit party: Party) {
+  for edit star in party.stars { star.luster -= beat_seconds / fading_time }
+  party.stars.retain(star => star.luster > 0)
+
   for edit rosette in party.carpet { rosette.growth -= beat_seconds / fading_time }
   for id in party.circles.occupied() {
     if is_good_company(party, id) { weave(edit party, id) }

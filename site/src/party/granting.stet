@@ -1,5 +1,7 @@
 // Watches for what each asker wants, and ends their favors.
+import shading { Vec2 }
 import ../rules/ids { GuestId }
+import ./carpet { Star }
 import ./favors { Favor }
 import ./party { Party }
 import ./wants { Wants }
@@ -18,12 +20,13 @@ pub fn settle(edit party: Party) {
 }
 
 fn delight(edit party: Party, asker: GuestId) {
-  company = match party.circles.circle_of(asker) {
-    some(circle) => copy party.circles.all[circle].members
-    none => [asker]
+  (company, center): (List<GuestId>, Vec2) = match party.circles.circle_of(asker) {
+    some(circle) => (copy party.circles.all[circle].members, party.rings[circle].center)
+    none => ([asker], party.guests[asker].at)
   }
 
   for guest in company { party.guests[guest].wants = Wants {} }
+  party.stars.push(Star { center })
 }
 
 fn is_fulfilled(party: Party, favor: Favor) -> Bool {

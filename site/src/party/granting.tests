@@ -27,6 +27,7 @@ test "a tray by evening 3's first asker grants their favor, and their circle the
     expect (guest.wants == Wants {}) == (party.circles.circle_of(id) == circle)
   }
 
+  expect party.stars.size == 1 and (party.stars[0].center - party.guests[asker].at).length() < 1.5
   while party.favors.open.is_empty() { party.step(0.25) }
   expect party.favors.seconds_left(party.favors.open[0]) == 57
 }
@@ -46,6 +47,23 @@ test "snacks that others take grant nothing, and the asker is served before them
   while party.snacks.on_tray[0] == 35 { trays.serve_and_eat(edit party) }
   settle(edit party)
   expect outcome_of(party, favor) == :granted
+}
+
+test "an asker who has left their circle gets the star where they stand, for seven minutes" {
+  var party = empty_floor()
+  party.guests[5] = Guest { at: vec2(3, 4), wants: Wants { news: 1, quiet: 1 } }
+  _ = ask(edit party, 5, :snack)
+  party.snacks.refill(0)
+  expect party.snacks.offer(0, 5)
+  settle(edit party)
+  expect party.stars == [Star { center: vec2(3, 4) }] and party.guests[5].wants == Wants {}
+
+  for _ in 0..210 * 4 { carpet.remember(edit party) }
+  expect (party.stars[0].luster - 0.5).abs() < 0.001
+  for _ in 0..209 * 4 { carpet.remember(edit party) }
+  expect party.stars.size == 1
+  for _ in 0..5 { carpet.remember(edit party) }
+  expect party.stars.is_empty()
 }
 
 // Guest 1 has a grant behind them, has heard 19 parts of story 0, and has a beat left for the last.

@@ -8,7 +8,7 @@ import ../rules/stories { Lore }
 import ./acoustics { Voice }
 import ./asking
 import ./budding
-import ./carpet { Rosette }
+import ./carpet { Rosette, Star }
 import ./dice { Dice }
 import ./doors { Doors }
 import ./drifting
@@ -48,6 +48,7 @@ pub data Party {
   hand: Hand = Hand {},
   toast: Toast? = none,
   carpet: List<Rosette> = [],
+  stars: List<Star> = [],
   doors: Doors = Doors {},
   favors: Favors = Favors(beats_before_opening),
   // For how many unbroken seconds each asker has had shelter, by the number of their favor.
