@@ -14,12 +14,12 @@
 
 html, body { height: 100%; margin: 0; overflow: hidden; background: var(--night); }
 
-/* The room takes all the space that the panel and the tools leave. */
+/* The room takes all the space that the favors, the panel and the tools leave. */
 main {
   position: fixed;
   inset: 0;
   display: grid;
-  grid-template: "room panel" minmax(0, 1fr) "tools panel" minmax(64px, auto) / minmax(0, 1fr) 300px;
+  grid-template: "favors panel" auto "room panel" minmax(0, 1fr) "tools panel" minmax(64px, auto) / minmax(0, 1fr) 300px;
   color: var(--ivory);
   background: var(--night);
 }
@@ -41,6 +41,48 @@ canvas.holding { cursor: grabbing; }
 }
 
 .cursor.holding { border-color: var(--gold); border-style: dashed; }
+
+/* The bar keeps its height as favors come and go, so that the room doesn't jump. */
+.favors {
+  grid-area: favors;
+  display: grid;
+  grid-template: "score list" minmax(54px, auto) / 11.5rem minmax(0, 1fr);
+  gap: 0 8px;
+  padding: 5px 0 5px 16px;
+  font-size: 0.75rem;
+  line-height: 1.2;
+}
+
+.favors header { grid-area: score; display: flex; flex-wrap: wrap; align-content: center; align-items: center; justify-content: space-between; gap: 2px 8px; }
+.favors label { display: flex; align-items: center; gap: 6px; margin: 0; font: 1rem var(--font-heading); }
+.favors p { margin: 0; color: var(--faint); }
+.favors .score { order: 1; flex-basis: 100%; }
+.favors .lull { grid-area: list; place-self: center; font: italic 0.9rem var(--font-heading); }
+.favors ul { grid-area: list; display: grid; grid-template-columns: repeat(3, minmax(0, 16rem)); gap: 5px; margin: 0; padding: 0; list-style: none; }
+.favors li { display: grid; margin: 0; }
+
+.kind-snack { --kind: #ffc45e; }
+.kind-story { --kind: #9fd4ff; }
+.kind-shelter { --kind: var(--rose); }
+
+.favor {
+  display: grid;
+  grid-template: "icon plea" 1fr "seconds plea" 1fr / 1.7rem minmax(0, 1fr);
+  align-items: center;
+  gap: 0 5px;
+  padding: 3px 5px;
+  border: 1px solid var(--rule);
+  border-radius: 8px;
+  font: inherit;
+  text-align: start;
+  background: #171226;
+}
+
+.favor svg { grid-area: icon; place-self: end center; width: 17px; height: 17px; color: var(--kind); }
+.favor .seconds { grid-area: seconds; place-self: start center; white-space: nowrap; font-variant-numeric: tabular-nums; }
+.favor.urgent .seconds { font-weight: 700; color: var(--rose); }
+.favor .plea { grid-area: plea; color: var(--faint); }
+.favor b { font-weight: 600; color: var(--ivory); }
 
 .no-gpu { grid-area: room; place-self: center; }
 
@@ -167,9 +209,30 @@ h2 small { font: inherit; font-weight: 400; }
   .hint { flex-basis: 100%; order: 1; }
 }
 
+/* Long names can take a fourth line. */
+@media (max-width: 1199px) {
+  .favors { grid-template-rows: minmax(66px, auto); }
+}
+
+/* Where three favors don't fit beside the score, they go under it. */
+@media (max-width: 959px) {
+  .favors { grid-template: "score" 28px "list" minmax(54px, auto) / minmax(0, 1fr); padding: 2px 10px 4px; }
+  .favors.off { grid-template-rows: 28px; }
+  .favors.off .lull { display: none; }
+  .favors header { flex-wrap: nowrap; }
+  .favors .score { order: 0; flex-basis: auto; }
+  .favors ul { grid-template-columns: repeat(3, minmax(0, 1fr)); }
+}
+
+@media (max-width: 520px) {
+  .favors { grid-template-rows: 28px minmax(80px, auto); font-size: 0.72rem; }
+  .favor { grid-template: "icon seconds" auto "plea plea" 1fr / auto 1fr; align-items: start; }
+  .favor .seconds { place-self: center end; }
+}
+
 /* On a phone the panel goes under the room and the tools, and scrolls. */
 @media (max-width: 700px) {
-  main { grid-template: "room" minmax(0, 1fr) "tools" auto "panel" 24dvh / minmax(0, 1fr); }
+  main { grid-template: "room" minmax(0, 1fr) "favors" auto "tools" auto "panel" 24dvh / minmax(0, 1fr); }
   footer { flex-wrap: wrap; gap: 4px 8px; padding: 8px 10px 0; }
   aside { gap: 10px; padding: 4px 12px 12px; }
   h1 { font-size: 1.2rem; }

@@ -7,6 +7,7 @@ import widgets/tooltips
 import ./draw/focus { Focus }
 import ./page/controls { Controls }
 import ./page/evening { Evening }
+import ./page/favor_bar { FavorBar }
 import ./page/following { GuestCard }
 import ./page/lenses { Lenses }
 import ./page/panel { Gauges, Stories, Tally }
@@ -38,6 +39,7 @@ task play {
 
   var tonight = Evening(evening.seed_in(Window.address()) else Random.below(1_000_000))
   panel.refresh(tonight.party)
+  favor_bar.refresh(tonight.party)
   var last_frame = await Window.next_frame(), last_report = 0.0
   loop {
     now = await Window.next_frame()
@@ -64,6 +66,7 @@ task play {
     if now - last_report > between_reports {
       last_report = now
       panel.refresh(tonight.party)
+      favor_bar.refresh(tonight.party)
       following.refresh(tonight.party)
     }
   }
@@ -71,6 +74,7 @@ task play {
 
 view Page() {
   <main class="dark" on.keydown={controls.press_key(event)}>
+    <FavorBar/>
     <Stage/>
     <aside>
       <h1>"The Endless Party"</h1>

@@ -24,7 +24,7 @@ pub data Watch {
 pub fn Watch.new(evening: Int = 1) -> Watch {
   tab = open_blank_tab()
   tab.add_gpu()
-  tab.resize(1200, 694)
+  tab.resize(1200, 758)
   tab.set_frame_rate(4)
   tab.visit("/?evening={evening}")
   tab.set_gpu_drawing(false)

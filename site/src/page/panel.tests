@@ -94,6 +94,60 @@ test "in any window from 960 by 600 up, the tally is in sight, and so is the wor
   }
 }
 
+test "three favors and the score are in sight on a phone, and beside a card in a larger window" {
+  set_time_limit(5m)
+  var watch = Watch(evening: 3)
+  tab = watch.tab
+  tab.click("Look")
+  watch.run(51 * 4)
+  watch.toggle_pause()
+  watch.tap(gown_of(watch.twin.guests[0]))
+  watch.run(1)
+  for (width, height) in [(390, 800), (960, 600), (1050, 721), (1199, 600), (1920, 1200)] {
+    tab.resize(width, height)
+    expect_favors_in_sight(tab, width, height)
+    if width >= 960 { expect_card_in_sight(tab, width, height) }
+  }
+
+  tab.resize(960, 600)
+  expect_stories_can_be_picked(tab)
+}
+
+test "the card of a guest whose favor was missed says so, and still fits" {
+  set_time_limit(5m)
+  var watch = Watch(evening: 3)
+  tab = watch.tab
+  tab.click("Look")
+  watch.run(70 * 4)
+  watch.toggle_pause()
+  asker = watch.twin.favors.offenses[0].guest.find(watch.twin) else panic("they haven't left yet")
+  watch.tap(gown_of(watch.twin.guests[asker]))
+  watch.run(1)
+  expect tab.texts(css(".guest h3")) == ["Aunt Lindqvist"]
+  expect tab.is_visible("Offended by a missed favor")
+  expect tab.is_visible("1 granted, 1 missed, run of 0")
+
+  tab.resize(960, 600)
+  for part in [".guest", ".tally"] {
+    expect is_within(tab.bounding_box(css(part)), tab.bounding_box(css("aside")))
+  }
+
+  expect tab.bounding_box(css(".stories ul")).height >= 60.0
+}
+
+fn expect_favors_in_sight(tab: BrowserTab, width: Int, height: Int) {
+  window = BoundingBox { x: 0.0, y: 0.0, width: F64(width), height: F64(height) }
+  bar = tab.bounding_box(css(".favors"))
+  expect is_within(bar, window) and is_within(tab.bounding_box(css(".score")), bar)
+  expect tab.bounding_boxes(css("canvas, aside, footer, .toast"))
+    .all(part => not part.overlaps(bar))
+  favors = tab.bounding_boxes(css(".favor"))
+  expect favors.size == 3 and favors.all(favor => is_within(favor, bar))
+  for words in [".favor .plea", ".favor .seconds"] {
+    for at, box in tab.bounding_boxes(css(words)) { expect is_within(box, favors[at]) }
+  }
+}
+
 // From the top, these are the name, what they're doing, four wants, their stories, their friends
 // and the tally.
 fn expect_card_in_sight(tab: BrowserTab, width: Int, height: Int) {

@@ -27,6 +27,8 @@ var cursor: (F64, F64)? = none
 // What the viewer has done since the last frame.
 var acts: List<Act> = []
 
+pub fn send(act: Act) { @acts.push(act) }
+
 pub fn take_acts() -> List<Act> { replace(edit @acts, []) }
 
 pub fn camera_for(element: HTMLCanvasElement) -> Camera2d {

@@ -27,6 +27,7 @@ pub type Act =
   | move_to(at: Vec2)
   | let_go
   | tap_glass(at: Vec2)
+  | switch_favors(is_on: Bool)
 
 pub type Holding = nothing | tray(TrayId) | screen(id: Size, grip: F32)
 
@@ -57,6 +58,7 @@ pub fn perform(edit party: Party, act: Act) {
     :move_to(at) => party.hand.at = at
     :let_go => party.hand.holding = :nothing
     :tap_glass(at) => tap_glass(edit party, keep_inside(at, 0))
+    :switch_favors(is_on) => if is_on { party.favors.turn_on() } else { party.favors.turn_off() }
   }
 
   match party.hand.holding {
