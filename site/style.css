@@ -177,10 +177,19 @@ h2 small { font: inherit; font-weight: 400; }
 .controls button { color: var(--faint); }
 .controls button[aria-pressed="true"] { color: var(--night); background: var(--gold); }
 
-.help { width: min(38rem, 100vw - 2rem); max-width: none; color: var(--ivory); background: #171226; }
-.help h3 { margin: 0; font: italic 1.5rem var(--font-heading); color: var(--gold); }
+.help, .book { width: min(38rem, 100vw - 2rem); max-width: none; color: var(--ivory); background: #171226; }
+.help h3, .book h3 { margin: 0; font: italic 1.5rem var(--font-heading); color: var(--gold); }
 .help ul { margin: 12px 0; padding-inline-start: 1.1rem; }
 .help .shortcuts { display: block; columns: 2; column-gap: 24px; margin-bottom: 16px; }
+
+.book p { margin: 6px 0 0; }
+.book .blank { font-style: italic; color: var(--faint); }
+.book ol { max-height: 50dvh; margin: 12px 0; padding: 0; overflow-y: auto; list-style: none; font-family: var(--font-heading); }
+.book ol:empty { display: none; }
+.book li { margin: 0; padding: 4px 0; border-top: 1px solid var(--rule); }
+.was-granted { color: var(--gold); }
+.was-missed { color: var(--rose); }
+.was-withdrawn { color: var(--faint); }
 
 /* The stories give way and scroll, so that a guest's card and the tally stay in sight. */
 @media (min-width: 701px) and (min-height: 600px) {

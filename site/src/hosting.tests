@@ -16,7 +16,7 @@ fn place_of(watch: Watch, favor: Favor) -> Vec2 {
   watch.twin.guests[favor.asker.find(watch.twin) else panic("an asker stays")].at
 }
 
-test "a tray by the first asker grants their favor, and a star appears" {
+test "a tray by the first asker grants their favor, which a star, a notice and the book tell" {
   set_time_limit(5m)
   var watch = Watch(evening: 3)
   favor = open_at(edit watch, 14)[0]
@@ -28,6 +28,16 @@ test "a tray by the first asker grants their favor, and a star appears" {
   (tips, gaps) = (gold_around(watch, 0), gold_around(watch, 0.5))
   expect tips.size >= 3 and tips.all(is_gold => is_gold)
   expect gaps.size >= 3 and not gaps.has(true)
+
+  (tab, news) = (watch.tab, "Granted: Aunt Lindqvist got a snack.")
+  expect tab.texts(css(".toast")).count(notice => notice.contains(news)) == 1
+  expect tab.is_visible("1 granted, 0 missed, run of 1")
+  tab.click("Guest book")
+  expect tab.is_visible("1 asked = 0 open + 1 granted + 0 missed + 0 withdrawn")
+  expect tab.is_visible("Longest run: 1") and tab.texts(css(".book li")) == [news]
+  tab.click("Back to the party")
+  _ = open_at(edit watch, 30)
+  expect tab.texts(css(".favor .seconds")) == ["57 s"]
 }
 
 // Whether the floor is gold at each of the first star's points, or this share of the way to the

@@ -1,14 +1,24 @@
 // The bar that lists the open favors, with the host's score and the switch that turns them off.
 import icons { Icon }
+import widgets/toasts
 import ../party/favors { Favor, Favors, Kind, kind_of }
 import ../party/party { Party }
+import ./book { GuestBook }
 import ./stage
 import ./wording
 
 var latest: Favors? = none
 var is_on = true
+var shows_book = false
 
-pub fn refresh(party: Party) { @latest = party.favors }
+pub fn refresh(party: Party) {
+  announced = @latest?.book.ended() else 0
+  for age, ending in reverse party.favors.book.latest {
+    if age < party.favors.book.ended() - announced { toasts.show(wording.news_of(ending)) }
+  }
+
+  @latest = party.favors
+}
 
 fn switch_to(is_on: Bool) {
   @is_on = is_on
@@ -22,8 +32,16 @@ pub view FavorBar() {
         <input type="checkbox" role="switch" checked={@is_on} on.change={switch_to(checked)}/>
         "Favors"
       </label>
-      if @latest?.book is some(book) {
-        <p class="score">"{book.granted} granted, {book.missed} missed, run of {book.run}"</p>
+      if @latest?.book is some(score) {
+        <p class="score">"{score.granted} granted, {score.missed} missed, run of {score.run}"</p>
+        <button
+          class="ghost icon small"
+          aria-label="Guest book"
+          data-tip="Guest book"
+          on.click={@shows_book = true}
+        >
+          <Icon name={icons.book_open}/>
+        </button>
       }
     </header>
     if @latest is some(shown) {
@@ -39,6 +57,9 @@ pub view FavorBar() {
       }
     }
   </section>
+  if @shows_book and @latest is some(shown) {
+    <GuestBook favors={shown} on.close={@shows_book = false}/>
+  }
 }
 
 view OpenFavor(favor: Favor, seconds: Int) {

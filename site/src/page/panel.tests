@@ -126,6 +126,7 @@ test "the card of a guest whose favor was missed says so, and still fits" {
   expect tab.texts(css(".guest h3")) == ["Aunt Lindqvist"]
   expect tab.is_visible("Offended by a missed favor")
   expect tab.is_visible("1 granted, 1 missed, run of 0")
+  expect tab.has_text(css(".toasts"), "Missed: Aunt Lindqvist never got a snack.")
 
   tab.resize(960, 600)
   for part in [".guest", ".tally"] {
