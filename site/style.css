@@ -84,6 +84,12 @@ canvas.holding { cursor: grabbing; }
 .favor .plea { grid-area: plea; color: var(--faint); }
 .favor b { font-weight: 600; color: var(--ivory); }
 
+/* An asker's badge is a drop, whose tip points at them. */
+.pins { grid-area: room; position: relative; overflow: hidden; pointer-events: none; }
+.pin { position: absolute; display: grid; place-items: center; width: 30px; height: 30px; translate: -50% -50%; }
+.pin i { position: absolute; inset: 0; border: 2px solid var(--night); border-radius: 50% 0 50% 50%; background: var(--kind); transform: rotate(45deg); }
+.pin svg { position: relative; width: 18px; height: 18px; color: var(--night); }
+
 .no-gpu { grid-area: room; place-self: center; }
 
 aside {

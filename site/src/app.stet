@@ -5,6 +5,7 @@ import graphics
 import widgets/toasts
 import widgets/tooltips
 import ./draw/focus { Focus }
+import ./page/badges { Badges }
 import ./page/controls { Controls }
 import ./page/evening { Evening }
 import ./page/favor_bar { FavorBar }
@@ -60,7 +61,9 @@ task play {
 
       tonight.advance(seconds, controls.pace, focus)
       graphics.resize_to_display(canvas)
-      tonight.scene.draw(canvas, tonight.party, stage.camera_for(canvas))
+      camera = stage.camera_for(canvas)
+      tonight.scene.draw(canvas, tonight.party, camera)
+      badges.refresh(tonight.party, camera, canvas)
     }
 
     if now - last_report > between_reports {
@@ -76,6 +79,7 @@ view Page() {
   <main class="dark" on.keydown={controls.press_key(event)}>
     <FavorBar/>
     <Stage/>
+    <Badges/>
     <aside>
       <h1>"The Endless Party"</h1>
       <Lenses/>

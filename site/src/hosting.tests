@@ -1,7 +1,7 @@
 // Favors, as the viewer sees them on the page. These are all in evening 3.
 import shading { Vec2, direction, vec2 }
 import test_tabs { css, role }
-import ./party/favors { Favor }
+import ./party/favors { Favor, kind_of }
 import ./watching { Watch }
 
 with test_tabs
@@ -50,4 +50,34 @@ fn gold_around(watch: Watch, share: F32) -> List<Bool> {
     .filter(at => watch.twin.trays.all(tray => (tray.at - at).length() > 1.3))
     .map(at => watch.color_at(at))
     .map(color => color.r > color.g > color.b and color.r > 90 and color.r - color.b > 40)
+}
+
+test "in every lens, each asker bears a badge of their kind, and a line runs to the bore" {
+  set_time_limit(5m)
+  var watch = Watch(evening: 3)
+  open = open_at(edit watch, 51)
+  watch.toggle_pause()
+  :shelter(mark) = open[2].wish else panic("the third favor is for shelter")
+  bore = watch.twin.guests[mark.find(watch.twin) else panic("a bore stays")].at
+  for lens in ["Party", "Noise", "Carpet"] {
+    watch.tab.click(role(:button, lens))
+    watch.run(3)
+    watch.draw()
+    for favor in open {
+      asker = place_of(watch, favor) * 15 + vec2(450, 315)
+      expect (badge_of(watch, favor) - asker - vec2(0, -32)).length() < 1
+    }
+
+    for share in [F32(0.2), 0.5, 0.8] {
+      color = watch.color_at(place_of(watch, open[2]).mix(bore, share))
+      expect color.r > 230 and 120 < color.g < color.b < 180
+    }
+  }
+}
+
+// The middle of this favor's badge, in pixels from the top left of the room.
+fn badge_of(watch: Watch, favor: Favor) -> Vec2 {
+  room = watch.tab.bounding_box(css("canvas"))
+  badge = watch.tab.bounding_box(css(".pin.kind-{kind_of(favor.wish).name}"))
+  vec2(F32(badge.x - room.x), F32(badge.y - room.y)) + vec2(15, 15)
 }

@@ -9,6 +9,7 @@ import ../party/party { Party }
 import ../party/screen { Screen, screen_count }
 import ../party/walking { ease }
 import ../rules/ids { circle_count, guest_count }
+import ./bores
 import ./floor
 import ./focus { Focus }
 import ./food
@@ -93,6 +94,7 @@ pub fn Scene.draw(self, canvas: HTMLCanvasElement, party: Party, camera: Camera2
     petals.draw(edit pass, @petals, shot)
     halos.draw(edit pass, party, @focus.guest, @is_paused, shot)
     sparks.draw(edit pass, party, @focus.story, shot)
+    bores.draw(edit pass, party, shot)
     screens.draw(edit pass, party, shot)
     food.draw(edit pass, party, @is_paused, shot)
     screens.draw_outlines(edit pass, @outlines, shot)
