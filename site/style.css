@@ -78,6 +78,7 @@ canvas.holding { cursor: grabbing; }
   background: #171226;
 }
 
+.favor:hover, .favor[aria-current="true"] { border-color: var(--kind); }
 .favor svg { grid-area: icon; place-self: end center; width: 17px; height: 17px; color: var(--kind); }
 .favor .seconds { grid-area: seconds; place-self: start center; white-space: nowrap; font-variant-numeric: tabular-nums; }
 .favor.urgent .seconds { font-weight: 700; color: var(--rose); }
@@ -161,8 +162,8 @@ h2 small { font: inherit; font-weight: 400; }
 
 .tally { display: grid; margin: auto 0 0; font-size: 0.78rem; color: var(--faint); }
 
-/* A notice lies over the room, so it lets the pointer through. */
-.toasts { --toasts-inset: auto 320px 76px auto; }
+/* A notice lies over the room, so it lets the pointer through, and leaves the edges to the badges. */
+.toasts { --toasts-inset: auto 346px 120px auto; }
 .toasts, .toast { pointer-events: none; }
 .toast button { pointer-events: auto; }
 .toast { border-color: var(--gold); font-family: var(--font-heading); color: var(--ivory); background: #171226ee; }
@@ -184,8 +185,11 @@ h2 small { font: inherit; font-weight: 400; }
 .controls button[aria-pressed="true"] { color: var(--night); background: var(--gold); }
 
 .help, .book { width: min(38rem, 100vw - 2rem); max-width: none; color: var(--ivory); background: #171226; }
-.help h3, .book h3 { margin: 0; font: italic 1.5rem var(--font-heading); color: var(--gold); }
+.help h3, .book h3 { margin: 0; font: italic 1.5rem var(--font-heading); color: var(--gold); outline: none; }
 .help ul { margin: 12px 0; padding-inline-start: 1.1rem; }
+.help .ways { padding: 0; }
+.help .ways li { display: flex; gap: 8px; }
+.help .ways svg { flex: none; margin-top: 0.2em; color: var(--kind); }
 .help .shortcuts { display: block; columns: 2; column-gap: 24px; margin-bottom: 16px; }
 
 .book p { margin: 6px 0 0; }
@@ -254,5 +258,5 @@ h2 small { font: inherit; font-weight: 400; }
   .tools { width: 100%; }
   .tools button { flex: 1; padding-inline: 4px; font-size: 0.8rem; }
   .guest { order: -1; }
-  .toasts { --toasts-inset: 8px 8px auto 8px; }
+  .toasts { --toasts-inset: 46px 46px auto 46px; }
 }

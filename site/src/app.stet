@@ -52,11 +52,13 @@ task play {
     }
 
     following.settle_tap(tonight.party)
+    favor_bar.settle_pick(tonight.party)
     if @has_gpu == true {
       focus = Focus {
         lens: lenses.lens,
         story: lenses.story?.find(tonight.party),
         guest: following.guest?.find(tonight.party),
+        wanted: favor_bar.picked_story(tonight.party),
       }
 
       tonight.advance(seconds, controls.pace, focus)

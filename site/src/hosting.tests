@@ -81,3 +81,65 @@ fn badge_of(watch: Watch, favor: Favor) -> Vec2 {
   badge = watch.tab.bounding_box(css(".pin.kind-{kind_of(favor.wish).name}"))
   vec2(F32(badge.x - room.x), F32(badge.y - room.y)) + vec2(15, 15)
 }
+
+test "picking a story's favor marks those who wear it, and not those who only know it" {
+  set_time_limit(5m)
+  var watch = Watch(evening: 3)
+  :story(mark) = open_at(edit watch, 31)[1].wish else panic("the second favor is for a story")
+  story = mark.find(watch.twin) else panic("it's fresh")
+  watch.toggle_pause()
+  watch.tab.click("Carpet")
+  watch.tab.click(css(".favor.kind-story"))
+  watch.run(3)
+  watch.draw()
+  knowers = watch.plain_guests().filter(guest => watch.twin.lore.knows(guest.number, story))
+  wearers = knowers.filter(guest => guest.wearing == story)[..4]
+  expect wearers.all(guest => is_marked(watch, guest.number))
+  expect not knowers
+    .filter(guest => guest.wearing != story)[..4]
+    .any(guest => is_marked(watch, guest.number))
+
+  watch.tab.press("5")
+  watch.draw()
+  expect not wearers.any(guest => is_marked(watch, guest.number))
+}
+
+fn is_marked(watch: Watch, guest: Size) -> Bool {
+  watch.halo_of(guest, 0.6).count(at => watch.brightness_at(at) > 450) >= 10
+}
+
+test "on a phone, picking a favor brings its asker in from the edge, and sets down no tray" {
+  set_time_limit(5m)
+  var watch = Watch(evening: 3)
+  tab = watch.tab
+  tab.resize(390, 800)
+  open = open_at(edit watch, 51)
+  watch.toggle_pause()
+
+  // The view is 28 meters wide, and the first asker is to its right.
+  expect badge_of(watch, open[0]).x == 390 - 24
+  for place, favor in open {
+    expect not is_centered_on(watch, favor)
+    match place {
+      0 => tab.tap(css(".favor.kind-snack"))
+      1 => tab.press_in(css(".favor.kind-story"), "enter")
+      else => tab.press("7")
+    }
+
+    watch.run(1)
+    expect is_centered_on(watch, favor)
+  }
+
+  expect tab.attribute(role(:button, "Snacks"), "aria-pressed") == "true"
+  expect tab.has_text(css(".tally"), "36 snacks served")
+}
+
+// Whether the badge is over its asker, in a view of 14 pixels to the meter that has them as near
+// its middle as the walls allow.
+fn is_centered_on(watch: Watch, favor: Favor) -> Bool {
+  room = watch.tab.bounding_box(css("canvas"))
+  (asker, half) = (place_of(watch, favor), vec2(F32(room.width), F32(room.height)) / 2)
+  slack = vec2(30, 21) - half / 14
+  middle = vec2(asker.x.clamp(-slack.x, slack.x), asker.y.clamp(-slack.y, slack.y))
+  (badge_of(watch, favor) - ((asker - middle) * 14 + half - vec2(0, 32))).length() < 1
+}

@@ -7,5 +7,11 @@ pub table Lens | label: Str {
   carpet       | "Carpet"
 }
 
-// With a `story`, those who know it are shown in its color, and everyone else is dimmed.
-pub data Focus { lens: Lens = :party, story: StoryId? = none, guest: GuestId? = none }
+// With a `story`, those who know it are shown in its color, and everyone else is dimmed. Those who
+// wear a `wanted` story are marked.
+pub data Focus {
+  lens: Lens = :party,
+  story: StoryId? = none,
+  guest: GuestId? = none,
+  wanted: StoryId? = none,
+}

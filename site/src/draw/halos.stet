@@ -1,11 +1,13 @@
 // Turning rings of light that pick a few guests out of the crowd: a newcomer, the guest whom the
-// viewer is following, that guest's friends, and in a pause whoever gives the toast.
+// viewer is following, that guest's friends, the wearers of a story that's asked for, and in a
+// pause whoever gives the toast.
 import gpu
 import graphics { RenderPass }
 import shading { Quad, Rgb, Rgba, Vec2, cos, exp, fract, saturate, smoothstep, white }
 import ../party/party { Party }
 import ../party/wants { friends_of }
-import ../rules/ids { GuestId }
+import ../rules/ids { GuestId, StoryId, guest_count }
+import ./focus { Focus }
 import ./glass { moonlight }
 import ./light { Shot, gold, to_segment }
 import ./palette
@@ -37,6 +39,14 @@ fn of_followed(party: Party, followed: GuestId?) -> List<Halo> {
     + [own]
 }
 
+fn of_wearers(party: Party, wanted: StoryId?) -> List<Halo> {
+  if wanted is none { return [] }
+  List
+    .filled_by(guest_count, id => GuestId(id))
+    .filter(id => party.guests[id].wearing == wanted)
+    .map(id => around(party, id, palette.color_of(wanted).mix(white, 0.6), 0.6))
+}
+
 fn of_giver(party: Party, is_paused: Bool) -> List<Halo> {
   if not is_paused { return [] }
   giver = party.toast?.giver else return []
@@ -55,9 +65,13 @@ fn Halo.light_at(self, at: Vec2, shot: Shot) -> Rgba {
   @color.with_alpha(shot.line(outside, 0.08) + (corona + thread) * shot.cover(-outside))
 }
 
-pub fn draw(edit pass: RenderPass, party: Party, followed: GuestId?, is_paused: Bool, shot: Shot) {
+pub fn draw(edit pass: RenderPass, party: Party, focus: Focus, is_paused: Bool, shot: Shot) {
+  halos = of_wearers(party, focus.wanted)
+    + of_newcomer(party)
+    + of_followed(party, focus.guest)
+    + of_giver(party, is_paused)
   pass.draw_quads(
-    gpu.Buffer.of(of_newcomer(party) + of_followed(party, followed) + of_giver(party, is_paused)),
+    gpu.Buffer.of(halos),
     :add,
     halo => halo.quad(),
     (pixel, halo) => halo.light_at(pixel.position_2d(), shot),

@@ -92,7 +92,7 @@ pub fn Scene.draw(self, canvas: HTMLCanvasElement, party: Party, camera: Camera2
     glass.draw_hush(edit pass, party, @is_paused, shot)
     voices.draw(edit pass, glows, party.screens, shot)
     petals.draw(edit pass, @petals, shot)
-    halos.draw(edit pass, party, @focus.guest, @is_paused, shot)
+    halos.draw(edit pass, party, @focus, @is_paused, shot)
     sparks.draw(edit pass, party, @focus.story, shot)
     bores.draw(edit pass, party, shot)
     screens.draw(edit pass, party, shot)

@@ -3,7 +3,9 @@ import icons { Icon }
 import widgets/dialog
 import widgets/shortcuts { Command }
 import ../draw/focus { Lens }
+import ../party/favors { Kind }
 import ./chimes
+import ./favor_bar
 import ./lenses
 import ./stage
 import ./tools { Tool }
@@ -20,6 +22,7 @@ type Order =
   | hold(Tool)
   | move(across: F64, down: F64)
   | use_tool
+  | pick_favor(place: Size)
   | show(Lens)
   | pause
   | hurry
@@ -31,6 +34,9 @@ const commands: List<Command<Order>> = [
   Command { id: :hold(:screen), label: "Move screens", keys: "2" },
   Command { id: :hold(:glass), label: "Tap a glass", keys: "3" },
   Command { id: :hold(:look), label: "Look around", keys: "4" },
+  Command { id: :pick_favor(0), label: "Find the first asker", keys: "5" },
+  Command { id: :pick_favor(1), label: "Find the second asker", keys: "6" },
+  Command { id: :pick_favor(2), label: "Find the third asker", keys: "7" },
   Command { id: :move(0.0, -1.0), label: "Cursor up", keys: "w" },
   Command { id: :move(-1.0, 0.0), label: "Cursor left", keys: "a" },
   Command { id: :move(0.0, 1.0), label: "Cursor down", keys: "s" },
@@ -49,6 +55,7 @@ fn obey(order: Order) {
     :hold(tool) => tools.choose(tool)
     :move(across, down) => _ = stage.move_cursor(across, down)
     :use_tool => stage.use_tool_at_cursor()
+    :pick_favor(place) => favor_bar.pick_listed(place)
     :show(lens) => lenses.choose(if lenses.lens == lens { :party } else { lens })
     :pause => @is_paused = not @is_paused
     :hurry => @is_hurried = not @is_hurried
@@ -88,9 +95,16 @@ view Switch(label: Str, is_on: Bool, children: view(), ...button) {
   </button>
 }
 
+table way_to_grant(kind: Kind) -> Str {
+  :snack   => "A snack: set a tray down beside the asker."
+  :story   => "A story: pick the favor to mark who wears it, and tap a glass on the wearer who's nearest the asker. Do it again until the story reaches them."
+  :shelter => "Shelter: drag a screen across the line to the bore, and keep it there for 10 seconds."
+}
+
 view Help() {
   <dialog.Dialog class="help" aria-label="How to read the room" on.close={@shows_help = false}>
-    <h3>"How to read the room"</h3>
+    // The focus starts here, so that a help that has to scroll opens at its top.
+    <h3 tabindex="-1" autofocus>"How to read the room"</h3>
     <ul>
       <li>"The open, bright petal of a ring is its speaker. Jagged ripples mean shouting."</li>
       <li>"A story's color soaks down a petal for as long as it's heard above the noise."</li>
@@ -99,6 +113,15 @@ view Help() {
       <li>"Snacks draw a crowd, cheer it up and keep it quiet, until they run out."</li>
       <li>"Rosettes grow in the carpet under good company, and fade without it."</li>
     </ul>
+    <h3>"How to grant a favor"</h3>
+    <ul class="ways">
+      for kind in Kind.all {
+        <li class="kind-{kind.name}"><favor_bar.KindIcon kind={kind}/>{way_to_grant(kind)}</li>
+      }
+    </ul>
+    <p>
+      "Pick a favor to find its asker. Each grant in a run leaves less time for the next, and a guest whose favor is missed is offended."
+    </p>
     <shortcuts.Sheet commands={commands}/>
     <p>"The arrow keys move the view, + and - zoom, and 0 shows the whole room."</p>
     <button class="primary" on.click={@shows_help = false}>"Back to the party"</button>

@@ -3,6 +3,7 @@ import icons { Icon }
 import widgets/toasts
 import ../party/favors { Favor, Favors, Kind, kind_of }
 import ../party/party { Party }
+import ../rules/ids { StoryId }
 import ./book { GuestBook }
 import ./stage
 import ./wording
@@ -11,6 +12,10 @@ var latest: Favors? = none
 var is_on = true
 var shows_book = false
 
+// The number of the favor that was picked last, and whether its asker has yet to be shown.
+var picked: Size? = none
+var is_seeking = false
+
 pub fn refresh(party: Party) {
   announced = @latest?.book.ended() else 0
   for age, ending in reverse party.favors.book.latest {
@@ -18,6 +23,29 @@ pub fn refresh(party: Party) {
   }
 
   @latest = party.favors
+}
+
+// Picks the favor that's listed at this place, if there is one.
+pub fn pick_listed(place: Size) {
+  if @latest?.open.get(place) is some(favor) { pick(favor) }
+}
+
+fn pick(favor: Favor) { (@picked, @is_seeking) = (favor.number, true) }
+
+// It's none once that favor has ended.
+fn picked_in(party: Party) -> Favor? {
+  party.favors.open.first_where(favor => favor.number == @picked)
+}
+
+pub fn settle_pick(party: Party) {
+  if replace(edit @is_seeking, false) and picked_in(party)?.asker.find(party) is some(asker) {
+    stage.bring_into_view(party.guests[asker].at)
+  }
+}
+
+pub fn picked_story(party: Party) -> StoryId? {
+  :story(mark) = (try picked_in(party)).wish else return none
+  mark.find(party)
 }
 
 fn switch_to(is_on: Bool) {
@@ -65,11 +93,16 @@ pub view FavorBar() {
 view OpenFavor(favor: Favor, seconds: Int) {
   kind = kind_of(favor.wish)
 
-  <div class="favor kind-{kind.name}" class.urgent={seconds <= 10}>
+  <button
+    class="plain favor kind-{kind.name}"
+    class.urgent={seconds <= 10}
+    aria-current={@picked == favor.number}
+    on.click={pick(favor)}
+  >
     <KindIcon kind={kind}/>
     <span class="seconds">"{seconds} s"</span>
     <span class="plea"><b>{wording.asker_of(favor)}</b> " wants {wording.wish_of(favor)}"</span>
-  </div>
+  </button>
 }
 
 pub view KindIcon(kind: Kind) {

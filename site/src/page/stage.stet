@@ -131,6 +131,11 @@ pub fn steer_by_key(event: KeyEvent) {
   if @cursor is not none { _ = move_cursor(0.0, 0.0) }
 }
 
+pub fn bring_into_view(place: Vec2) {
+  @viewpoint.center_on(place)
+  if @cursor is not none { _ = move_cursor(0.0, 0.0) }
+}
+
 pub view Stage() {
   <canvas
     role="img"

@@ -49,6 +49,16 @@ pub fn Viewpoint.follow(edit self, motion: Motion) {
   @placement.y = keep_in_view(@placement.y, @height, half_height() * @placement.scale)
 }
 
+// Brings a place as near to the middle as the walls allow, without zooming.
+pub fn Viewpoint.center_on(edit self, place: Vec2) {
+  scale = @placement.scale
+  x = keep_in_view(@width / 2.0 - F64(place.x) * scale, @width, half_width() * scale)
+  y = keep_in_view(@height / 2.0 - F64(place.y) * scale, @height, half_height() * scale)
+  if (x, y) != (@placement.x, @placement.y) {
+    (@placement, @is_chosen) = (Placement { x, y, scale }, true)
+  }
+}
+
 // Each way, the room either covers the canvas or is in the middle of it.
 fn keep_in_view(middle: F64, canvas: F64, half_room: F64) -> F64 {
   slack = max(half_room - canvas / 2.0, 0.0)

@@ -30,3 +30,15 @@ test "a view that the viewer chose survives a change of size" {
   expect viewpoint.place_under(700.0, 400.0) == middle
   expect viewpoint.camera().size == vec2(17.5, 10)
 }
+
+test "a place is brought to the middle, or as near as the walls allow" {
+  var viewpoint = wide_window()
+  viewpoint.center_on(vec2(20, 10))
+  expect viewpoint == wide_window()
+
+  viewpoint.follow(Motion { x: 700.0, y: 420.0, scale: 4.0 })
+  viewpoint.center_on(vec2(20, 10))
+  expect viewpoint.place_under(700.0, 420.0) == vec2(20, 10)
+  viewpoint.center_on(vec2(-28, -19))
+  expect viewpoint.camera() == Camera2d { top_left: vec2(-30, -21), size: vec2(17.5, 10.5) }
+}
