@@ -14,4 +14,9 @@ limits site
   only site/src/party/listening may use site/src/rules/stories.Lore.listen
   only site/src/party/party may use site/src/party/listening.listen, site/src/party/doors.come_and_go
 
+  // The same goes for the favors.
+  only site/src/party/party may use site/src/party/favors.Favors.new
+  only site/src/party/asking may use site/src/party/favors.Favors.ask
+  only site/src/party/granting may use site/src/party/favors.Favors.pass_beat
+
 ui site/

@@ -21,6 +21,7 @@ pub type Evening {
   unspent: F64 = step_seconds / 4.0,
 }
   claim promises.full_mouths_are_quiet(@party)
+  claim promises.named_guests_stay(@party)
   // No step is left owing, to be taken in a pause.
   claim not (@unspent >= step_seconds)
   // Only steps change what anyone knows.

@@ -3,6 +3,7 @@ import ../rules/ids { GuestId, StoryId, guest_count, story_count }
 import ./favors { Kind, Wish }
 import ./marks
 import ./party { Party }
+import ./promises
 import ./room { distance }
 import ./trays { is_hungry, tempting }
 
@@ -12,6 +13,9 @@ const freshest_count = 6
 data Request { asker: GuestId, wish: Wish }
 
 pub fn ask_when_due(edit party: Party) {
+  claim identical(party, Party { ..old party, favors: party.favors })
+  claim if promises.named_guests_stay(old party) { promises.named_guests_stay(party) }
+
   if not party.favors.is_time_to_ask() { return }
   request = next_request(party) else return party.favors.skip_asking()
   party.favors.ask(marks.of_guest(party, request.asker), request.wish)
@@ -19,6 +23,10 @@ pub fn ask_when_due(edit party: Party) {
 
 // It rolls a copy of the dice, so that asking changes nothing else in the evening.
 fn next_request(party: Party) -> Request? {
+  claim if result is some(request) {
+    can_be_named(party, request.asker) and names_freely(party, request.wish)
+  }
+
   var kind = party.favors.turn, dice = copy party.dice
   for _ in Kind.all {
     fitting = requests_of(party, kind)
@@ -30,6 +38,10 @@ fn next_request(party: Party) -> Request? {
 }
 
 fn requests_of(party: Party, kind: Kind) -> List<Request> {
+  claim every request in result {
+    can_be_named(party, request.asker) and names_freely(party, request.wish)
+  }
+
   available = List.filled_by(guest_count, id => GuestId(id)).filter(id => can_be_named(party, id))
   willing = available.filter(id => not party.favors.has_offended(marks.of_guest(party, id)))
   willing.flat_map(asker => {
@@ -38,10 +50,22 @@ fn requests_of(party: Party, kind: Kind) -> List<Request> {
 }
 
 fn can_be_named(party: Party, id: GuestId) -> Bool {
-  party.circles.circle_of(id) is not none and not party.favors.names(marks.of_guest(party, id))
+  party.circles.circle_of(id) is not none
+    and party.guests[id].errand is not :go_home(_)
+    and not party.favors.names(marks.of_guest(party, id))
+}
+
+spec fn names_freely(party: Party, wish: Wish) -> Bool {
+  if wish is :shelter(bore) {
+    promises.is_staying(party, bore) and not party.favors.names(bore)
+  }
 }
 
 fn wishes_of(party: Party, asker: GuestId, kind: Kind, others: [GuestId]) -> List<Wish> {
+  claim if others.all(id => can_be_named(party, id)) {
+    every wish in result { names_freely(party, wish) }
+  }
+
   match kind {
     :snack => if is_hungry(party, asker) and tempting(party, asker) is none { [:snack] } else { [] }
     :story => List

@@ -3,7 +3,7 @@ import ../rules/circles { most_members }
 import ../rules/ids { CircleId }
 import ./mingling { start_circle, take_part }
 import ./party { Party }
-import ./promises { full_mouths_are_quiet }
+import ./promises { full_mouths_are_quiet, sends_nobody_home }
 import ./toast { is_hushed }
 
 // A circle that has just budded or merged is left as it is for this many seconds.
@@ -14,6 +14,7 @@ const cozy_size = 8
 
 pub fn bud_and_merge(edit party: Party) {
   claim if full_mouths_are_quiet(old party) { full_mouths_are_quiet(party) }
+  claim sends_nobody_home(old party, party)
 
   for id in party.circles.occupied() {
     if not is_settled(party, id) { continue }

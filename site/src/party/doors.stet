@@ -37,6 +37,7 @@ pub fn Doors.age_of(self, story: StoryId, now: F64) -> F64 { now - @tales[story]
 pub fn come_and_go(edit party: Party) {
   claim promises.arrives_only_at_a_door(old party, party)
   claim if promises.full_mouths_are_quiet(old party) { promises.full_mouths_are_quiet(party) }
+  claim if promises.named_guests_stay(old party) { promises.named_guests_stay(party) }
   claim every guest in 0..guest_count {
     identical(party.guests[guest].at, promises.place_of(old party, party, guest))
   }

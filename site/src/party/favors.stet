@@ -47,6 +47,16 @@ pub type Favors {
   claim every favor in @open {
     favor.asked_at <= @now < favor.due <= favor.asked_at + longest_time
   }
+  // No guest is named in two open favors.
+  claim every guest: GuestMark { @open.count(favor => favor.names(guest)) <= 1 }
+  // Each has a number of its own, and one that has ended never opens again.
+  claim every number: Size {
+    @open.count(favor => favor.number == number) <= (if number < @asked { 1 } else { 0 })
+  }
+  claim every method {
+    @asked >= old @asked
+      and every favor in @open { (old @open).has(favor) or favor.number >= old @asked }
+  }
 
 // The opening is beat 0.
 pub fn Favors.new(beats_before_opening: Size) -> Favors {
@@ -74,6 +84,7 @@ pub fn Favors.skip_asking(edit self) {
 
 pub fn Favors.ask(edit self, asker: GuestMark, wish: Wish) {
   proved require @is_time_to_ask()
+  proved require not @names(asker) and if wish is :shelter(bore) { not @names(bore) }
   spec due = old @now + max(60 - 3 * old @book.run, 30) * beats_a_second
   claim @open == old @open + [Favor { number: old @asked, asker, wish, asked_at: @now, due }]
 
@@ -94,22 +105,38 @@ table outcome_of(is_fulfilled: Bool, is_retired: Bool, is_due: Bool) -> Outcome?
 // `fulfilled` has the favors whose askers now have what they asked for, and `retired` those whose
 // stories are gone. It returns the endings of this beat, oldest first.
 pub fn Favors.pass_beat(edit self, fulfilled: [Favor], retired: [Favor]) -> List<Ending> {
+  claim @now == old @now + 1 and @asked == old @asked
+  claim @open == (old @open).filter(
+    favor => not fulfilled.has(favor) and not retired.has(favor) and favor.due > @now
+  )
+  claim @book.granted == old @book.granted + (old @open).count(favor => fulfilled.has(favor))
+  claim @book.withdrawn
+    == old @book.withdrawn
+      + (old @open).count(favor => retired.has(favor) and not fulfilled.has(favor))
+
   @now += 1
   @offenses = @offenses.filter(offense => offense.until > @now)
   var endings = List<Ending>()
-  for favor in replace(edit @open, []) {
-    match outcome_of(fulfilled.has(favor), retired.has(favor), favor.due <= @now) {
-      none => @open.push(favor)
-      some(outcome) => {
-        @book.record(Ending { favor, outcome })
-        endings.push(Ending { favor, outcome })
-        if outcome == :missed {
-          @offenses.push(Offense { guest: favor.asker, until: @now + offense_time })
-        }
-      }
+  for at, favor in @open {
+    invariant @book.granted == old @book.granted + @open[..at].count(done => fulfilled.has(done))
+    invariant @book.withdrawn
+      == old @book.withdrawn
+        + @open[..at].count(done => retired.has(done) and not fulfilled.has(done))
+    invariant @book.ended() + @open[..at].count(
+      done => outcome_of(fulfilled.has(done), retired.has(done), done.due <= @now) is none
+    ) == old @book.ended() + at
+
+    outcome = outcome_of(fulfilled.has(favor), retired.has(favor), favor.due <= @now) else continue
+    @book.record(Ending { favor, outcome })
+    endings.push(Ending { favor, outcome })
+    if outcome == :missed {
+      @offenses.push(Offense { guest: favor.asker, until: @now + offense_time })
     }
   }
 
+  @open = @open.filter(
+    favor => outcome_of(fulfilled.has(favor), retired.has(favor), favor.due <= @now) is none
+  )
   endings
 }
 

@@ -4,12 +4,17 @@ import ../rules/ids { GuestId }
 import ./carpet { Star }
 import ./favors { Favor }
 import ./party { Party }
+import ./promises
 import ./wants { Wants }
 
 // Shelter takes this many unbroken seconds.
 const shelter_seconds = 10.0
 
 pub fn settle(edit party: Party) {
+  claim promises.ends_favors_fairly(old party, party)
+  claim identical(party.lore, old party.lore) and identical(party.snacks, old party.snacks)
+  claim if promises.named_guests_stay(old party) { promises.named_guests_stay(party) }
+
   fulfilled = party.favors.open.filter(favor => is_fulfilled(party, favor))
   retired = party.favors.open.filter(favor => is_retired(party, favor))
   for ending in party.favors.pass_beat(fulfilled, retired) {

@@ -50,6 +50,18 @@ pub fn perform(edit party: Party, act: Act) {
     identical(party.snacks, old party.snacks)
   }
 
+  // No act asks, grants or misses a favor, or changes its time. Only the switch withdraws any.
+  claim party.favors.now == old party.favors.now and party.favors.asked == old party.favors.asked
+  claim if act == :switch_favors(false) {
+    party.favors.open.is_empty()
+      and party.favors.book.withdrawn
+        == old party.favors.book.withdrawn + old party.favors.open.size
+  } else {
+    party.favors.open == old party.favors.open
+  }
+
+  claim party.favors.book.granted == old party.favors.book.granted
+
   match act {
     :take_tray(at) =>
       hold_tray(edit party, tray_for(party, at, party.trays.map(tray => tray.at)), at)

@@ -5,7 +5,7 @@ import ../rules/ids { CircleId, GuestId, guest_count }
 import ./carpet { inviting_spot }
 import ./guest { Errand }
 import ./party { Party, beat_seconds }
-import ./promises { full_mouths_are_quiet }
+import ./promises { full_mouths_are_quiet, sends_nobody_home }
 import ./ring { Ring, radius_for }
 import ./room { distance, keep_inside }
 import ./toast { is_hushed, is_toasting }
@@ -20,6 +20,7 @@ const longest_errand: F32 = 30
 
 pub fn mingle(edit party: Party) {
   claim if full_mouths_are_quiet(old party) { full_mouths_are_quiet(party) }
+  claim sends_nobody_home(old party, party)
 
   for id in 0..guest_count {
     if is_hushed(party, party.guests[id].at) or is_toasting(party, id) { continue }
@@ -52,6 +53,8 @@ fn walk_off(edit party: Party, id: GuestId) {
 }
 
 fn wander(edit party: Party, id: GuestId) {
+  claim sends_nobody_home(old party, party)
+
   if party.guests[id].errand is :fetch(_) and party.guests[id].settled >= longest_errand {
     party.guests[id].appetite = 0
   }
@@ -126,6 +129,8 @@ fn companion_for(party: Party, id: GuestId) -> GuestId? {
 }
 
 fn choose_errand(edit party: Party, id: GuestId) -> Errand {
+  claim result is not :go_home(_)
+
   guest = copy party.guests[id]
 
   // A guest with a snack lingers near the tray, which is how new circles form around one.

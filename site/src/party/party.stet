@@ -62,11 +62,12 @@ pub fn Party.new(seed: Int) -> Party {
   // Before the viewer arrives, the guests learn only what those first steps teach them.
   spec warmed_up = promises.after_steps(opening.full_room(seed), beat_seconds, beats_before_opening)
   claim identical(result, Party { ..warmed_up, snacks: result.snacks })
-  claim promises.full_mouths_are_quiet(result)
+  claim promises.full_mouths_are_quiet(result) and promises.named_guests_stay(result)
 
   var party = opening.full_room(seed)
   for done in 0..beats_before_opening {
     invariant identical(party, promises.after_steps(opening.full_room(seed), beat_seconds, done))
+    invariant promises.named_guests_stay(party)
 
     party.step(beat_seconds)
   }
@@ -90,6 +91,13 @@ pub fn Party.step(edit self, seconds: F32) {
 
   claim promises.serves_nothing(old @snacks, @snacks)
   claim if promises.full_mouths_are_quiet(old self) { promises.full_mouths_are_quiet(self) }
+  claim if has_beat {
+    promises.ends_favors_fairly(old self, self)
+  } else {
+    identical(@favors, old @favors)
+  }
+
+  claim if promises.named_guests_stay(old self) { promises.named_guests_stay(self) }
 
   @time += seconds
   @since_beat += seconds
@@ -110,6 +118,8 @@ fn Party.beat(edit self) {
   claim promises.arrives_only_at_a_door(old self, self)
   claim promises.serves_nothing(old @snacks, @snacks)
   claim if promises.full_mouths_are_quiet(old self) { promises.full_mouths_are_quiet(self) }
+  claim promises.ends_favors_fairly(old self, self)
+  claim if promises.named_guests_stay(old self) { promises.named_guests_stay(self) }
 
   doors.come_and_go(edit self)
   @make_up_minds()
@@ -137,6 +147,7 @@ fn Party.make_up_minds(edit self) {
   claim is_undisturbed(old self, self)
   claim promises.serves_nothing(old @snacks, @snacks)
   claim if promises.full_mouths_are_quiet(old self) { promises.full_mouths_are_quiet(self) }
+  claim identical(@favors, old @favors) and promises.sends_nobody_home(old self, self)
 
   trays.serve_and_eat(edit self)
   mingling.mingle(edit self)
@@ -153,6 +164,8 @@ fn Party.take_stock(edit self) {
   claim promises.serves_nothing(old @snacks, @snacks)
   claim identical(@circles, old @circles) and identical(@voices, old @voices)
   claim every id in 0..circle_count { @rings[id].story == old @rings[id].story }
+  claim promises.ends_favors_fairly(old self, self)
+  claim if promises.named_guests_stay(old self) { promises.named_guests_stay(self) }
 
   talk.adjust_voices(edit self)
   wants.grow(edit self)

@@ -1,11 +1,13 @@
-// What time may do to the stories and the snacks, as `Party` and `Evening` claim. None of it is
-// run. `before` and `after` are the same party, on either side of the beat.
+// What time may do to the stories, the snacks and the favors, as `Party` and `Evening` claim. None
+// of it is run. `before` and `after` are the same party, on either side of the beat.
 import shading { Vec2 }
 import ../rules/ids { GuestId, StoryId, guest_count, story_count, tray_count }
 import ../rules/snacks { Snacks }
 import ../rules/stories { Lore, parts_per_story, room_hum }
 import ./acoustics { Voice }
 import ./doors { door_beside, just_inside }
+import ./favors { Favor }
+import ./marks { GuestMark }
 import ./party { Party }
 import ./screen { Screen }
 
@@ -135,6 +137,53 @@ pub spec fn serves_nothing(before: Snacks, after: Snacks) -> Bool {
 pub spec fn full_mouths_are_quiet(party: Party) -> Bool {
   every guest in 0..guest_count {
     not (party.snacks.in_hand[guest] and party.circles.is_speaking(guest))
+  }
+}
+
+// A beat grants just those open favors whose own askers have what they asked for. It ends the
+// others only if their story is gone or their time is up.
+pub spec fn ends_favors_fairly(before: Party, after: Party) -> Bool {
+  (was, now) = (before.favors, after.favors)
+  now.now == was.now + 1
+    and now.book.granted == was.book.granted + was.open.count(favor => has_got(after, favor))
+    and now.book.withdrawn
+      == was.book.withdrawn + was.open.count(favor => has_lost_story(after, favor))
+    and every favor in was.open {
+      now.open.has(favor)
+        == not (has_got(after, favor) or has_lost_story(after, favor) or favor.due <= now.now)
+    }
+}
+
+pub spec fn has_got(party: Party, favor: Favor) -> Bool {
+  favor.asker.find(party) is some(asker) and match favor.wish {
+    :snack => party.snacks.in_hand[asker]
+    :story(mark) =>
+      mark.find(party) is some(story) and party.lore.parts_heard(asker, story) == parts_per_story
+    :shelter(_) => party.shelters.get(favor.number) is some(seconds) and seconds >= 10.0
+  }
+}
+
+pub spec fn has_lost_story(party: Party, favor: Favor) -> Bool {
+  favor.wish is :story(mark) and mark.find(party) is none
+}
+
+// Whoever is named in an open favor is in the room under that name, and isn't on their way home.
+pub spec fn named_guests_stay(party: Party) -> Bool {
+  every favor in party.favors.open {
+    is_staying(party, favor.asker) and if favor.wish is :shelter(bore) { is_staying(party, bore) }
+  }
+}
+
+pub spec fn is_staying(party: Party, guest: GuestMark) -> Bool {
+  guest.find(party) is some(id)
+    and guest == marks.of_guest(party, id)
+    and party.guests[id].errand is not :go_home(_)
+}
+
+// Nobody has set off for home.
+pub spec fn sends_nobody_home(before: Party, after: Party) -> Bool {
+  every id in 0..guest_count {
+    if after.guests[id].errand is :go_home(_) { before.guests[id].errand is :go_home(_) }
   }
 }
 

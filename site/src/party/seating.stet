@@ -3,8 +3,11 @@ import math { tau }
 import shading { Vec2, direction }
 import ../rules/ids { CircleId }
 import ./party { Party }
+import ./promises { sends_nobody_home }
 
 pub fn arrange(edit party: Party) {
+  claim sends_nobody_home(old party, party)
+
   for id in party.circles.occupied() { arrange_circle(edit party, id) }
 }
 

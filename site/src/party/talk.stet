@@ -3,7 +3,9 @@ import shading { clamp }
 import ../rules/ids { CircleId, GuestId, StoryId, circle_count, guest_count }
 import ./acoustics { Voice }
 import ./party { Party, beat_seconds }
-import ./promises { full_mouths_are_quiet, is_circles_story, is_one_for_each_speaker }
+import ./promises {
+  full_mouths_are_quiet, is_circles_story, is_one_for_each_speaker, sends_nobody_home,
+}
 import ./toast { is_hushed }
 
 pub const softest_voice: F32 = 0.6
@@ -11,6 +13,7 @@ pub const loudest_voice: F32 = 6
 
 pub fn take_turns(edit party: Party) {
   claim if full_mouths_are_quiet(old party) { full_mouths_are_quiet(party) }
+  claim sends_nobody_home(old party, party)
 
   for id in party.circles.occupied() {
     party.rings[id].turn_left -= beat_seconds

@@ -3,7 +3,7 @@
 import shading { Vec2, saturate, smoothstep, vec2 }
 import ../rules/ids { GuestId, TrayId, guest_count, tray_count }
 import ./party { Party, beat_seconds }
-import ./promises { full_mouths_are_quiet, serves_nothing }
+import ./promises { full_mouths_are_quiet, sends_nobody_home, serves_nothing }
 import ./room { distance }
 import ./toast { is_toasting }
 
@@ -51,6 +51,7 @@ pub fn tempting(party: Party, guest: GuestId) -> TrayId? {
 
 pub fn serve_and_eat(edit party: Party) {
   claim if full_mouths_are_quiet(old party) { full_mouths_are_quiet(party) }
+  claim sends_nobody_home(old party, party)
   claim serves_nothing(old party.snacks, party.snacks)
 
   for tray in 0..tray_count {
