@@ -12,8 +12,9 @@ const margin: F32 = 24
 const hover: F32 = 32
 const spacing: F32 = 34
 
-// A badge that would cover another moves aside by the first of these that's free.
-const sidesteps: [F32; 5] = [0, 1, -1, 2, -2]
+// A badge that would cover another moves aside by the first of these that's free. Each of two
+// others may block two, and in a corner only one way is open.
+const sidesteps: [F32; 9] = [0, 1, -1, 2, -2, 3, -3, 4, -4]
 
 // `at` is in pixels from the top left of the view. `heading` is the way to the asker, in radians.
 data Badge { key number: Size, kind: Kind, at: Vec2, heading: F32 }

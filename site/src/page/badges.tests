@@ -29,11 +29,16 @@ test "three badges are all in view, and none hides another" (places: [(i8, i8); 
   badges = badges_for(places.map(((x, y)) => vec2(F32(x) * 0.22, F32(y) * 0.15)))
   for badge in badges {
     expect 24 <= badge.at.x <= 376 and 24 <= badge.at.y <= 376
-    expect badges.count(other => (other.at - badge.at).length() < 17) == 1
+    expect badges.count(other => (other.at - badge.at).length() < 30) == 1
   }
 }
 
 test "badges for askers who are off the same corner wait in a row" {
   expect badges_for([vec2(20, 15); 3]).map(badge => badge.at)
     == [vec2(376, 376), vec2(376, 342), vec2(376, 308)]
+}
+
+test "a badge in a corner gets past another that's between two of its spots" {
+  badges = badges_for([vec2(-10.12, -7.2), vec2(-7.26, -1.8), vec2(-10.12, -7.35)])
+  expect badges[..2].all(other => (other.at - badges[2].at).length() >= 33)
 }
