@@ -258,5 +258,5 @@ h2 small { font: inherit; font-weight: 400; }
   .tools { width: 100%; }
   .tools button { flex: 1; padding-inline: 4px; font-size: 0.8rem; }
   .guest { order: -1; }
-  .toasts { --toasts-inset: 46px 46px auto 46px; }
+  .toasts { --toasts-inset: 46px 46px auto 46px; max-width: calc(100vw - 92px); }
 }
