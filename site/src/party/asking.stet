@@ -1,5 +1,6 @@
 // Who asks the next favor, and for what.
 import ../rules/ids { GuestId, StoryId, guest_count, story_count }
+import ./cabs { has_cab }
 import ./favors { Kind, Wish }
 import ./marks
 import ./party { Party }
@@ -52,6 +53,7 @@ fn requests_of(party: Party, kind: Kind) -> List<Request> {
 fn can_be_named(party: Party, id: GuestId) -> Bool {
   party.circles.circle_of(id) is not none
     and party.guests[id].errand is not :go_home(_)
+    and not has_cab(party, id)
     and not party.favors.names(marks.of_guest(party, id))
 }
 

@@ -2,6 +2,7 @@
 // same door with a fresh story, which takes over the color of the oldest.
 import shading { Vec2, vec2 }
 import ../rules/ids { GuestId, StoryId, guest_count, story_count }
+import ./cabs { has_cab }
 import ./guest { Guest }
 import ./marks
 import ./party { Party }
@@ -17,7 +18,7 @@ pub const places = [
   vec2(-half_size.x, 0),
 ]
 
-// These are in seconds. Nobody goes home while they're wearing a young story.
+// These are in seconds. No farewell takes a guest who's wearing a young story.
 const between_farewells = 40.0
 const youth = 120.0
 
@@ -81,14 +82,12 @@ fn send_home(edit party: Party, door: Vec2) {
     has_news = party.guests[id].wearing is some(story) and is_young(party, story)
     has_floor = party.circles.is_speaking(id) or is_toasting(party, id)
     is_named = party.favors.names(marks.of_guest(party, id))
-    not (has_news or has_floor or is_named or party.snacks.in_hand[id])
+    not (has_news or has_floor or is_named or party.snacks.in_hand[id] or has_cab(party, id))
   })
 
   offended = party.favors.offenses.filter_map(offense => offense.guest.find(party))
   if offended.last_where(id => free_to_go.has(id)) is some(id) {
-    nearest =
-      places.min_by(place => distance(party.guests[id].at, place)) else panic("there are doors")
-    return say_farewell(edit party, id, nearest)
+    return send_to_nearest_door(edit party, id)
   }
 
   weariest = free_to_go.min_by(id => {
@@ -96,6 +95,12 @@ fn send_home(edit party: Party, door: Vec2) {
   }) else return
 
   say_farewell(edit party, weariest, door)
+}
+
+pub fn send_to_nearest_door(edit party: Party, id: GuestId) {
+  nearest =
+    places.min_by(place => distance(party.guests[id].at, place)) else panic("there are doors")
+  say_farewell(edit party, id, nearest)
 }
 
 fn say_farewell(edit party: Party, id: GuestId, door: Vec2) {

@@ -2,6 +2,8 @@
 import shading { Vec2 }
 import ../rules/ids { TrayId, tray_count }
 import ../rules/snacks { Snacks, snacks_per_tray }
+import ./cabs
+import ./marks { GuestMark }
 import ./party { Party }
 import ./room { distance, keep_inside }
 import ./screen { Screen, screen_count }
@@ -28,6 +30,7 @@ pub type Act =
   | let_go
   | tap_glass(at: Vec2)
   | switch_favors(is_on: Bool)
+  | call_cab(guest: GuestMark)
 
 pub type Holding = nothing | tray(TrayId) | screen(id: Size, grip: F32)
 
@@ -71,6 +74,7 @@ pub fn perform(edit party: Party, act: Act) {
     :let_go => party.hand.holding = :nothing
     :tap_glass(at) => tap_glass(edit party, keep_inside(at, 0))
     :switch_favors(is_on) => if is_on { party.favors.turn_on() } else { party.favors.turn_off() }
+    :call_cab(guest) => cabs.call(edit party, guest)
   }
 
   match party.hand.holding {

@@ -8,6 +8,7 @@ import ../rules/stories { Lore }
 import ./acoustics { Voice }
 import ./asking
 import ./budding
+import ./cabs { Cab }
 import ./carpet { Rosette, Star }
 import ./dice { Dice }
 import ./doors { Doors }
@@ -50,6 +51,7 @@ pub data Party {
   carpet: List<Rosette> = [],
   stars: List<Star> = [],
   doors: Doors = Doors {},
+  cab: Cab = :idle,
   favors: Favors = Favors(beats_before_opening),
   // For how many unbroken seconds each asker has had shelter, by the number of their favor.
   shelters: Map<Size, F64> = Map(),
@@ -122,6 +124,7 @@ fn Party.beat(edit self) {
   claim if promises.named_guests_stay(old self) { promises.named_guests_stay(self) }
 
   doors.come_and_go(edit self)
+  cabs.send_off(edit self)
   @make_up_minds()
   @voices = talk.voices(self)
 
@@ -170,6 +173,7 @@ fn Party.take_stock(edit self) {
   talk.adjust_voices(edit self)
   wants.grow(edit self)
   carpet.remember(edit self)
+  cabs.end_call(edit self)
   granting.settle(edit self)
   asking.ask_when_due(edit self)
 }
