@@ -4,6 +4,7 @@ import ../page/evening { step_seconds }
 import ../rules/ids { GuestId, story_count }
 import ./fixtures { empty_floor, run_for }
 import ./host { Act }
+import ./marks { GuestMark }
 import ./room
 import ./screen { Screen }
 
@@ -19,6 +20,11 @@ fn act_of(whim: Whim, x: i8, y: i8) -> Act {
     :let_go => :let_go
     :glass => :tap_glass(at)
   }
+}
+
+fn any_act(edit dice: Dice) -> Act {
+  whim = Whim.all[dice.below(Whim.all.size)]
+  act_of(whim, i8(dice.below(200) - 100), i8(dice.below(140) - 70))
 }
 
 // The party is warmed up a beat at a time, and the page then takes 15 steps for each beat.
@@ -37,8 +43,7 @@ test "the rules hold through a long evening of toasts, trays and newcomers" {
   set_time_limit(5m)
   var party = Party(2), dice = Dice(3), audit = Audit { step: each(step_lengths) }
   for _ in 0..60 {
-    whim = Whim.all[dice.below(Whim.all.size)]
-    host.perform(edit party, act_of(whim, i8(dice.below(200) - 100), i8(dice.below(140) - 70)))
+    host.perform(edit party, any_act(edit dice))
     audit.run(edit party, 3)
   }
 
@@ -47,6 +52,49 @@ test "the rules hold through a long evening of toasts, trays and newcomers" {
   // Three minutes have 720 beats, though the last may fall just after the last step.
   expect 719 <= audit.beats <= 720
   expect audit.learned > 10_000 and audit.too_close_to_call < audit.learned / 100
+}
+
+// The figures were recorded before there were cabs.
+test "an evening in which no cab is called goes as it always has" {
+  set_time_limit(5m)
+  (seed, figures) = each((1, (10, 658, 16, "6891.05")), (4, (9, 667, 15, "6867.82")))
+  var party = Party(seed), dice = Dice(3)
+  for _ in 0..100 {
+    host.perform(edit party, any_act(edit dice))
+    run_for(edit party, 4)
+  }
+
+  spread = party.guests.sum(guest => F64(guest.at.length())).to_fixed(2)
+  expect (party.doors.arrivals, party.snacks.eaten, party.favors.book.missed, spread) == figures
+}
+
+test "the rules hold through an evening of cabs for the guests who are hardest to spare" {
+  set_time_limit(5m)
+  var party = Party(each(1, 2)), dice = Dice(4), audit = Audit { step: beat_seconds }
+  var called = List<GuestMark>()
+  everyone = List.filled_by(guest_count, id => GuestId(id))
+  for _ in 0..100 {
+    host.perform(edit party, any_act(edit dice))
+    choices = [
+      party.toast?.giver,
+      party.doors.newcomer?.0,
+      party.favors.open.last()?.asker.find(party),
+      party.favors.offenses.last()?.guest.find(party),
+      everyone.first_where(id => party.snacks.in_hand[id]),
+      everyone.first_where(id => party.circles.is_speaking(id)),
+    ]
+
+    if choices[dice.below(choices.size)] is some(id) {
+      host.perform(edit party, :call_cab(marks.of_guest(party, id)))
+    }
+
+    if party.cab is :called(guest) and not called.has(guest) { called.push(guest) }
+    audit.run(edit party, 3)
+  }
+
+  // There are eight farewells in these five minutes, and the last may not be over.
+  by_cab = called.count(guest => guest.find(party) is none)
+  expect by_cab >= 15 and 7 <= party.doors.arrivals - by_cab <= 8
 }
 
 // Steps a party, checks each step, and counts what it saw.
@@ -76,6 +124,13 @@ fn expect_in_order(party: Party) {
     }
   }
 
+  // A call never outlasts its guest, or their walk to the door.
+  if party.cab.passenger() is some(passenger) {
+    id = passenger.find(party) else panic("the cab's guest has gone")
+    expect (party.cab is :waiting(_)) == (party.guests[id].errand is :go_home(_))
+    expect not party.favors.names(passenger)
+  }
+
   for screen in party.screens {
     expect room.inset(screen.point(-3.5)) > 0 and room.inset(screen.point(3.5)) > 0
   }
@@ -101,7 +156,7 @@ fn Audit.check_beat(edit self, before: Party, after: Party) {
       @check_learning(before, after, id)
     } else {
       expect doors.places.any(door => room.distance(door, guest.at) < 2)
-      expect not before.snacks.in_hand[id]
+      expect not before.snacks.in_hand[id] and before.guests[id].errand is :go_home(_)
     }
   }
 }
