@@ -178,6 +178,10 @@ h2 small { font: inherit; font-weight: 400; }
 .guest .offended { margin: 0; color: var(--rose); }
 .guest .known { display: flex; align-items: center; gap: 5px; }
 .guest label { display: grid; gap: 0; grid-template-columns: 7.5rem 1fr; align-items: center; font: inherit; }
+.guest .cab { display: block; width: 100%; height: auto; min-height: 0; margin: 6px 0 0; padding: 2px 0; border: 1px solid transparent; font: inherit; line-height: 18px; text-align: center; white-space: normal; color: var(--gold); }
+.guest button.cab { border-color: var(--gold); color: var(--ivory); background: none; }
+.guest button.cab:hover { background: var(--rule); }
+.guest button.cab:disabled { border-color: var(--rule); color: var(--faint); background: none; opacity: 1; }
 .guest meter { grid-column: 2; width: 100%; height: 6px; }
 
 .controls { display: flex; gap: 2px; }

@@ -68,7 +68,7 @@ task play {
       badges.refresh(tonight.party, camera, canvas)
     }
 
-    if now - last_report > between_reports {
+    if following.is_stale or now - last_report > between_reports {
       last_report = now
       panel.refresh(tonight.party)
       favor_bar.refresh(tonight.party)

@@ -6,7 +6,9 @@ import ./draw/palette
 import ./page/evening { step_seconds }
 import ./party/guest { Guest }
 import ./party/host { Act }
+import ./party/marks
 import ./party/party { Party }
+import ./rules/ids { GuestId }
 
 // A test that moves the view says where it should now be: which place is in the `middle` of the
 // canvas, and how many times it's enlarged.
@@ -96,6 +98,19 @@ pub fn Watch.tap(edit self, place: Vec2, doing: Act? = none) {
   @tab.pointer_down()
   if doing is some(act) { @mirror(act) }
   @tab.pointer_up()
+}
+
+// The Look tool has to be in hand.
+pub fn Watch.follow(edit self, id: GuestId) {
+  @catch_up()
+  @tap(gown_of(@twin.guests[id]))
+  @run(1)
+}
+
+pub fn Watch.call_cab(edit self, followed: GuestId) {
+  @mirror(:call_cab(marks.of_guest(@twin, followed)))
+  @tab.press("g")
+  @run(1)
 }
 
 // Presses each key in turn, and draws the party once it has had a second to respond.

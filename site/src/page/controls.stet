@@ -6,6 +6,7 @@ import ../draw/focus { Lens }
 import ../party/favors { Kind }
 import ./chimes
 import ./favor_bar
+import ./following
 import ./lenses
 import ./stage
 import ./tools { Tool }
@@ -23,6 +24,7 @@ type Order =
   | move(across: F64, down: F64)
   | use_tool
   | pick_favor(place: Size)
+  | call_cab
   | show(Lens)
   | pause
   | hurry
@@ -42,6 +44,7 @@ const commands: List<Command<Order>> = [
   Command { id: :move(0.0, 1.0), label: "Cursor down", keys: "s" },
   Command { id: :move(1.0, 0.0), label: "Cursor right", keys: "d" },
   Command { id: :use_tool, label: "Use the tool, or let go", keys: "e" },
+  Command { id: :call_cab, label: "Call a cab", keys: "g" },
   Command { id: :show(:noise), label: "Show the noise", keys: "n" },
   Command { id: :show(:carpet), label: "Show the carpet", keys: "c" },
   Command { id: :pause, label: "Pause", keys: "p" },
@@ -56,6 +59,7 @@ fn obey(order: Order) {
     :move(across, down) => _ = stage.move_cursor(across, down)
     :use_tool => stage.use_tool_at_cursor()
     :pick_favor(place) => favor_bar.pick_listed(place)
+    :call_cab => following.call_cab()
     :show(lens) => lenses.choose(if lenses.lens == lens { :party } else { lens })
     :pause => @is_paused = not @is_paused
     :hurry => @is_hurried = not @is_hurried
@@ -110,6 +114,7 @@ view Help() {
       <li>"A story's color soaks down a petal for as long as it's heard above the noise."</li>
       <li>"A thin, furled petal can't hear. A ring with several of those will bud in two."</li>
       <li>"A halo marks a newcomer. Once they're in a circle, tap a glass beside them."</li>
+      <li>"To bring a newcomer sooner, follow a guest and call them a cab."</li>
       <li>"Snacks draw a crowd, cheer it up and keep it quiet, until they run out."</li>
       <li>"Rosettes grow in the carpet under good company, and fade without it."</li>
     </ul>

@@ -2,11 +2,13 @@
 import icons { Icon }
 import shading { Vec2 }
 import widgets/toasts
+import ../party/cabs { Offer }
 import ../party/marks { GuestMark }
 import ../party/names
 import ../party/party { Party }
 import ./panel { Swatch }
 import ./portrait { Portrait }
+import ./stage
 
 pub var guest: GuestMark? = none
 
@@ -15,7 +17,18 @@ var latest: Portrait? = none
 // Where the viewer has tapped since the last frame.
 var tapped: Vec2? = none
 
-pub fn pick_at(place: Vec2) { @tapped = place }
+// Whether the viewer has done something that the card doesn't show yet.
+pub var is_stale = false
+
+pub fn pick_at(place: Vec2) { (@tapped, @is_stale) = (place, true) }
+
+// It does nothing while a tap is about to change the card, or it could take the wrong guest.
+pub fn call_cab() {
+  if @tapped is none and @latest?.cab == :available and @guest is some(followed) {
+    stage.send(:call_cab(followed))
+    @is_stale = true
+  }
+}
 
 // Call this before the party moves on, while it's still as the viewer saw it.
 pub fn settle_tap(party: Party) {
@@ -31,6 +44,7 @@ pub fn refresh(party: Party) {
   }
 
   @latest = @guest?.find(party).map(id => portrait.of(party, id))
+  @is_stale = false
 }
 
 fn stop() { (@guest, @latest) = (none, none) }
@@ -55,10 +69,23 @@ pub view GuestCard() {
         for story in shown.stories { <Swatch story={story}/> }
       </p>
       <p>"Friends with {shown.friends}"</p>
+      <CabButton offer={shown.cab}/>
     </section>
   } else {
     <p class="about">
       "Each petal is a guest, in the color of the story they last learned or told. They raise their voices to be heard, and split away when they can't hear. You're the host."
     </p>
+  }
+}
+
+view CabButton(offer: Offer) {
+  match offer {
+    :available => <button class="cab" on.click={call_cab()}>"Call a cab"</button>
+    :theirs => <p class="cab" role="status">"Leaving by cab"</p>
+    :taken(other) => <button class="cab" disabled>
+      "The cab is for {names.of_guest(other.name)}"
+    </button>
+    :in_a_favor => <button class="cab" disabled>"No cab until their favor ends"</button>
+    :going_home => {}
   }
 }

@@ -15,6 +15,7 @@ var history: List<Report> = []
 var last_graphed = 0.0
 var last_arrival: Text? = none
 var last_toast: Text? = none
+var last_cab: Text? = none
 
 pub fn refresh(party: Party) {
   fresh = report.of(party)
@@ -27,6 +28,7 @@ pub fn refresh(party: Party) {
 
   announce(edit @last_arrival, report.arrival_news(party))
   announce(edit @last_toast, report.toast_news(party))
+  announce(edit @last_cab, report.cab_news(party))
 }
 
 fn announce(edit last: Text?, news: Text?) {

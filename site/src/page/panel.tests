@@ -1,5 +1,6 @@
 import test_tabs { BoundingBox, BrowserTab, css, open_blank_tab, open_tab, wait }
-import ../rules/ids { GuestId }
+import ../party/names
+import ../rules/ids { GuestId, name_count }
 import ../watching { Watch, gown_of }
 import ./portrait
 
@@ -136,6 +137,43 @@ test "the card of a guest whose favor was missed says so, and still fits" {
   expect tab.bounding_box(css(".stories ul")).height >= 60.0
 }
 
+test "an offended guest's card fits beside three favors, whatever it says of the cab" {
+  set_time_limit(10m)
+  var watch = Watch(evening: 3)
+  tab = watch.tab
+  tab.click("Look")
+  watch.run(111 * 4)
+  watch.toggle_pause()
+  offended = watch.twin.favors.offenses.last()?.guest.find(watch.twin) else panic("they're here")
+  watch.follow(offended)
+  expect_offended_card_fits(tab, "Call a cab")
+
+  longest = List.filled_by(name_count, name => names.of_guest(name)).max_by(name => name.size)
+  expect longest == names.of_guest(6)
+  (passenger, words): (GuestId, Text) =
+    each((6, "The cab is for Professor Bellweather"), (offended, "Leaving by cab"))
+  watch.follow(passenger)
+  watch.call_cab(passenger)
+  watch.follow(offended)
+  expect_offended_card_fits(tab, words)
+}
+
+fn expect_offended_card_fits(tab: BrowserTab, cab_words: Str) {
+  tab.resize(960, 600)
+  expect tab.is_visible("Offended by a missed favor") and tab.texts(css(".cab")) == [cab_words]
+  expect_favors_in_sight(tab, 960, 600)
+  (card, tally) = (tab.bounding_box(css(".guest")), tab.bounding_box(css(".tally")))
+  expect [card, tally, tab.bounding_box(css("h1"))].all(
+    part => is_within(part, tab.bounding_box(css("aside")))
+  )
+  expect not card.overlaps(tally) and is_within(tab.bounding_box(css(".cab")), card)
+
+  // The words take one line.
+  expect tab.bounding_box(css(".cab")).height == 24.0
+  tab.resize(1200, 758)
+  wait(250ms)
+}
+
 fn expect_favors_in_sight(tab: BrowserTab, width: Int, height: Int) {
   window = BoundingBox { x: 0.0, y: 0.0, width: F64(width), height: F64(height) }
   bar = tab.bounding_box(css(".favors"))
@@ -149,13 +187,13 @@ fn expect_favors_in_sight(tab: BrowserTab, width: Int, height: Int) {
   }
 }
 
-// From the top, these are the name, what they're doing, four wants, their stories, their friends
-// and the tally.
+// From the top, these are the name, what they're doing, four wants, their stories, their friends,
+// the cab's button and the tally.
 fn expect_card_in_sight(tab: BrowserTab, width: Int, height: Int) {
   window = BoundingBox { x: 0.0, y: 0.0, width: F64(width), height: F64(height) }
   (card, tally) = (tab.bounding_box(css(".guest")), tab.bounding_box(css(".tally")))
-  lines = tab.bounding_boxes(css(".guest :is(h3, p, label)"))
-  expect lines.size == 8 and lines.all(line => is_within(line, card))
+  lines = tab.bounding_boxes(css(".guest :is(h3, p, label, .cab)"))
+  expect lines.size == 9 and lines.all(line => is_within(line, card))
   expect is_within(card, window) and is_within(tally, window) and not card.overlaps(tally)
   expect is_within(tab.bounding_box(css("h1")), window)
 }

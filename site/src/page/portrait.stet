@@ -1,5 +1,6 @@
 // What the page says about the one guest whom the viewer is following.
 import shading { Vec2 }
+import ../party/cabs { Offer }
 import ../party/marks
 import ../party/party { Party }
 import ../party/room { distance }
@@ -16,6 +17,7 @@ pub data Portrait {
   wants: List<(Text, Int)>,
   stories: List<StoryId>,
   friends: Text,
+  cab: Offer,
 }
 
 // The guest whose gown is at this place, or near it.
@@ -39,6 +41,7 @@ pub fn of(party: Party, id: GuestId) -> Portrait {
     ],
     stories: party.lore.known_to(id),
     friends: friends_of(id).map(friend => name_of(party, friend)).join(", "),
+    cab: cabs.offer_to(party, id),
   }
 }
 

@@ -84,3 +84,8 @@ pub fn toast_news(party: Party) -> Text? {
   title = names.of_story(story.number)
   "{toast.learners.with_noun("guest", "guests")} learned “{title}” from {giver}."
 }
+
+pub fn cab_news(party: Party) -> Text? {
+  :given_up(guest) = party.cab else return none
+  "{names.of_guest(guest.name)} couldn't reach the door, and has given up on the cab."
+}
