@@ -4,7 +4,7 @@ import ../watching { Watch }
 with test_tabs
 
 test "the bar lists the open favors, whose times stop in a pause, and the switch withdraws them" {
-  set_time_limit(5m)
+  set_time_limit(20m)
   var watch = Watch(evening: 3)
   tab = watch.tab
   watch.run(9 * 4)

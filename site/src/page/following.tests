@@ -42,6 +42,7 @@ test "the button sends Admiral Vane home, and a fresh story takes the place of t
 
   while tab.count(css(".guest")) == 1 and watch.beats < 70 * 4 { watch.run(1) }
   expect tab.has_text(css(".toasts"), "Admiral Vane has gone home.")
+  expect tab.texts(css(".toast")).count(news => news.contains("arrives with “The pilot and")) == 1
   expect tab.texts(css(".stories .title"))[0] == "The pilot and the tuba"
   expect not tab.is_visible("The cook and the balloon")
   expect tab.has_text(css(".tally"), "400 guests")

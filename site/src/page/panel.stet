@@ -13,7 +13,7 @@ const graph_points = 90
 var latest: Report? = none
 var history: List<Report> = []
 var last_graphed = 0.0
-var last_arrival: Text? = none
+var arrivals: Size = 0
 var last_toast: Text? = none
 var last_cab: Text? = none
 
@@ -26,7 +26,8 @@ pub fn refresh(party: Party) {
     if @history.size > graph_points { _ = @history.remove(0) }
   }
 
-  announce(edit @last_arrival, report.arrival_news(party))
+  for news in report.arrival_news(party, @arrivals) { toasts.show(news) }
+  @arrivals = party.doors.arrivals
   announce(edit @last_toast, report.toast_news(party))
   announce(edit @last_cab, report.cab_news(party))
 }

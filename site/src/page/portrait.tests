@@ -64,7 +64,7 @@ test "the first guests are named in order, and a newcomer is called one thing ev
   for id in 1..=128 { replace_guest(edit party, id) }
   expect of(party, 128).name == "Colonel Okafor"
   expect of(party, 129).friends.contains("Colonel Okafor")
-  expect report.arrival_news(party)?.starts_with("Colonel Okafor arrives") == true
+  expect report.arrival_news(party, 127)[0].starts_with("Colonel Okafor arrives")
   expect names.of_guest(marks.of_guest(party, 128).name) == "Colonel Okafor"
 
   party.toast = Toast { at: vec2(0, 0), age: 8.5, giver: 128 }

@@ -70,9 +70,16 @@ pub table din_word(din: Int) -> Str {
   else    => "Roar"
 }
 
-pub fn arrival_news(party: Party) -> Text? {
-  (newcomer, story) = try party.doors.newcomer
-  "{name_of(party, newcomer)} arrives with “{title_of(party, story)}”."
+// A cab and a farewell can bring two newcomers between one report and the next, so this tells of
+// each who has come since the first `announced`.
+pub fn arrival_news(party: Party, announced: Size) -> List<Text> {
+  newcomers = List
+    .filled_by(guest_count, id => GuestId(id))
+    .filter(id => party.guests[id].number >= guest_count + announced)
+  newcomers.sorted_by(id => party.guests[id].number).map(id => {
+    story = story_count + party.guests[id].number - guest_count
+    "{name_of(party, id)} arrives with “{names.of_story(story)}”."
+  })
 }
 
 // How a toast went, once it's over.

@@ -24,6 +24,22 @@ test "the report's figures are those of the party" {
   expect report.learners_since(of(empty_floor()))[..2] == [(7, 0), (6, 3)]
 }
 
+test "two newcomers who come a beat apart are both reported, in order and once" {
+  var party = empty_floor()
+  expect arrival_news(party, 0).is_empty()
+  for id in [60, 50] {
+    party.guests[id] = Guest { at: doors.places[1], errand: :go_home(doors.places[1]) }
+    party.step(0.25)
+  }
+
+  expect arrival_news(party, 0) == [
+    "{name_of(party, 60)} arrives with “The mayor and the pearls”.",
+    "{name_of(party, 50)} arrives with “The widow and the ghost”.",
+  ]
+
+  expect arrival_news(party, 1) == arrival_news(party, 0)[1..] and arrival_news(party, 2).is_empty()
+}
+
 test "a toast is reported only once it's over" {
   var party = empty_floor()
   toast = Toast { at: vec2(0, 0), giver: 5, story: marks.of_story(party, 0), learners: 1 }
