@@ -37,6 +37,19 @@ pub fn call(edit party: Party, guest: GuestMark) {
 
 // A guest finishes their snack in one bite as they set off, so that none leaves the room.
 pub fn send_off(edit party: Party) {
+  claim if old party.cab is not :called(_) { identical(party, old party) }
+  claim identical(party.favors, old party.favors)
+  claim if old party.cab is :called(guest) and guest.find(old party) is some(id) {
+    if is_toasting(old party, id) {
+      identical(party, old party)
+    } else {
+      party.cab == :waiting(guest)
+        and party.guests[id].errand is :go_home(_)
+        and party.circles.circle_of(id) is none
+        and not party.snacks.in_hand[id]
+    }
+  }
+
   :called(guest) = copy party.cab else return
   id = guest.find(party) else return
   if is_toasting(party, id) { return }
@@ -51,6 +64,8 @@ pub fn send_off(edit party: Party) {
 
 // A call ends in the beat when its guest goes out, or turns back.
 pub fn end_call(edit party: Party) {
+  claim identical(party, Party { ..old party, cab: party.cab })
+
   guest = party.cab.passenger() else return
   match guest.find(party) {
     none => party.cab = :idle

@@ -39,6 +39,16 @@ pub fn come_and_go(edit party: Party) {
   claim promises.arrives_only_at_a_door(old party, party)
   claim if promises.full_mouths_are_quiet(old party) { promises.full_mouths_are_quiet(party) }
   claim if promises.named_guests_stay(old party) { promises.named_guests_stay(party) }
+  claim promises.farewells_keep_their_times(old party, party)
+  claim promises.sends_home_only_the_chosen(old party, party)
+
+  // A farewell never takes the cab's guest.
+  claim every id in 0..guest_count {
+    if has_cab(old party, id) and old party.guests[id].errand is not :go_home(_) {
+      has_cab(party, id) and party.guests[id].errand is not :go_home(_)
+    }
+  }
+
   claim every guest in 0..guest_count {
     identical(party.guests[guest].at, promises.place_of(old party, party, guest))
   }

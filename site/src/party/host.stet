@@ -65,6 +65,14 @@ pub fn perform(edit party: Party, act: Act) {
 
   claim party.favors.book.granted == old party.favors.book.granted
 
+  // A call offends nobody, and leaves the run as it is. No other act touches the cab.
+  claim if act is :call_cab(guest) {
+    party.cab == (if can_have_a_cab(old party, guest) { :called(guest) } else { old party.cab })
+      and identical(party.favors, old party.favors)
+  } else {
+    party.cab == old party.cab
+  }
+
   match act {
     :take_tray(at) =>
       hold_tray(edit party, tray_for(party, at, party.trays.map(tray => tray.at)), at)
@@ -82,6 +90,14 @@ pub fn perform(edit party: Party, act: Act) {
     :screen(id, grip) => party.hand.pulls[id] = Pull { grip, toward: party.hand.at }
     :nothing => {}
   }
+}
+
+// No other call is under way, and the guest is here, isn't going home and is in no open favor.
+spec fn can_have_a_cab(party: Party, guest: GuestMark) -> Bool {
+  party.cab is :idle | :given_up(_)
+    and guest.find(party) is some(id)
+    and party.guests[id].errand is not :go_home(_)
+    and not party.favors.names(marks.of_guest(party, id))
 }
 
 // This tray is full, what it lacked has been served, and every other snack is where it was.

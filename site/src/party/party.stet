@@ -65,11 +65,12 @@ pub fn Party.new(seed: Int) -> Party {
   spec warmed_up = promises.after_steps(opening.full_room(seed), beat_seconds, beats_before_opening)
   claim identical(result, Party { ..warmed_up, snacks: result.snacks })
   claim promises.full_mouths_are_quiet(result) and promises.named_guests_stay(result)
+  claim result.cab == :idle
 
   var party = opening.full_room(seed)
   for done in 0..beats_before_opening {
     invariant identical(party, promises.after_steps(opening.full_room(seed), beat_seconds, done))
-    invariant promises.named_guests_stay(party)
+    invariant promises.named_guests_stay(party) and party.cab == :idle
 
     party.step(beat_seconds)
   }
@@ -100,6 +101,13 @@ pub fn Party.step(edit self, seconds: F32) {
   }
 
   claim if promises.named_guests_stay(old self) { promises.named_guests_stay(self) }
+  claim if has_beat {
+    promises.runs_the_cab_fairly(old self, self)
+  } else {
+    @cab == old @cab and promises.sends_nobody_home(old self, self)
+  }
+
+  claim if promises.cab_has_its_guest(old self) { promises.cab_has_its_guest(self) }
 
   @time += seconds
   @since_beat += seconds
@@ -122,10 +130,17 @@ fn Party.beat(edit self) {
   claim if promises.full_mouths_are_quiet(old self) { promises.full_mouths_are_quiet(self) }
   claim promises.ends_favors_fairly(old self, self)
   claim if promises.named_guests_stay(old self) { promises.named_guests_stay(self) }
+  claim promises.runs_the_cab_fairly(old self, self)
 
   doors.come_and_go(edit self)
   cabs.send_off(edit self)
+  prove if promises.cab_has_its_guest(old self) {
+    promises.sends_home_only_the_chosen(old self, self)
+  }
+
   @make_up_minds()
+  cabs.end_call(edit self)
+  prove promises.runs_the_cab_fairly(old self, self)
   @voices = talk.voices(self)
 
   // So far, only a newcomer has changed what anyone knows or where anyone stands.
@@ -169,11 +184,11 @@ fn Party.take_stock(edit self) {
   claim every id in 0..circle_count { @rings[id].story == old @rings[id].story }
   claim promises.ends_favors_fairly(old self, self)
   claim if promises.named_guests_stay(old self) { promises.named_guests_stay(self) }
+  claim promises.sends_nobody_home(old self, self)
 
   talk.adjust_voices(edit self)
   wants.grow(edit self)
   carpet.remember(edit self)
-  cabs.end_call(edit self)
   granting.settle(edit self)
   asking.ask_when_due(edit self)
 }

@@ -1,5 +1,5 @@
-// What time may do to the stories, the snacks and the favors, as `Party` and `Evening` claim. None
-// of it is run. `before` and `after` are the same party, on either side of the beat.
+// What time may do to the stories, the snacks, the favors and the cab, as `Party` and `Evening`
+// claim. None of it is run. `before` and `after` are the same party, on either side of the beat.
 import shading { Vec2 }
 import ../rules/ids { GuestId, StoryId, guest_count, story_count, tray_count }
 import ../rules/snacks { Snacks }
@@ -167,7 +167,8 @@ pub spec fn has_lost_story(party: Party, favor: Favor) -> Bool {
   favor.wish is :story(mark) and mark.find(party) is none
 }
 
-// Whoever is named in an open favor is in the room under that name, and isn't on their way home.
+// Whoever is named in an open favor is in the room under that name, isn't on their way home, and
+// has no cab.
 pub spec fn named_guests_stay(party: Party) -> Bool {
   every favor in party.favors.open {
     is_staying(party, favor.asker) and if favor.wish is :shelter(bore) { is_staying(party, bore) }
@@ -178,6 +179,7 @@ pub spec fn is_staying(party: Party, guest: GuestMark) -> Bool {
   guest.find(party) is some(id)
     and guest == marks.of_guest(party, id)
     and party.guests[id].errand is not :go_home(_)
+    and party.cab.passenger()?.find(party) != id
 }
 
 // Nobody has set off for home.
@@ -185,6 +187,62 @@ pub spec fn sends_nobody_home(before: Party, after: Party) -> Bool {
   every id in 0..guest_count {
     if after.guests[id].errand is :go_home(_) { before.guests[id].errand is :go_home(_) }
   }
+}
+
+// While a call lasts, its guest is in the room. Nothing else has sent them home ahead of the cab.
+pub spec fn cab_has_its_guest(party: Party) -> Bool {
+  if party.cab.passenger() is some(guest) {
+    guest.find(party) is some(id)
+      and if party.cab is :called(_) { party.guests[id].errand is not :go_home(_) }
+  }
+}
+
+// A beat makes no call, and passes none on to another guest. One that has sent its guest off never
+// starts over.
+pub spec fn keeps_to_the_call(before: Party, after: Party) -> Bool {
+  after.cab == before.cab or match before.cab {
+    :called(guest) => after.cab == :waiting(guest) or after.cab == :given_up(guest)
+    :waiting(guest) => after.cab == :given_up(guest) or after.cab == :idle
+    :idle | :given_up(_) => false
+  }
+}
+
+// Apart from the guest whose cab has been called, at most one sets off, and only when a farewell is
+// due. A newcomer never does in the beat when they arrive.
+pub spec fn sends_home_only_the_chosen(before: Party, after: Party) -> Bool {
+  every id in 0..guest_count {
+    if leaves_without_a_cab(before, after, id) {
+      after.time > before.doors.next_farewell and every other in 0..guest_count {
+        other == id or not leaves_without_a_cab(before, after, other)
+      }
+    }
+  }
+    and if arrival(before, after) is some((newcomer, _)) {
+      after.guests[newcomer].errand is not :go_home(_)
+    }
+}
+
+// A guest who's beside a door may set off and be replaced in the same beat.
+pub spec fn leaves_without_a_cab(before: Party, after: Party, id: GuestId) -> Bool {
+  before.guests[id].errand is not :go_home(_)
+    and (after.guests[id].errand is :go_home(_) or arrival(before, after)?.0 == id)
+    and not (before.cab is :called(guest) and guest.find(before) == id)
+}
+
+// Cab or no cab, a farewell that's due puts the next 40 seconds on, and nothing else moves it.
+pub spec fn farewells_keep_their_times(before: Party, after: Party) -> Bool {
+  due = before.doors.next_farewell
+  identical(after.doors.next_farewell, if after.time > due { after.time + 40.0 } else { due })
+}
+
+// All that a beat promises of the cab.
+pub spec fn runs_the_cab_fairly(before: Party, after: Party) -> Bool {
+  farewells_keep_their_times(before, after)
+    and if cab_has_its_guest(before) {
+      cab_has_its_guest(after)
+        and keeps_to_the_call(before, after)
+        and sends_home_only_the_chosen(before, after)
+    }
 }
 
 // The party after this many steps of one length, with nothing else done to it.
