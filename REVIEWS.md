@@ -65,3 +65,62 @@ README.md names each of these, and each could hurt a player.
   called meanwhile. Should the cab's guest walk on through a hush?
 - **An asker or a bore can't have a cab,** which the ticket doesn't say. That question is still open at
   the top of README.md.
+
+## 2027-01-09, at 981bbb1
+
+The review above was mostly of cabs, so this one looked at the picture, the glass, story favors and
+the controls. I read the code, and played the page in Chromium with a GPU: the keys in the help and
+after the favors' switch, a double click, a canceled touch and three fingers, windows down to 320 by
+200, a hidden tab, one evening at 10, 60 and 144 frames a second, toasts in a hurry at low frame rates,
+and the switch and the guest book after 25 favors. Without the page, I ran two evenings for two hours
+each, 6,000 drags of screens, crowds among heaps of screens, and ten evenings of toasts to see that no
+farewell was lost. I didn't retry the bugs above, and no code has changed since.
+
+Both bugs were seen in the page. Times, places and ids are given as above.
+
+### Bugs, worst first
+
+1. **A petal wears the color of a story that its guest doesn't know.**
+   - Input: leave evening 3 alone, and at 15 seconds follow Mr. Bellweather (130), at (-7.1, -2.7).
+     Then tap a glass on him.
+   - Right: he shows yellow, for "The cook and the balloon", or at least enough of it to be seen.
+     README.md and the panel say that a petal is in the color of the story that its guest last learned
+     or told, and README.md says that it's a story that they know. The host picks a toast by that color.
+   - Seen: he's violet from head to hem, like those who know "The heiress and the duel", though his
+     card has no violet among his three stories. He has heard 18 of its 20 parts, and hears no more of
+     it for the first half minute. The toast is of the yellow story: "78 guests learned “The cook and
+     the balloon” from Mr. Bellweather."
+   - It's common. In nine of ten looks over five minutes, from one to six guests had stopped at 18 or
+     19 parts.
+
+2. **A glass that's tapped in the middle of a petal gives the toast to a neighbor.**
+   - Input: in evening 3, tap a glass at (3, 3) at 60 seconds. At 63, pause, and tap another at
+     (10.2, -8), which is the middle of the green petal of Aunt Vane (90). She's in a circle, and isn't
+     eating. Go on.
+   - Right: she's marked, and toasts with her green story. README.md says that a tapped guest gives
+     the toast, and the help says to tap the glass "on the wearer". No other petal touches that spot,
+     and a tap there with Look follows her.
+   - Seen: Professor Moreau (40) is marked, and toasts with his blue one: "23 guests learned “The twins
+     and the soufflé” from Professor Moreau."
+   - In a hush, as when the host corrects a first tap, 87 of 301 such taps went to someone else. With
+     no hush, 4 of 728 did. For one of those, pause evening 3 at 60 seconds, and tap Captain Rao (38) at
+     (6.8, -12). Colonel Finch gives the toast.
+
+### For the owner to decide
+
+Each follows from README.md's rules, and each could hurt a player.
+
+- **The help's advice on newcomers often spreads the wrong story.** It says to tap a glass beside a
+  newcomer once they're in a circle, but they may have learned an old story by then. In evening 4 at 16
+  seconds, Judge Vane (222) still has his red halo, and is the only one who knows "The mayor and the
+  pearls". Tap him, and he toasts with "The twins and the soufflé". In six evenings left alone, 53 of 84
+  newcomers wore another story for some of the time that they stood in a circle with a halo. Should a
+  guest with a halo toast with the story that they brought?
+- **A story that's asked for can lose all its wearers, with no cab called.** In evening 14, Baroness
+  Gallow asks for "The tenor and the lost will" at 270 seconds. From 277 to 298, picking her favor marks
+  nobody, and no tap can toast with that story, though one guest knows it. Her time runs on. In 24
+  evenings left alone, that befell 7 of 192 story favors, for 2 to 28 seconds. Should those who know
+  the story be marked then, and toast with it?
+- **A double click with Snacks fetches two trays.** In evening 3, click (5, 5) twice, 150 ms apart. The
+  first tray is still on its way, so a second is sent for, and the tally goes from 36 served to 108.
+  That's half of the trays on one spot. Should the second press take the first tray, as in a pause?
