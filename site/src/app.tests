@@ -305,6 +305,7 @@ test "the keys choose tools, pause the party and open the help" {
   expect tab.is_visible("How to read the room") and tab.is_visible("Tap a glass")
   expect tab.bounding_boxes(css(".help h3"))[0].y > tab.bounding_box(css(".help")).y
   expect tab.has_text(css(".help"), "The arrow keys move the view, + and - zoom")
+  expect tab.has_text(css(".help"), "tap a glass on them while they still wear their halo's color")
   expect tab.texts(css(".ways li")).map(way => Text(way.cut(':').0))
     == ["A snack", "A story", "Shelter"]
   tab.click("Back to the party")

@@ -113,7 +113,9 @@ view Help() {
       <li>"The open, bright petal of a ring is its speaker. Jagged ripples mean shouting."</li>
       <li>"A story's color soaks down a petal for as long as it's heard above the noise."</li>
       <li>"A thin, furled petal can't hear. A ring with several of those will bud in two."</li>
-      <li>"A halo marks a newcomer. Once they're in a circle, tap a glass beside them."</li>
+      <li>
+        "A halo marks a newcomer. Once they're in a circle, tap a glass on them while they still wear their halo's color."
+      </li>
       <li>"To bring a newcomer sooner, follow a guest and call them a cab."</li>
       <li>"Snacks draw a crowd, cheer it up and keep it quiet, until they run out."</li>
       <li>"Rosettes grow in the carpet under good company, and fade without it."</li>

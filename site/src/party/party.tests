@@ -54,8 +54,8 @@ test "the rules hold through a long evening of toasts, trays and newcomers" {
   expect audit.learned > 10_000 and audit.too_close_to_call < audit.learned / 100
 }
 
-// The figures were recorded before there were cabs.
-test "an evening in which no cab is called goes as it always has" {
+// The figures were recorded from the program, so that no change to it alters an evening unnoticed.
+test "a numbered evening with the same acts goes the same way" {
   set_time_limit(5m)
   (seed, figures) = each((1, (10, 658, 16, "6891.05")), (4, (9, 667, 15, "6867.82")))
   var party = Party(seed), dice = Dice(3)
