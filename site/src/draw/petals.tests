@@ -1,5 +1,5 @@
-import ../page/evening { step_seconds }
 import ../party/fixtures { add_circle, empty_floor }
+import ../party/guest { Guest }
 import ../party/host
 
 const yellow: StoryId = 2
@@ -24,8 +24,9 @@ fn Petal.share_of(self, story: StoryId?) -> F32 {
   F32(alike) / F32(gown.size)
 }
 
-// Guest 1 wears yellow, in a circle where guest 0 has the floor for good.
-data Listener { party: Party, petal: Petal }
+// Guest 1 wears yellow, in a circle that nobody leaves, and where guest 0 has the floor for good.
+// `beats_worn` is how long they've worn their present story.
+data Listener { party: Party, petal: Petal, frames_a_beat: Int = 15, beats_worn: Int = 0 }
 
 fn Listener.new() -> Listener {
   var party = empty_floor()
@@ -42,8 +43,11 @@ fn Listener.hear(edit self, story: StoryId?, beats: Int) {
   if story is some(told) { @party.lore.admit(0, told) }
   @party.rings[0].story = story
   for _ in 0..beats {
+    for edit guest in @party.guests[..4] { guest.settled = 0 }
+    worn = copy @party.guests[1].wearing
     @party.step(0.25)
-    for _ in 0..15 { @petal.follow(@party, 1, none, F32(step_seconds)) }
+    for _ in 0..@frames_a_beat { @petal.follow(@party, 1, none, 0.25 / F32(@frames_a_beat)) }
+    @beats_worn = if @party.guests[1].wearing == worn { @beats_worn + 1 } else { 1 }
   }
 }
 
@@ -60,4 +64,30 @@ test "a guest who stops one part short of a story keeps their color, and toasts 
 
   listener.hear(violet, 4)
   expect listener.petal.share_of(violet) == 1
+}
+
+// Whether a newcomer retires a story, whether the listener's petal is furled, and what's then told.
+data Spell { has_newcomer: Bool, is_furled: Bool, story: StoryId?, beats: u8 }
+
+test "whatever a guest hears, their petal is plainly in a story that they know" (
+  spells: [Spell; 6],
+) {
+  set_time_limit(5m)
+  var listener = Listener { ..Listener(), frames_a_beat: each(1, 15, 36) }
+  for spell in spells {
+    if spell.has_newcomer {
+      listener.party.guests[50] = Guest { at: doors.places[1], errand: :go_home(doors.places[1]) }
+      listener.hear(none, 1)
+    }
+
+    for _ in 0..spell.beats % 24 {
+      listener.party.guests[1].wants.quiet = if spell.is_furled { 1 } else { 0 }
+      listener.hear(spell.story, 1)
+      worn = listener.party.guests[1].wearing
+      if worn is some(story) { expect listener.party.lore.knows(1, story) }
+
+      // A change of color may take three quarters of a second.
+      if listener.beats_worn >= 3 { expect listener.petal.share_of(worn) > 0.6 }
+    }
+  }
 }
