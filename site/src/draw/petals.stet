@@ -16,6 +16,9 @@ import ./palette
 const half_width: F32 = 0.4
 const head_radius: F32 = 0.15
 
+// The host chooses a toast by color, so a story that's only partly heard soaks no deeper than this.
+const deepest_tint: F32 = 0.4
+
 const hair_hexes: [u32; 6] = [0x3a241a, 0x6a3c24, 0x221d28, 0xc99a54, 0x9a4420, 0xc4bfba]
 
 pub data Petal {
@@ -79,7 +82,7 @@ fn Petal.soak(edit self, party: Party, id: GuestId, seconds: F32) {
     (@dye, goal) = (worn, 1.2)
   } else if guest.learning is some(story) {
     @dye = palette.color_of(story)
-    goal = F32(party.lore.parts_heard(id, story)) / F32(parts_per_story)
+    goal = deepest_tint * F32(party.lore.parts_heard(id, story)) / F32(parts_per_story)
   }
 
   @soaked = mix(@soaked, goal, ease(seconds, 5))

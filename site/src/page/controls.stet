@@ -111,7 +111,7 @@ view Help() {
     <h3 tabindex="-1" autofocus>"How to read the room"</h3>
     <ul>
       <li>"The open, bright petal of a ring is its speaker. Jagged ripples mean shouting."</li>
-      <li>"A story's color soaks down a petal for as long as it's heard above the noise."</li>
+      <li>"A story tints a petal as it's heard above the noise, and fills it once it's known."</li>
       <li>"A thin, furled petal can't hear. A ring with several of those will bud in two."</li>
       <li>
         "A halo marks a newcomer. Once they're in a circle, tap a glass on them while they still wear their halo's color."
