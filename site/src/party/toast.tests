@@ -1,4 +1,6 @@
 import shading { vec2 }
+import ../page/evening { step_seconds }
+import ../page/portrait { guest_at }
 import ./fixtures { add_circle, empty_floor, run_for }
 import ./host
 import ./opening
@@ -105,4 +107,35 @@ test "a toast from the edge of the hush ends like any other" {
   expect party.voices.any(voice => voice.power == toast_power)
   run_for(edit party, 7)
   expect party.circles.all[0].speaker is none and party.rings[0].power == softest_voice
+}
+
+// Evening 3 is paused at 60 seconds, or else three seconds into a hush that began then.
+fn paused_party(is_in_a_hush: Bool) -> Party {
+  var party = Party(3)
+  for _ in 0..60 * 60 { party.step(F32(step_seconds)) }
+  if is_in_a_hush {
+    host.perform(edit party, :tap_glass(vec2(3, 3)))
+    for _ in 0..3 * 60 { party.step(F32(step_seconds)) }
+  }
+
+  party
+}
+
+test "in evening 3, a glass on any petal goes to the guest whom Look would follow" {
+  set_time_limit(5m)
+  party = paused_party(each(false, true))
+  var tried = 0
+  for guest in party.guests {
+    at = guest.at - guest.facing * 0.75
+    id = guest_at(party, at) else panic("a petal is there")
+    if party.circles.circle_of(id) is none or party.snacks.in_hand[id] { continue }
+    var tapped = copy party
+    host.perform(edit tapped, :tap_glass(at))
+    expect tapped.toast?.giver == id
+    run_for(edit tapped, 2)
+    expect tapped.voices.any(voice => voice.teller == id and voice.power == toast_power)
+    tried += 1
+  }
+
+  expect tried > 300
 }
