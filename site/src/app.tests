@@ -251,7 +251,7 @@ test "a tap picks the guest who's under it, even one who's walking away" {
   for _ in 0..15 { later.step(F32(step_seconds)) }
   hems = watch.twin.guests.map(guest => guest.at - guest.facing * 1.4)
   walker = watch.twin.circles.wanderers().first_where(id => {
-    portrait.guest_at(watch.twin, hems[id]) == id and portrait.guest_at(later, hems[id]) is none
+    watch.twin.guest_at(hems[id]) == id and later.guest_at(hems[id]) is none
   }) else panic("someone is crossing the floor")
 
   watch.tap(hems[walker])

@@ -33,7 +33,7 @@ pub fn call_cab() {
 // Call this before the party moves on, while it's still as the viewer saw it.
 pub fn settle_tap(party: Party) {
   if @tapped.take() is some(place) {
-    @guest = portrait.guest_at(party, place).map(id => marks.of_guest(party, id))
+    @guest = party.guest_at(place).map(id => marks.of_guest(party, id))
   }
 }
 

@@ -1,12 +1,10 @@
 // What the page says about the one guest whom the viewer is following.
-import shading { Vec2 }
 import ../party/cabs { Offer }
 import ../party/marks
 import ../party/party { Party }
-import ../party/room { distance }
 import ../party/toast { is_toasting }
 import ../party/wants { friends_of }
-import ../rules/ids { GuestId, StoryId, guest_count }
+import ../rules/ids { GuestId, StoryId }
 import ./report { name_of, percent, title_of }
 
 // Each want is a label and a percentage.
@@ -18,13 +16,6 @@ pub data Portrait {
   stories: List<StoryId>,
   friends: Text,
   cab: Offer,
-}
-
-// The guest whose gown is at this place, or near it.
-pub fn guest_at(party: Party, at: Vec2) -> GuestId? {
-  gaps = party.guests.map(guest => distance(guest.at - guest.facing * 0.5, at))
-  nearest = try List.filled_by(guest_count, id => GuestId(id)).min_by(id => gaps[id])
-  if gaps[nearest] < 1.2 { nearest } else { none }
 }
 
 pub fn of(party: Party, id: GuestId) -> Portrait {

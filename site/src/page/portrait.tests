@@ -5,14 +5,7 @@ import ../party/marks
 import ../party/names
 import ../party/opening
 import ../party/toast { Toast }
-
-test "a tap finds the guest under it, and nobody on open floor" {
-  var party = empty_floor()
-  _ = add_circle(edit party, 10, 4, vec2(0, 0))
-  for edit guest in party.guests { guest.facing = -guest.seat }
-  expect guest_at(party, vec2(0, 1.4)) == 11 and guest_at(party, vec2(-1.4, 0)) == 12
-  expect guest_at(party, vec2(3, 3)) is none
-}
+import ../rules/ids { guest_count }
 
 test "a portrait says what a guest is doing" {
   var party = empty_floor()

@@ -73,6 +73,15 @@ pub fn perform(edit party: Party, act: Act) {
     party.cab == old party.cab
   }
 
+  // The glass and Look agree on whom the host tapped.
+  claim if act is :tap_glass(at) and (old party).guest_at(at) is some(id) {
+    if party.circles.circle_of(id) is not none and not party.snacks.in_hand[id] {
+      party.toast is some(toast)
+        and toast.giver == id
+        and toast.story?.find(party) == party.guests[id].wearing
+    }
+  }
+
   match act {
     :take_tray(at) =>
       hold_tray(edit party, tray_for(party, at, party.trays.map(tray => tray.at)), at)

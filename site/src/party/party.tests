@@ -1,8 +1,8 @@
 // Whole evenings, with and without a host who meddles.
 import shading { vec2 }
 import ../page/evening { step_seconds }
-import ../rules/ids { GuestId, story_count }
-import ./fixtures { empty_floor, run_for }
+import ../rules/ids { story_count }
+import ./fixtures { add_circle, empty_floor, run_for }
 import ./host { Act }
 import ./marks { GuestMark }
 import ./room
@@ -208,6 +208,14 @@ fn plain_level(voice: Voice, ear: Vec2, screens: [Screen]) -> F64 {
 
 fn side(from: Vec2, to: Vec2, point: Vec2) -> Bool {
   (to.to_f64() - from.to_f64()).cross(point.to_f64() - from.to_f64()) > 0.0
+}
+
+test "a tap finds the guest under it, and nobody on open floor" {
+  var party = empty_floor()
+  _ = add_circle(edit party, 10, 4, vec2(0, 0))
+  for edit guest in party.guests { guest.facing = -guest.seat }
+  expect party.guest_at(vec2(0, 1.4)) == 11 and party.guest_at(vec2(-1.4, 0)) == 12
+  expect party.guest_at(vec2(3, 3)) is none
 }
 
 test "there are four beats a second, even in steps that don't divide a beat" {

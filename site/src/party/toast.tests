@@ -1,7 +1,7 @@
-import shading { vec2 }
+import shading { direction, vec2 }
 import ../page/evening { step_seconds }
-import ../page/portrait { guest_at }
 import ./fixtures { add_circle, empty_floor, run_for }
+import ./guest { Guest }
 import ./host
 import ./opening
 
@@ -127,7 +127,7 @@ test "in evening 3, a glass on any petal goes to the guest whom Look would follo
   var tried = 0
   for guest in party.guests {
     at = guest.at - guest.facing * 0.75
-    id = guest_at(party, at) else panic("a petal is there")
+    id = party.guest_at(at) else panic("a petal is there")
     if party.circles.circle_of(id) is none or party.snacks.in_hand[id] { continue }
     var tapped = copy party
     host.perform(edit tapped, :tap_glass(at))
@@ -138,4 +138,30 @@ test "in evening 3, a glass on any petal goes to the guest whom Look would follo
   }
 
   expect tried > 300
+}
+
+// A guest's place and the way that they face. A circle is no more than who's in it.
+data Bystander { x: i8, y: i8, turn: u8, is_in_a_circle: Bool, is_eating: Bool }
+
+// They stand against the right wall, and the tap may be beyond it.
+test "a glass goes to whom Look would follow, or else to the nearest who can give a toast" (
+  crowd: [Bystander; 6],
+  x: i8,
+  y: i8,
+) {
+  var party = empty_floor()
+  party.snacks.refill(0)
+  for id, one in crowd {
+    place = vec2(27 + F32(one.x) / 80, F32(one.y) / 80)
+    party.guests[id] = Guest { at: place, facing: direction(F32(one.turn)) }
+    if one.is_in_a_circle { expect party.circles.join(id, 0) }
+    if one.is_eating { expect party.snacks.offer(0, id) }
+  }
+
+  at = vec2(27 + F32(x) / 42, F32(y) / 42)
+  able = [0, 1, 2, 3, 4, 5].filter(id => crowd[id].is_in_a_circle and not crowd[id].is_eating)
+  nearest = able.min_by(id => distance(party.guests[id].at, vec2(min(at.x, 29), at.y)))
+  expected = if party.guest_at(at) is some(id) and able.has(id) { some(Int(id)) } else { nearest }
+  host.perform(edit party, :tap_glass(at))
+  expect party.toast?.giver == expected
 }
