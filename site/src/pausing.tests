@@ -214,15 +214,49 @@ test "in a pause, the last glass is shown with its hush, and its giver is marked
   expect host.watch.tab.has_text(css(".toasts"), "from {report.name_of(host.watch.twin, giver)}.")
 }
 
-// Returns the guest who's nearest, who in a party that has just opened is in a circle and not
-// eating.
+test "in a hush, a glass on a petal marks the guest whom Look follows there, and they give the toast" {
+  set_time_limit(5m)
+  var watch = Watch(evening: 3)
+  watch.tab.click("Glass")
+  watch.tap(vec2(3, 3), doing: :tap_glass(vec2(3, 3)))
+  watch.run(12)
+  watch.toggle_pause()
+
+  // This gown lies nearer to a neighbor's head than to its owner's, and its whole hush is in view.
+  twin = copy watch.twin
+  guest = twin.guests.first_where(one => {
+    one.at.x.abs() < 13
+      and one.at.y.abs() < 4
+      and twin.circles.circle_of(one.number) is not none
+      and not twin.snacks.in_hand[one.number]
+      and twin.guest_at(gown_of(one)) == one.number
+      and twin.guests.any(other => (other.at - gown_of(one)).length() < 0.4)
+  }) else panic("a hush turns gowns across heads")
+
+  name = report.name_of(twin, guest.number)
+  watch.tab.click("Look")
+  watch.follow(guest.number)
+  expect watch.tab.texts(css(".guest h3")) == [name]
+  watch.tab.click("Stop following")
+  watch.tab.click("Glass")
+  watch.tap(gown_of(guest))
+  watch.draw()
+  expect shown_of_toast(watch, gown_of(guest), guest.number)[2]
+
+  watch.toggle_pause()
+  watch.run(34)
+  expect watch.tab.has_text(css(".toasts"), "from {name}.")
+}
+
+// Returns the guest who's tapped, or else nearest. In a party that has just opened, they're in a
+// circle and not eating.
 fn Host.tap_glass(edit self, at: Vec2) -> Size {
   @press(at, :tap_glass(at))
   if @device != :keys { @let_go() }
   @watch.draw()
   nearest =
     @watch.twin.guests.min_by(guest => (guest.at - at).length()) else panic("there are guests")
-  nearest.number
+  @watch.twin.guest_at(at) else nearest.number
 }
 
 // Whether the glass is seen, the edge of its hush, and a halo around the giver.

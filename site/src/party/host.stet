@@ -89,7 +89,7 @@ pub fn perform(edit party: Party, act: Act) {
     :take_screen(at) => take_screen(edit party, at)
     :move_to(at) => party.hand.at = at
     :let_go => party.hand.holding = :nothing
-    :tap_glass(at) => tap_glass(edit party, keep_inside(at, 0))
+    :tap_glass(at) => tap_glass(edit party, at)
     :switch_favors(is_on) => if is_on { party.favors.turn_on() } else { party.favors.turn_off() }
     :call_cab(guest) => cabs.call(edit party, guest)
   }

@@ -1,11 +1,11 @@
-// A tapped glass. Silence spreads out from it, and the nearest guest seizes the chance to give a
+// A tapped glass. Silence spreads out from it, and the tapped guest seizes the chance to give a
 // toast. That's only another voice, but with nothing to drown it, it carries to many circles.
 import shading { Vec2 }
 import ../rules/ids { CircleId, GuestId }
 import ./marks { StoryMark }
 import ./party { Party }
 import ./promises { full_mouths_are_quiet }
-import ./room { distance }
+import ./room { distance, keep_inside }
 import ./talk { softest_voice }
 
 pub const hush_radius: F32 = 16
@@ -31,8 +31,15 @@ pub data Toast {
 // The giver is chosen at once, since the guests step aside as soon as they turn to look.
 pub fn tap_glass(edit party: Party, at: Vec2) {
   if givers_circle(party) is some(cut_short) { party.rings[cut_short].power = softest_voice }
-  party.toast = Toast { at }
-  call_on_nearest(edit party)
+  party.toast = Toast { at: keep_inside(at, 0) }
+  match party.guest_at(at) {
+    some(tapped) if can_give_a_toast(party, tapped) => call_on(edit party, tapped)
+    else => call_on_nearest(edit party)
+  }
+}
+
+fn can_give_a_toast(party: Party, guest: GuestId) -> Bool {
+  party.circles.circle_of(guest) is not none and not party.snacks.in_hand[guest]
 }
 
 // Until the hush is over, this guest doesn't take a snack, walk off or go home.
@@ -90,9 +97,12 @@ fn speak(edit party: Party) {
 fn call_on_nearest(edit party: Party) {
   toast = copy party.toast else return
   members = party.circles.all.flat_map(circle => circle.members)
-  able = members.filter(member => not party.snacks.in_hand[member])
+  able = members.filter(member => can_give_a_toast(party, member))
   giver = able.min_by(member => distance(party.guests[member].at, toast.at)) else return
-  if distance(party.guests[giver].at, toast.at) >= hush_radius { return }
+  if distance(party.guests[giver].at, toast.at) < hush_radius { call_on(edit party, giver) }
+}
+
+fn call_on(edit party: Party, giver: GuestId) {
   story = party.guests[giver].wearing.map(worn => marks.of_story(party, worn))
-  party.toast = Toast { ..toast, giver, story }
+  if edit party.toast is some(toast) { (toast.giver, toast.story) = (giver, story) }
 }
