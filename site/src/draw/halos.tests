@@ -1,0 +1,60 @@
+import shading { vec2 }
+import ../party/doors
+import ../party/fixtures { empty_floor, run_for }
+import ../party/guest { Guest }
+import ../party/host
+import ../party/marks
+
+// The guest goes out at a door, and a newcomer takes their place at once.
+fn replace_guest(edit party: Party, id: GuestId) {
+  door = doors.places[party.doors.arrivals % doors.places.size]
+  party.circles.leave(id)
+  party.guests[id] = Guest { ..party.guests[id], at: door, errand: :go_home(door) }
+  doors.come_and_go(edit party)
+}
+
+// Whom each newcomer's halo is around, and the story whose color it has, however it has faded.
+fn halos_in(party: Party) -> List<(GuestId?, Int?)> {
+  shown = of_newcomer(party).filter(halo => halo.color.r > 0).map(halo => {
+    story = palette.story_hexes.map(shading.srgb).find_where(color => {
+      faded = color * (halo.color.r / color.r)
+      (faded.g - halo.color.g).abs() + (faded.b - halo.color.b).abs() < 0.0001
+    })
+
+    (party.guest_at(halo.center), story)
+  })
+
+  shown.sorted_by(((_, story)) => story else -1)
+}
+
+test "each of two newcomers keeps their halo for 25 seconds" {
+  var party = empty_floor()
+  party.time = 83.0
+  replace_guest(edit party, 10)
+  run_for(edit party, 5)
+  replace_guest(edit party, 20)
+  run_for(edit party, 7)
+  expect halos_in(party) == [(10, 0), (20, 1)]
+  run_for(edit party, 15)
+  expect halos_in(party) == [(20, 1)]
+  run_for(edit party, 4)
+  expect halos_in(party).is_empty()
+}
+
+test "a halo goes home with its newcomer, and the next has just their own" {
+  var party = empty_floor()
+  replace_guest(edit party, 10)
+  run_for(edit party, 10)
+  host.perform(edit party, :call_cab(marks.of_guest(party, 10)))
+  while party.doors.arrivals == 1 {
+    expect halos_in(party) == [(10, 0)]
+    party.step(0.25)
+  }
+
+  for _ in 0..25 * 4 {
+    expect halos_in(party) == [(10, 1)]
+    party.step(0.25)
+  }
+
+  expect halos_in(party).is_empty()
+}
