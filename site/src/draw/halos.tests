@@ -58,3 +58,23 @@ test "a halo goes home with its newcomer, and the next has just their own" {
 
   expect halos_in(party).is_empty()
 }
+
+// Newcomers take the places of a few guests, so one often replaces another. A ninth retires the
+// story of the first.
+test "whoever comes and goes, a halo lasts 25 seconds unless its guest or its story has gone" (
+  comings: [(u8, u8); 20],
+) {
+  var party = empty_floor(), expected = List<(GuestId, Int, F64)>()
+  for count, (who, pause) in comings {
+    (id, story) = (GuestId(who % 12), count % 8)
+    replace_guest(edit party, id)
+    party.guests[id].at = vec2(F32(id) * 2, 0)
+    expected.retain(((other, brought, _)) => other != id and brought != story)
+    expected.push((id, story, party.time + 25.0))
+    for _ in 0..=pause % 8 {
+      lasting = expected.filter(((_, _, end)) => party.time < end).sorted_by(halo => halo.1)
+      expect halos_in(party) == lasting.map(((guest, brought, _)) => (some(guest), some(brought)))
+      party.time += 1.0
+    }
+  }
+}
