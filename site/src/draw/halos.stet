@@ -1,4 +1,4 @@
-// Turning rings of light that pick a few guests out of the crowd: a newcomer, the guest whom the
+// Turning rings of light that pick a few guests out of the crowd: newcomers, the guest whom the
 // viewer is following, that guest's friends, the wearers of a story that's asked for, and in a
 // pause whoever gives the toast.
 import gpu
@@ -6,7 +6,7 @@ import graphics { RenderPass }
 import shading { Quad, Rgb, Rgba, Vec2, cos, exp, fract, saturate, smoothstep, white }
 import ../party/party { Party }
 import ../party/wants { friends_of }
-import ../rules/ids { GuestId, StoryId, guest_count }
+import ../rules/ids { GuestId, StoryId, guest_count, story_count }
 import ./focus { Focus }
 import ./glass { moonlight }
 import ./light { Shot, gold, to_segment }
@@ -23,12 +23,14 @@ fn around(party: Party, id: GuestId, color: Rgb, radius: F32) -> Halo {
   Halo { center, color, radius, tether: center }
 }
 
-fn of_newcomer(party: Party) -> List<Halo> {
-  (newcomer, story) = party.doors.newcomer else return []
-  age = party.doors.age_of(story, party.time)
-  if age > fanfare { return [] }
-  color = palette.color_of(story) * saturate(F32(fanfare - age) / 5)
-  [around(party, newcomer, color, 1.3 + exp(F32(age) * -1.5) * 5)]
+fn of_newcomers(party: Party) -> List<Halo> {
+  List.filled_by(story_count, story => StoryId(story)).filter_map(story => {
+    newcomer = try party.doors.tales[story].bringer?.find(party)
+    age = party.doors.age_of(story, party.time)
+    if age > fanfare { return none }
+    color = palette.color_of(story) * saturate(F32(fanfare - age) / 5)
+    around(party, newcomer, color, 1.3 + exp(F32(age) * -1.5) * 5)
+  })
 }
 
 fn of_followed(party: Party, followed: GuestId?) -> List<Halo> {
@@ -67,7 +69,7 @@ fn Halo.light_at(self, at: Vec2, shot: Shot) -> Rgba {
 
 pub fn draw(edit pass: RenderPass, party: Party, focus: Focus, is_paused: Bool, shot: Shot) {
   halos = of_wearers(party, focus.wanted)
-    + of_newcomer(party)
+    + of_newcomers(party)
     + of_followed(party, focus.guest)
     + of_giver(party, is_paused)
   pass.draw_quads(

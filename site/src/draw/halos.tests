@@ -15,7 +15,7 @@ fn replace_guest(edit party: Party, id: GuestId) {
 
 // Whom each newcomer's halo is around, and the story whose color it has, however it has faded.
 fn halos_in(party: Party) -> List<(GuestId?, Int?)> {
-  shown = of_newcomer(party).filter(halo => halo.color.r > 0).map(halo => {
+  shown = of_newcomers(party).filter(halo => halo.color.r > 0).map(halo => {
     story = palette.story_hexes.map(shading.srgb).find_where(color => {
       faded = color * (halo.color.r / color.r)
       (faded.g - halo.color.g).abs() + (faded.b - halo.color.b).abs() < 0.0001

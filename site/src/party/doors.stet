@@ -4,7 +4,7 @@ import shading { Vec2, vec2 }
 import ../rules/ids { GuestId, StoryId, guest_count, story_count }
 import ./cabs { has_cab }
 import ./guest { Guest }
-import ./marks
+import ./marks { GuestMark }
 import ./party { Party }
 import ./promises
 import ./room { distance, half_size }
@@ -22,8 +22,9 @@ pub const places = [
 const between_farewells = 40.0
 const youth = 120.0
 
-// A story's `number` counts all the stories of the evening, and gives it its title.
-pub data Tale { number: Size, since: F64 }
+// A story's `number` counts all the stories of the evening, and gives it its title. The first
+// stories have no `bringer`.
+pub data Tale { number: Size, since: F64, bringer: GuestMark? = none }
 
 pub data Doors {
   tales: List<Tale> = List.filled_by(story_count, number => Tale { number, since: -youth }),
@@ -127,11 +128,9 @@ fn welcome(edit party: Party, id: GuestId, door: Vec2) {
   party.lore.admit(id, story)
   party.roster.name_newcomer(id, party.doors.arrivals)
 
-  edit doors = party.doors
-  doors.tales[story] = Tale { number: story_count + doors.arrivals, since: party.time }
   inward = -door.normalize_or_zero()
   party.guests[id] = Guest {
-    number: guest_count + doors.arrivals,
+    number: guest_count + party.doors.arrivals,
     at: just_inside(door),
     facing: inward,
     wearing: story,
@@ -140,6 +139,9 @@ fn welcome(edit party: Party, id: GuestId, door: Vec2) {
     errand: :stroll(door + inward * 4),
   }
 
+  bringer = marks.of_guest(party, id)
+  edit doors = party.doors
+  doors.tales[story] = Tale { number: story_count + doors.arrivals, since: party.time, bringer }
   doors.arrivals += 1
   doors.newcomer = (id, story)
 }
