@@ -1,4 +1,4 @@
-import ./fixtures { add_circle, empty_floor, run_for }
+import ./fixtures { add_circle, ask, empty_floor, outcome_of, run_for }
 import ./guest { Guest }
 import ./screen
 
@@ -78,4 +78,51 @@ test "a guest gives up on a tray that's fenced off" {
   var party = behind_a_screen(vec2(-23, 14), screen.standing(-26.3, 17.3, 0.785), vec2(-27.7, 18.7))
   run_for(edit party, 45)
   expect party.snacks.on_tray[0] == 36 and party.guests[7].errand is not :fetch(_)
+}
+
+// Guest 7 has just given up on a fenced-off tray. If they asked for a snack, 25 seconds are left.
+fn after_giving_up(has_asked: Bool) -> Party {
+  var party = behind_a_screen(vec2(-23, 14), screen.standing(-26.3, 17.3, 0.785), vec2(-27.7, 18.7))
+  if has_asked { _ = ask(edit party, 7, :snack) }
+  for _ in 0..19 { _ = party.favors.pass_beat([], []) }
+  for _ in 0..30 * 4 {
+    party.step(0.25)
+    expect party.guests[7].errand == :fetch(0)
+  }
+
+  party.step(0.25)
+  expect party.guests[7].errand is not :fetch(_)
+  party
+}
+
+// For this many seconds, the host holds a full tray within reach of guest 7, on their side of any
+// screen. It stops if they take a snack.
+fn keep_a_tray_beside(edit party: Party, seconds: Int) {
+  party.snacks.refill(1)
+  for _ in 0..seconds * 4 {
+    at = party.guests[7].at
+    beside = [vec2(1.4, 0), vec2(-1.4, 0), vec2(0, 1.4), vec2(0, -1.4), Vec2.zero()]
+        .map(offset => at + offset)
+        .first_where(place => not party.is_screened(place, at))
+      else panic("the last is in sight")
+    party.trays[1] = Tray { at: beside, goal: beside }
+    party.step(0.25)
+    if party.snacks.in_hand[7] { return }
+  }
+}
+
+test "an asker who has given up on one tray takes a snack from the next" {
+  var party = after_giving_up(true)
+  favor = copy party.favors.open[0]
+  expect party.favors.seconds_left(favor) == 25
+  keep_a_tray_beside(edit party, 25)
+  expect outcome_of(party, favor) == :granted and party.favors.offenses.is_empty()
+  expect (party.snacks.served, party.snacks.held(), party.snacks.eaten) == (72, 72, 0)
+  expect party.snacks.on_tray[..2] == [36, 35]
+}
+
+test "a guest who asked for nothing loses their appetite when they give up on a tray" {
+  var party = after_giving_up(false)
+  keep_a_tray_beside(edit party, 20)
+  expect party.snacks.on_tray[..2] == [36, 36]
 }
