@@ -22,6 +22,7 @@ pub type Evening {
 }
   claim promises.full_mouths_are_quiet(@party)
   claim promises.named_guests_stay(@party)
+  claim promises.snack_askers_stay_hungry(@party)
   claim promises.cab_has_its_guest(@party)
   // No step is left owing, to be taken in a pause.
   claim not (@unspent >= step_seconds)

@@ -10,6 +10,7 @@ import ./favors { Favor }
 import ./marks { GuestMark }
 import ./party { Party }
 import ./screen { Screen }
+import ./trays { is_hungry }
 
 // A guest gains one part of a story if it's audible and they aren't speaking. Apart from that, and
 // from a newcomer's arrival, everyone knows just what they knew.
@@ -180,6 +181,15 @@ pub spec fn is_staying(party: Party, guest: GuestMark) -> Bool {
     and guest == marks.of_guest(party, id)
     and party.guests[id].errand is not :go_home(_)
     and party.cab.passenger()?.find(party) != id
+}
+
+// Whoever has an open favor for a snack either wants one or is holding one.
+pub spec fn snack_askers_stay_hungry(party: Party) -> Bool {
+  every favor in party.favors.open {
+    if favor.wish == :snack {
+      favor.asker.find(party) is some(id) and (is_hungry(party, id) or party.snacks.in_hand[id])
+    }
+  }
 }
 
 // Nobody has set off for home.
