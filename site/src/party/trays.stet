@@ -28,8 +28,11 @@ pub fn Tray.has_arrived(self) -> Bool { distance(@at, @goal) < 2 }
 
 pub fn is_hungry(party: Party, guest: GuestId) -> Bool {
   is_leaving = party.guests[guest].errand is :go_home(_)
-  party.guests[guest].appetite > 0.5 and not party.snacks.in_hand[guest] and not is_leaving
+  wants_one = has_appetite(party, guest) or has_asked_for_a_snack(party, guest)
+  wants_one and not party.snacks.in_hand[guest] and not is_leaving
 }
+
+fn has_appetite(party: Party, guest: GuestId) -> Bool { party.guests[guest].appetite > 0.5 }
 
 // How strongly a tray can be smelled from here, from 0 to 1.
 pub fn scent(party: Party, tray: TrayId, at: Vec2) -> F32 {
@@ -37,12 +40,15 @@ pub fn scent(party: Party, tray: TrayId, at: Vec2) -> F32 {
   smoothstep(scent_range, scent_range * 0.4, distance(at, party.trays[tray].at))
 }
 
-// The tray that this guest would most like to go to.
+// The tray that this guest would most like to go to. An asker who has given up on one is still
+// hungry, but goes only to a tray that's in sight, or they would turn straight back.
 pub fn tempting(party: Party, guest: GuestId) -> TrayId? {
   if not is_hungry(party, guest) { return none }
+  at = party.guests[guest].at
   var best: TrayId? = none, strongest: F32 = 0
   for tray in 0..tray_count {
-    strength = scent(party, tray, party.guests[guest].at)
+    if not has_appetite(party, guest) and party.is_screened(at, party.trays[tray].at) { continue }
+    strength = scent(party, tray, at)
     if strength > strongest { (best, strongest) = (tray, strength) }
   }
 

@@ -121,6 +121,22 @@ test "an asker who has given up on one tray takes a snack from the next" {
   expect party.snacks.on_tray[..2] == [36, 35]
 }
 
+test "an asker who has given up comes to a tray in the open, or to the first once it's in sight" {
+  var party = after_giving_up(true)
+  favor = copy party.favors.open[0]
+  if each(true, false) {
+    party.screens = empty_floor().screens
+  } else {
+    party.trays[1] = Tray { at: vec2(-19, 12), goal: vec2(-19, 12) }
+    party.snacks.refill(1)
+  }
+
+  party.step(0.25)
+  expect party.guests[7].errand is :fetch(_)
+  run_for(edit party, 10)
+  expect outcome_of(party, favor) == :granted
+}
+
 test "a guest who asked for nothing loses their appetite when they give up on a tray" {
   var party = after_giving_up(false)
   keep_a_tray_beside(edit party, 20)
