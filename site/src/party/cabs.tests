@@ -203,3 +203,27 @@ test "a guest whose cab waits for their toast is named in no new favor" {
   party.step(0.25)
   expect party.favors.names(marks.of_guest(party, 0)) == not is_called
 }
+
+test "in evening 3, each guest behind a screen that stands alone gets around it to their cab" {
+  set_time_limit(5m)
+  var party = Party(3)
+  for act in [host.Act.take_screen(vec2(0, 0)), :move_to(vec2(0, 14)), :let_go] {
+    host.perform(edit party, act)
+  }
+
+  run_until(edit party, 10.0)
+  behind = List.filled_by(guest_count, id => GuestId(id)).filter(id => {
+    at = party.guests[id].at
+    door = places.min_by(place => distance(at, place)) else panic("there are doors")
+    party.screens[6].blocks(at, door) and offer_to(party, id) == :available
+  })
+
+  stuck = behind.filter(id => {
+    var alone = copy party
+    guest = call_for(edit alone, id)
+    while alone.cab.passenger() is not none { alone.step(F32(step_seconds)) }
+    guest.find(alone) is not none
+  })
+
+  expect behind.size >= 20 and stuck == []
+}
