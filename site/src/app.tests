@@ -149,7 +149,7 @@ fn expect_ripples(edit watch: Watch) {
 
 test "later on, the carpet has faint rosettes where circles stood, and a newcomer has a halo" {
   set_time_limit(5m)
-  var watch = Watch()
+  var watch = Watch(evening: 5)
   watch.drag(vec2(10, 4), vec2(10, 5), :take_tray(vec2(10, 4)))
   watch.run(250)
   watch.draw()

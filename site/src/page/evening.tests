@@ -50,7 +50,7 @@ test "a screen that's dragged during a pause goes there when the party goes on" 
 }
 
 // The figures were recorded from the program, so that no change to it alters an evening unnoticed.
-test "evening 3 goes as it always has, with acts in a pause and out of one" {
+test "evening 3 goes as it was recorded, with acts in a pause and out of one" {
   set_time_limit(5m)
   var evening = Evening(3)
   for (act, pace) in [
@@ -65,10 +65,10 @@ test "evening 3 goes as it always has, with acts in a pause and out of one" {
 
   party = evening.party
   expect List.filled_by(8, story => party.lore.count_who_know(story))
-    == [3, 2, 156, 149, 135, 160, 170, 113]
+    == [3, 1, 155, 148, 139, 156, 169, 117]
   expect (party.snacks.served, party.snacks.eaten) == (108, 87)
-  expect (party.circles.occupied().size, party.carpet.size) == (69, 50)
-  expect party.guests.sum(guest => F64(guest.at.length())).to_fixed(2) == "6978.11"
+  expect (party.circles.occupied().size, party.carpet.size) == (67, 50)
+  expect party.guests.sum(guest => F64(guest.at.length())).to_fixed(2) == "6928.08"
 }
 
 expect seed_in("/?evening=7") == 7

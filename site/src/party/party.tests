@@ -57,7 +57,7 @@ test "the rules hold through a long evening of toasts, trays and newcomers" {
 // The figures were recorded from the program, so that no change to it alters an evening unnoticed.
 test "a numbered evening with the same acts goes the same way" {
   set_time_limit(5m)
-  (seed, figures) = each((1, (10, 658, 16, "6891.05")), (4, (9, 667, 15, "6867.82")))
+  (seed, figures) = each((1, (10, 664, 15, "7046.67")), (4, (10, 669, 15, "6970.75")))
   var party = Party(seed), dice = Dice(3)
   for _ in 0..100 {
     host.perform(edit party, any_act(edit dice))

@@ -2,6 +2,7 @@
 import shading { Vec2, direction, exp, mix }
 import ../rules/ids { CircleId, GuestId, guest_count }
 import ./guest { Errand, Guest }
+import ./homeward
 import ./party { Party }
 import ./ring { Ring, radius_for }
 import ./room { distance, inset, keep_inside, limit }
@@ -16,7 +17,7 @@ const walking_speed: F32 = 1.7
 const narrowest_gap: F32 = 1
 
 // The two ways along a screen.
-const sides: [F32; 2] = [-1, 1]
+pub const sides: [F32; 2] = [-1, 1]
 
 pub fn step(edit party: Party, seconds: F32) {
   for id in party.circles.occupied() {
@@ -44,7 +45,13 @@ pub fn step(edit party: Party, seconds: F32) {
 // A guest on an errand heads for its end, and swerves around whatever is in the way.
 fn steer(party: Party, id: GuestId, circles: [CircleId], wanderers: [GuestId]) -> Vec2 {
   guest = party.guests[id]
-  ahead = limit(way_around(party.screens, guest.at, destination(party, guest.errand)) - guest.at, 1)
+  way_home = match guest.errand {
+    :go_home(door) => homeward.next_stop(party.screens, guest.at, door)
+    else => none
+  }
+
+  stop = way_home else way_around(party.screens, guest.at, destination(party, guest.errand))
+  ahead = limit(stop - guest.at, 1)
   var swerve = Vec2.zero()
   for circle in circles {
     if guest.errand == :join(circle) { continue }
@@ -60,7 +67,8 @@ fn steer(party: Party, id: GuestId, circles: [CircleId], wanderers: [GuestId]) -
     swerve += avoid(guest.at - tray.at, tray_radius + 1.1, ahead)
   }
 
-  limit(ahead + swerve, 1) * walking_speed
+  if way_home is none { return limit(ahead + swerve, 1) * walking_speed }
+  homeward.press_on(party.screens, guest.at, stop, swerve) * walking_speed
 }
 
 fn destination(party: Party, errand: Errand) -> Vec2 {
@@ -83,15 +91,16 @@ fn way_around(screens: [Screen], from: Vec2, to: Vec2) -> Vec2 {
   screen.point(side * (half_length + 1))
 }
 
-// The gap between a closed end and the wall is as good as more screen.
-fn bars_way(screen: Screen, from: Vec2, to: Vec2) -> Bool {
-  screen.blocks(from, to) or sides.any(side => {
-    is_closed(screen, side)
-      and Screen { ..screen, center: screen.point(side * narrowest_gap) }.blocks(from, to)
+// The gap between a closed end and the wall is as good as more screen, and so is the `berth` that's
+// given to an open end.
+pub fn bars_way(screen: Screen, from: Vec2, to: Vec2, berth: F32 = 0) -> Bool {
+  sides.any(side => {
+    extra = if is_closed(screen, side) { narrowest_gap } else { berth }
+    Screen { ..screen, center: screen.point(side * extra) }.blocks(from, to)
   })
 }
 
-fn is_closed(screen: Screen, side: F32) -> Bool {
+pub fn is_closed(screen: Screen, side: F32) -> Bool {
   inset(screen.point(side * half_length)) < narrowest_gap
 }
 
