@@ -227,3 +227,16 @@ test "in evening 3, each guest behind a screen that stands alone gets around it 
 
   expect behind.size >= 20 and stuck == []
 }
+
+test "in evening 3, Judge Tanaka gives up his cab when a screen covers the door" {
+  set_time_limit(5m)
+  var party = Party(3)
+  for act in [host.Act.take_screen(vec2(-20, -9.5)), :move_to(vec2(-2, 20)), :let_go] {
+    host.perform(edit party, act)
+  }
+
+  run_until(edit party, 5.0)
+  judge = call_for(edit party, 315)
+  run_until(edit party, 36.0)
+  expect party.cab == :given_up(judge)
+}
