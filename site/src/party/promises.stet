@@ -66,15 +66,16 @@ pub spec fn is_circles_story(voice: Voice, party: Party) -> Bool {
   party.circles.circle_of(voice.teller) is some(id) and voice.story == party.rings[id].story
 }
 
-// At most one newcomer arrives, in the place of a guest who was at a door, and retires the oldest
-// story. The two of them get new numbers, the newcomer's name isn't that of the guest who left, and
-// every other guest and story keeps its own.
+// At most one newcomer arrives, in the place of a guest who was at a door with no screen between,
+// and retires the oldest story. The two of them get new numbers, the newcomer's name isn't that of
+// the guest who left, and every other guest and story keeps its own.
 pub spec fn arrives_only_at_a_door(before: Party, after: Party) -> Bool {
   count = before.doors.arrivals
   is_counted = match arrival(before, after) {
     none => after.doors.arrivals == count
     some((newcomer, fresh)) => after.doors.arrivals == count + 1
-      and door_beside(before.guests[newcomer].at) is not none
+      and door_beside(before.guests[newcomer].at) is some(door)
+      and not before.is_screened(before.guests[newcomer].at, door)
       and fresh == count % story_count
   }
 
