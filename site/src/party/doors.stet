@@ -71,6 +71,7 @@ pub fn come_and_go(edit party: Party) {
   for id in 0..guest_count {
     guest = party.guests[id]
     if guest.errand is :go_home(_) and door_beside(guest.at) is some(door) {
+      if party.is_screened(guest.at, door) { continue }
       welcome(edit party, id, door)
       return
     }
