@@ -1,5 +1,5 @@
 // How a guest who's going home gets to their door. Any other errand is soon given up for another,
-// but this one may cross half the room, and has to succeed whenever the screens leave a way.
+// but this one may cross half the room, past several screens and the circles beside them.
 import shading { Vec2, clamp }
 import ./room { distance, limit }
 import ./screen { Screen, half_length }
@@ -28,6 +28,9 @@ data Route { first: Vec2?, end: Vec2, length: F32 }
 // Where the shortest way past all the screens first turns, or the door if it's straight. It's none
 // if they leave no way through.
 pub fn next_stop(screens: [Screen], from: Vec2, door: Vec2) -> Vec2? {
+  // Most ways are straight, and this runs at every step.
+  if leads_out(screens, from, door) { return door }
+
   var unreached = turning_points(screens)
   var routes: List<Route> = [Route { first: none, end: from, length: 0 }]
   while routes.min_by(route => route.length) is some(found) {
