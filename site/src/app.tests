@@ -4,11 +4,11 @@ import shading { Vec2, direction, vec2 }
 import test_tabs { css, open_tab, role, wait }
 import ./draw/food
 import ./draw/sparks
-import ./page/evening { step_seconds }
 import ./page/portrait
 import ./page/report
 import ./page/tools { Tool }
 import ./party/doors
+import ./party/fixtures { play_steps }
 import ./party/names
 import ./rules/ids { StoryId }
 import ./watching { Watch, gown_of }
@@ -248,7 +248,7 @@ test "a tap picks the guest who's under it, even one who's walking away" {
   watch.run(1)
 
   var later = copy watch.twin
-  for _ in 0..15 { later.step(F32(step_seconds)) }
+  play_steps(edit later, 15)
   hems = watch.twin.guests.map(guest => guest.at - guest.facing * 1.4)
   walker = watch.twin.circles.wanderers().first_where(id => {
     watch.twin.guest_at(hems[id]) == id and later.guest_at(hems[id]) is none
@@ -327,7 +327,7 @@ test "each of the other keys presses its button, and hurrying is four times as f
   tab.set_frame_rate(20)
   tab.press("f")
   wait(3s)
-  for _ in 0..12 * 60 { watch.twin.step(F32(step_seconds)) }
+  play_steps(edit watch.twin, 12 * 60)
   tab.press("p")
   wait(1s)
   expect tab.texts(css(".stories .number"))

@@ -1,8 +1,8 @@
 // What the picture shows of the host's acts while the party is paused.
 import shading { Vec2, direction, vec2 }
 import test_tabs { css, role }
-import ./page/evening { step_seconds }
 import ./page/report
+import ./party/fixtures { page_step }
 import ./party/host { Act }
 import ./party/party { Party }
 import ./party/room
@@ -181,7 +181,7 @@ test "a screen that was moving when the pause began has an outline" {
 }
 
 fn screens_at_rest(take party: Party) -> List<Screen> {
-  for _ in 0..600 { host.step(edit party, F32(step_seconds)) }
+  for _ in 0..600 { host.step(edit party, page_step) }
   party.screens[..]
 }
 

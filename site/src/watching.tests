@@ -3,7 +3,7 @@
 import shading { Vec2, Vec3, direction, vec2, vec3 }
 import test_tabs { BrowserTab, TestColor, css, open_blank_tab, wait }
 import ./draw/palette
-import ./page/evening { step_seconds }
+import ./party/fixtures { play_steps }
 import ./party/guest { Guest }
 import ./party/host { Act }
 import ./party/marks
@@ -43,10 +43,7 @@ pub fn Watch.run(edit self, beats: Int) {
 // A click may take a frame too, so the twin goes by the clock and not by how long a test waited.
 fn Watch.catch_up(edit self) {
   while @beats < (Clock.now() - @opened).ms() / 250 {
-    if not @is_paused {
-      for _ in 0..15 { @twin.step(F32(step_seconds)) }
-    }
-
+    if not @is_paused { play_steps(edit @twin, 15) }
     @beats += 1
   }
 }

@@ -1,17 +1,7 @@
 import shading { vec2 }
-import ../party/doors
-import ../party/fixtures { empty_floor, run_for }
-import ../party/guest { Guest }
+import ../party/fixtures { empty_floor, replace_guest, run_for }
 import ../party/host
 import ../party/marks
-
-// The guest goes out at a door, and a newcomer takes their place at once.
-fn replace_guest(edit party: Party, id: GuestId) {
-  door = doors.places[party.doors.arrivals % doors.places.size]
-  party.circles.leave(id)
-  party.guests[id] = Guest { ..party.guests[id], at: door, errand: :go_home(door) }
-  doors.come_and_go(edit party)
-}
 
 // Whom each newcomer's halo is around, and the story whose color it has, however it has faded.
 fn halos_in(party: Party) -> List<(GuestId?, Int?)> {

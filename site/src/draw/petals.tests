@@ -1,5 +1,4 @@
-import ../party/fixtures { add_circle, empty_floor }
-import ../party/guest { Guest }
+import ../party/fixtures { add_circle, empty_floor, stand_at_a_door }
 import ../party/host
 
 const yellow: StoryId = 2
@@ -76,7 +75,7 @@ test "whatever a guest hears, their petal is plainly in a story that they know" 
   var listener = Listener { ..Listener(), frames_a_beat: each(1, 15, 36) }
   for spell in spells {
     if spell.has_newcomer {
-      listener.party.guests[50] = Guest { at: doors.places[1], errand: :go_home(doors.places[1]) }
+      stand_at_a_door(edit listener.party, 50)
       listener.hear(none, 1)
     }
 

@@ -1,6 +1,5 @@
 import shading { vec2 }
-import ../party/doors
-import ../party/fixtures { add_circle, ask, empty_floor, miss_all }
+import ../party/fixtures { add_circle, ask, empty_floor, miss_all, replace_guest }
 import ../party/marks
 import ../party/names
 import ../party/opening
@@ -62,13 +61,6 @@ test "the first guests are named in order, and a newcomer is called one thing ev
 
   party.toast = Toast { at: vec2(0, 0), age: 8.5, giver: 128 }
   expect report.toast_news(party) == "Colonel Okafor had no story to tell."
-}
-
-fn replace_guest(edit party: Party, id: GuestId) {
-  party.circles.leave(id)
-  party.guests[id].at = doors.places[0]
-  party.guests[id].errand = :go_home(doors.places[0])
-  doors.come_and_go(edit party)
 }
 
 fn names_in(party: Party) -> List<Text> { List.filled_by(guest_count, id => name_of(party, id)) }

@@ -1,8 +1,6 @@
 import shading { vec2 }
 import ../party/acoustics { Voice }
-import ../party/doors
-import ../party/fixtures { add_circle, empty_floor, run_for }
-import ../party/guest { Guest }
+import ../party/fixtures { add_circle, empty_floor, run_for, stand_at_a_door }
 import ../party/host
 import ../party/toast { Toast }
 
@@ -28,7 +26,7 @@ test "two newcomers who come a beat apart are both reported, in order and once" 
   var party = empty_floor()
   expect arrival_news(party, 0).is_empty()
   for id in [60, 50] {
-    party.guests[id] = Guest { at: doors.places[1], errand: :go_home(doors.places[1]) }
+    stand_at_a_door(edit party, id)
     party.step(0.25)
   }
 
@@ -57,7 +55,7 @@ test "a toast is reported by its own story, even if a newcomer has just retired 
   party.rings[0].turn_left = 3
   host.perform(edit party, :tap_glass(party.guests[0].at))
   run_for(edit party, 7)
-  party.guests[50] = Guest { at: doors.places[1], errand: :go_home(doors.places[1]) }
+  stand_at_a_door(edit party, 50)
   run_for(edit party, 1)
   expect toast_news(party) == "399 guests learned “The bishop and the goose” from Lady Ashby."
 }

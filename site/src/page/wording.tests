@@ -1,6 +1,4 @@
-import ../party/doors
-import ../party/fixtures { ask, empty_floor, miss_all }
-import ../party/guest { Guest }
+import ../party/fixtures { ask, empty_floor, miss_all, replace_guest }
 import ../party/marks
 
 test "an ending keeps the names and the title that it had, once guests and stories have gone" {
@@ -8,11 +6,7 @@ test "an ending keeps the names and the title that it had, once guests and stori
   _ = ask(edit party, 0, :story(marks.of_story(party, 0)))
   _ = ask(edit party, 1, :shelter(marks.of_guest(party, 2)))
   miss_all(edit party)
-  for id in 0..3 {
-    party.guests[id] = Guest { at: doors.places[0], errand: :go_home(doors.places[0]) }
-    doors.come_and_go(edit party)
-  }
-
+  for id in 0..3 { replace_guest(edit party, id) }
   expect party.doors.arrivals == 3
   expect party.favors.book.latest.map(news_of) == [
     "Missed: Colonel Okafor never got shelter from Dr. Vasquez.",

@@ -1,11 +1,9 @@
 import shading { vec2 }
-import ../page/evening { step_seconds }
 import ../rules/stories
 import ./favors { kind_of }
-import ./fixtures { add_circle, ask, empty_floor, miss_all, run_for }
+import ./fixtures { add_circle, ask, empty_floor, miss_all, play_until, run_for, set_tray }
 import ./guest { Guest }
 import ./screen
-import ./trays { Tray }
 
 fn listed(party: Party) -> List<(Kind, Int)> {
   party.favors.open.map(favor => (kind_of(favor.wish), party.favors.seconds_left(favor)))
@@ -13,7 +11,7 @@ fn listed(party: Party) -> List<(Kind, Int)> {
 
 test "left alone, evening 3 asks for a snack, a story and shelter, and then misses the snack" {
   set_time_limit(5m)
-  var party = Party(3), steps = 0
+  var party = Party(3)
   timeline: List<(Int, List<(Kind, Int)>)> = [
     (9, []),
     (10, [(:snack, 60)]),
@@ -27,11 +25,7 @@ test "left alone, evening 3 asks for a snack, a story and shelter, and then miss
   ]
 
   for (second, open) in timeline {
-    while steps < second * 60 {
-      party.step(F32(step_seconds))
-      steps += 1
-    }
-
+    play_until(edit party, F64(second))
     expect listed(party) == open
   }
 
@@ -61,7 +55,7 @@ test "a snack is asked for by a hungry guest in a circle, who can smell no tray"
   var party = lone_guest()
   party.guests[0].appetite = appetite
   party.guests[9] = Guest { at: vec2(-20, 0), appetite: 1 }
-  party.trays[0] = Tray { at: vec2(tray_at, 0), goal: vec2(tray_at, 0) }
+  set_tray(edit party, 0, vec2(tray_at, 0))
   if is_full { party.snacks.refill(0) }
   expect askers_of(party, :snack) == (if asks { [0] } else { [] })
 }

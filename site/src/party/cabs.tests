@@ -1,8 +1,9 @@
 import shading { vec2 }
-import ../page/evening { step_seconds }
 import ../rules/ids { guest_count, story_count }
 import ./doors { places }
-import ./fixtures { add_circle, ask, empty_floor, miss_all, run_for }
+import ./fixtures {
+  add_circle, ask, empty_floor, miss_all, page_step, play_until, run_for, since_opening,
+}
 import ./host
 import ./names
 import ./room { distance }
@@ -31,29 +32,24 @@ fn one_circle() -> Party {
   party
 }
 
-// These are the page's steps, since an evening goes another way in longer ones.
-fn run_until(edit party: Party, seconds: F64) {
-  while party.time - 30.0 < seconds - 0.001 { party.step(F32(step_seconds)) }
-}
-
 test "in evening 3, Admiral Vane's cab brings a fourth newcomer by two minutes" {
   set_time_limit(5m)
   var party = Party(3)
-  run_until(edit party, 55.0)
+  play_until(edit party, 55.0)
   var left_alone = copy party
   admiral = call_for(edit party, 369)
   expect names.of_guest(admiral.name) == "Admiral Vane"
 
-  run_until(edit party, 56.0)
+  play_until(edit party, 56.0)
   expect party.circles.circle_of(369) is none and party.guests[369].errand == :go_home(vec2(0, 20))
   before = titles(party)
-  while admiral.find(party) is not none { party.step(F32(step_seconds)) }
-  expect party.time - 30.0 < 70.0 and distance(party.guests[369].at, vec2(0, 20)) < 1
+  while admiral.find(party) is not none { party.step(page_step) }
+  expect since_opening(party) < 70.0 and distance(party.guests[369].at, vec2(0, 20)) < 1
   expect before[2] == "The cook and the balloon" and titles(party)[2] == "The pilot and the tuba"
   expect party.cab == :idle
 
-  run_until(edit party, 120.0)
-  run_until(edit left_alone, 120.0)
+  play_until(edit party, 120.0)
+  play_until(edit left_alone, 120.0)
   expect (party.doors.arrivals, left_alone.doors.arrivals) == (4, 3)
   expect party.doors.next_farewell == left_alone.doors.next_farewell
 }
@@ -211,7 +207,7 @@ test "in evening 3, each guest behind a screen that stands alone gets around it 
     host.perform(edit party, act)
   }
 
-  run_until(edit party, 10.0)
+  play_until(edit party, 10.0)
   behind = List.filled_by(guest_count, id => GuestId(id)).filter(id => {
     at = party.guests[id].at
     door = places.min_by(place => distance(at, place)) else panic("there are doors")
@@ -221,7 +217,7 @@ test "in evening 3, each guest behind a screen that stands alone gets around it 
   stuck = behind.filter(id => {
     var alone = copy party
     guest = call_for(edit alone, id)
-    while alone.cab.passenger() is not none { alone.step(F32(step_seconds)) }
+    while alone.cab.passenger() is not none { alone.step(page_step) }
     guest.find(alone) is not none
   })
 
@@ -235,8 +231,8 @@ test "in evening 3, Judge Tanaka gives up his cab when a screen covers the door"
     host.perform(edit party, act)
   }
 
-  run_until(edit party, 5.0)
+  play_until(edit party, 5.0)
   judge = call_for(edit party, 315)
-  run_until(edit party, 36.0)
+  play_until(edit party, 36.0)
   expect party.cab == :given_up(judge)
 }

@@ -1,8 +1,8 @@
 import ../rules/ids { name_count }
-import ./fixtures { add_circle, ask, empty_floor, miss_all, run_for }
+import ./fixtures { add_circle, ask, empty_floor, miss_all, run_for, set_full_tray, set_tray }
 import ./mingling
 import ./names
-import ./trays { Tray }
+import ./trays
 
 // Guest 3 stands near the top door. Every story has a wearer in the far corner.
 fn about_to_leave() -> Party {
@@ -35,7 +35,7 @@ test "a weary guest goes home, and a newcomer brings a story that only they know
 
 test "a guest who finds a tray in the doorway doesn't wait there forever" {
   var party = about_to_leave()
-  party.trays[0] = Tray { at: vec2(0, -18.75), goal: vec2(0, -18.75) }
+  set_tray(edit party, 0, vec2(0, -18.75))
   send_home(edit party, places[0])
   run_for(edit party, 35)
   expect party.guests.all(guest => guest.errand is not :go_home(_))
@@ -73,8 +73,7 @@ test "a guest who's going home takes no snack, and nobody stops them to talk" {
   var party = empty_floor()
   party.guests[1] = Guest { at: vec2(0, 0), errand: :go_home(places[0]), appetite: 1, settled: 2 }
   party.guests[2] = Guest { at: vec2(1, 0), errand: :stroll(vec2(9, 0)), settled: 2 }
-  party.trays[0] = Tray { at: vec2(-2, 0), goal: vec2(-2, 0) }
-  party.snacks.refill(0)
+  set_full_tray(edit party, 0, vec2(-2, 0))
   var staying = copy party
   staying.guests[1].errand = :stroll(places[0])
 

@@ -1,7 +1,9 @@
-// Small parties for the other tests, in which only a few guests matter.
+// What the other tests share: small parties in which only a few guests matter, and ways to arrange
+// and play any party.
 import math { tau }
 import shading { Vec2, direction, vec2 }
-import ../rules/ids { CircleId, GuestId, guest_count, tray_count }
+import ../page/evening { step_seconds }
+import ../rules/ids { CircleId, GuestId, TrayId, guest_count, tray_count }
 import ./dice { Dice }
 import ./doors { Doors }
 import ./favors { Favor, Wish }
@@ -12,6 +14,11 @@ import ./party { Party, beat_seconds }
 import ./ring { Ring, radius_for }
 import ./screen
 import ./trays { Tray }
+
+pub const page_step = F32(step_seconds)
+
+// The party's clock has run for this many seconds by the opening.
+const warm_up = 30.0
 
 // Everyone knows no stories, and waits in one corner on a stroll that never ends. The screens
 // and the empty trays are stacked in the opposite corner.
@@ -42,9 +49,46 @@ pub fn add_circle(edit party: Party, first: GuestId, size: Size, center: Vec2) -
   id
 }
 
+// The tray stands there at once, with whatever is on it.
+pub fn set_tray(edit party: Party, tray: TrayId, at: Vec2) {
+  party.trays[tray] = Tray { at, goal: at }
+}
+
+pub fn set_full_tray(edit party: Party, tray: TrayId, at: Vec2) {
+  set_tray(edit party, tray, at)
+  party.snacks.refill(tray)
+}
+
+// The guest is about to go out. The doors take turns, so that newcomers don't come in on top of one
+// another.
+pub fn stand_at_a_door(edit party: Party, id: GuestId) {
+  door = doors.places[party.doors.arrivals % doors.places.size]
+  party.circles.leave(id)
+  party.guests[id].at = door
+  party.guests[id].set_off(:go_home(door))
+}
+
+// The guest goes out, and a newcomer takes their place at once.
+pub fn replace_guest(edit party: Party, id: GuestId) {
+  stand_at_a_door(edit party, id)
+  doors.come_and_go(edit party)
+}
+
+// This takes one step for each beat, which is quick.
 pub fn run_for(edit party: Party, seconds: Int) {
   for _ in 0..seconds * 4 { party.step(beat_seconds) }
 }
+
+// A numbered evening goes as it does on the page only in the page's steps, which these two take.
+pub fn play_steps(edit party: Party, steps: Int) {
+  for _ in 0..steps { party.step(page_step) }
+}
+
+pub fn play_until(edit party: Party, seconds: F64) {
+  while since_opening(party) < seconds - 0.001 { party.step(page_step) }
+}
+
+pub fn since_opening(party: Party) -> F64 { party.time - warm_up }
 
 // Winds the favors' clock on to the next asking, and has this guest ask.
 pub fn ask(edit party: Party, asker: GuestId, wish: Wish) -> Favor {

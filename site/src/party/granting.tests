@@ -1,8 +1,8 @@
 import shading { vec2 }
-import ../page/evening { step_seconds }
 import ../rules/stories { Sound }
-import ./doors
-import ./fixtures { add_circle, ask, empty_floor, outcome_of, run_for }
+import ./fixtures {
+  add_circle, ask, empty_floor, outcome_of, play_steps, replace_guest, run_for, set_tray,
+}
 import ./guest { Guest }
 import ./host
 import ./marks
@@ -43,7 +43,7 @@ test "snacks that others take grant nothing, and the asker is served before them
 
   for id in 0..6 { party.guests[id].appetite = 1 }
   party.guests[9] = Guest { at: vec2(3, 1), appetite: 1 }
-  party.trays[0] = trays.Tray { at: vec2(3, 0), goal: vec2(3, 0) }
+  set_tray(edit party, 0, vec2(3, 0))
   while party.snacks.on_tray[0] == 35 { trays.serve_and_eat(edit party) }
   settle(edit party)
   expect outcome_of(party, favor) == :granted
@@ -93,8 +93,7 @@ test "a story is granted if its last part is heard just as the time runs out, an
 
 test "a story that's retired first is withdrawn, even if the asker knows the new one of its color" {
   var (party, favor) = nearly_told()
-  party.guests[50] = Guest { at: doors.places[1], errand: :go_home(doors.places[1]) }
-  doors.come_and_go(edit party)
+  replace_guest(edit party, 50)
   party.lore.admit(1, 0)
   settle(edit party)
   expect outcome_of(party, favor) == :withdrawn and party.favors.book.run == 1
@@ -110,21 +109,20 @@ fn beside_a_bore() -> (Party, Favor) {
   (party, favor)
 }
 
-fn run_steps(edit party: Party, steps: Int, is_screened: Bool) {
-  party.screens[0] = screen.standing(0, if is_screened { 0 } else { 15 }, 1.57)
-  for _ in 0..steps { party.step(F32(step_seconds)) }
-}
-
 test "shelter takes ten unbroken seconds, and even a break between two beats starts it over" {
   (before, away) = each((540, 60), (545, 1))
   var (party, favor) = beside_a_bore()
-  run_steps(edit party, before, true)
-  run_steps(edit party, away, false)
-  run_steps(edit party, 599, true)
+  (between, aside) = (screen.standing(0, 0, 1.57), screen.standing(0, 15, 1.57))
+  for (place, steps) in [(between, before), (aside, away), (between, 599)] {
+    party.screens[0] = place
+    play_steps(edit party, steps)
+  }
+
   expect outcome_of(party, favor) is none
 
   // Once it has lasted, the next beat grants it, wherever the screen is by then.
-  run_steps(edit party, 1, true)
-  run_steps(edit party, (15 - (before + away) % 15) % 15, false)
+  play_steps(edit party, 1)
+  party.screens[0] = aside
+  play_steps(edit party, (15 - (before + away) % 15) % 15)
   expect outcome_of(party, favor) == :granted
 }

@@ -1,6 +1,6 @@
 import shading { vec2 }
 import ./dice { Dice }
-import ./fixtures { empty_floor, run_for }
+import ./fixtures { empty_floor, page_step, run_for }
 import ./guest { Guest }
 import ./screen
 
@@ -125,11 +125,11 @@ test "whatever is dragged ends up where it was let go, however soon" (drags: [Dr
   for k, taking in takings {
     perform(edit party, taking)
     perform(edit party, :move_to(goals[k]))
-    for _ in 0..drags[k].steps_held { step(edit party, 1.0 / 60.0) }
+    for _ in 0..drags[k].steps_held { step(edit party, page_step) }
     perform(edit party, :let_go)
   }
 
-  for _ in 0..180 { step(edit party, 1.0 / 60.0) }
+  for _ in 0..180 { step(edit party, page_step) }
   ends = [party.screens[1].point(grips[0]), party.screens[4].point(grips[1]), party.trays[2].at]
   for k, end in ends { expect distance(end, goals[k]) < 0.01 }
 }
@@ -143,31 +143,30 @@ test "each screen that's on its way comes to rest where it was foreseen to" (
 ) {
   set_time_limit(5m)
   var party = Party { dice: Dice(1) }
-  seconds: F32 = 1.0 / 60.0
   for (drag, id) in drags {
     perform(
       edit party,
       :take_screen(party.screens[id].point(F32(drag.grip) * screen.half_length / 128)),
     )
     perform(edit party, :move_to(vec2(F32(drag.to.0) * 45, F32(drag.to.1) * 30) / 128))
-    for _ in 0..drag.steps_held { step(edit party, seconds) }
+    for _ in 0..drag.steps_held { step(edit party, page_step) }
   }
 
   if not is_still_held { perform(edit party, :let_go) }
   for id in 0..screen_count {
-    foreseen = resting_place(party, id, seconds) else party.screens[id]
+    foreseen = resting_place(party, id, page_step) else party.screens[id]
     var later = copy party, steps = 0
     while later.screens[id] != foreseen and steps < longest_journey {
-      step(edit later, seconds)
+      step(edit later, page_step)
       steps += 1
     }
 
     expect later.screens[id] == foreseen
-    for _ in 0..60 { step(edit later, seconds) }
+    for _ in 0..60 { step(edit later, page_step) }
     if party.hand.holding is :screen(held, _) and held == id {
       expect later.screens[id].distance_to(foreseen) < 0.01 or steps == longest_journey
     } else {
-      expect later.screens[id] == foreseen and resting_place(later, id, seconds) is none
+      expect later.screens[id] == foreseen and resting_place(later, id, page_step) is none
     }
   }
 }

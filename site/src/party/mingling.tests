@@ -1,7 +1,6 @@
 import shading { vec2 }
-import ./fixtures { add_circle, empty_floor }
+import ./fixtures { add_circle, empty_floor, set_full_tray }
 import ./guest { Guest }
-import ./trays { Tray }
 import ./walking
 import ./wants { Wants }
 
@@ -74,8 +73,7 @@ test "a guest walks around a circle that's dead ahead" {
 
 test "a guest who gets nowhere gives up any errand in half a minute" (first: Errand, appetite: u8) {
   var party = empty_floor(), beats_on_errand = 0
-  party.trays[0] = Tray { at: vec2(5, 0), goal: vec2(5, 0) }
-  party.snacks.refill(0)
+  set_full_tray(edit party, 0, vec2(5, 0))
   party.guests[200] = Guest { at: vec2(0, 0), errand: first, appetite: F32(appetite) / 255 }
   for _ in 0..280 {
     before = copy party.guests[200].errand

@@ -1,8 +1,7 @@
 // Whole evenings, with and without a host who meddles.
 import shading { vec2 }
-import ../page/evening { step_seconds }
 import ../rules/ids { story_count }
-import ./fixtures { add_circle, empty_floor, run_for }
+import ./fixtures { add_circle, empty_floor, page_step, run_for }
 import ./host { Act }
 import ./marks { GuestMark }
 import ./room
@@ -28,7 +27,7 @@ fn any_act(edit dice: Dice) -> Act {
 }
 
 // The party is warmed up a beat at a time, and the page then takes 15 steps for each beat.
-const step_lengths = [beat_seconds, F32(step_seconds)]
+const step_lengths = [beat_seconds, page_step]
 
 test "whatever the host does, the party keeps its rules" (seed: u8, whims: [(Whim, i8, i8); 10]) {
   set_time_limit(5m)

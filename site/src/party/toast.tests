@@ -1,6 +1,5 @@
 import shading { direction, vec2 }
-import ../page/evening { step_seconds }
-import ./fixtures { add_circle, empty_floor, run_for }
+import ./fixtures { add_circle, empty_floor, play_until, run_for }
 import ./guest { Guest }
 import ./host
 import ./opening
@@ -112,10 +111,10 @@ test "a toast from the edge of the hush ends like any other" {
 // Evening 3 is paused at 60 seconds, or else three seconds into a hush that began then.
 fn paused_party(is_in_a_hush: Bool) -> Party {
   var party = Party(3)
-  for _ in 0..60 * 60 { party.step(F32(step_seconds)) }
+  play_until(edit party, 60.0)
   if is_in_a_hush {
     host.perform(edit party, :tap_glass(vec2(3, 3)))
-    for _ in 0..3 * 60 { party.step(F32(step_seconds)) }
+    play_until(edit party, 63.0)
   }
 
   party

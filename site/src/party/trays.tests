@@ -1,4 +1,4 @@
-import ./fixtures { add_circle, ask, empty_floor, outcome_of, run_for }
+import ./fixtures { add_circle, ask, empty_floor, outcome_of, run_for, set_full_tray, set_tray }
 import ./guest { Guest }
 import ./screen
 
@@ -7,8 +7,7 @@ fn near_a_tray(meters: F32, appetite: F32) -> Party {
   var party = empty_floor()
   _ = add_circle(edit party, 0, 6, vec2(meters, 0))
   for id in 0..6 { party.guests[id].appetite = appetite }
-  party.trays[0] = Tray { at: Vec2.zero(), goal: Vec2.zero() }
-  party.snacks.refill(0)
+  set_full_tray(edit party, 0, Vec2.zero())
   party
 }
 
@@ -63,8 +62,7 @@ fn behind_a_screen(guest: Vec2, between: screen.Screen, tray: Vec2) -> Party {
   var party = empty_floor()
   party.guests[7] = Guest { at: guest, appetite: 1 }
   party.screens[0] = between
-  party.trays[0] = Tray { at: tray, goal: tray }
-  party.snacks.refill(0)
+  set_full_tray(edit party, 0, tray)
   party
 }
 
@@ -105,7 +103,7 @@ fn keep_a_tray_beside(edit party: Party, seconds: Int) {
         .map(offset => at + offset)
         .first_where(place => not party.is_screened(place, at))
       else panic("the last is in sight")
-    party.trays[1] = Tray { at: beside, goal: beside }
+    set_tray(edit party, 1, beside)
     party.step(0.25)
     if party.snacks.in_hand[7] { return }
   }
@@ -127,8 +125,7 @@ test "an asker who has given up comes to a tray in the open, or to the first onc
   if each(true, false) {
     party.screens = empty_floor().screens
   } else {
-    party.trays[1] = Tray { at: vec2(-19, 12), goal: vec2(-19, 12) }
-    party.snacks.refill(1)
+    set_full_tray(edit party, 1, vec2(-19, 12))
   }
 
   party.step(0.25)

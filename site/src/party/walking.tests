@@ -1,7 +1,6 @@
 import shading { vec2 }
-import ../page/evening { step_seconds }
 import ./dice { Dice }
-import ./fixtures { empty_floor, run_for }
+import ./fixtures { empty_floor, page_step, run_for }
 import ./opening
 import ./screen { screen_count, standing }
 
@@ -84,5 +83,5 @@ fn stranded(take party: Party, step: F32) -> List<GuestId> {
 
 test "guests who are going home get past any lone screens, circles and trays in time" (seed: u16) {
   set_time_limit(5m)
-  expect stranded(crowded_maze(seed), if seed % 8 == 0 { F32(step_seconds) } else { 0.25 }) == []
+  expect stranded(crowded_maze(seed), if seed % 8 == 0 { page_step } else { 0.25 }) == []
 }
