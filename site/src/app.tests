@@ -108,8 +108,7 @@ test "a tapped glass pales the floor around it, and puts out the hearts of the r
   watch.tap(at, doing: :tap_glass(at))
   watch.run(12)
   watch.draw()
-  wine = watch.color_at(at + vec2(1.1, -0.9))
-  expect wine.r > wine.b and wine.g > 170
+  expect watch.has_glass_at(at)
   expect watch.color_at(floor).b > before.b + 15
 
   (circles, rings) = (watch.twin.circles, watch.twin.rings)
@@ -226,8 +225,7 @@ test "the viewer follows a guest, who gets a halo and a card" {
   var watch = Watch()
   id = watch.plain_guests()[20].number
   watch.tab.click("Look")
-  watch.tap(gown_of(watch.twin.guests[id]))
-  watch.draw()
+  watch.follow(id)
   watch.draw()
   shown = portrait.of(watch.twin, id)
   expect watch.tab.texts(css(".guest h3")) == [names.of_guest(id)]
@@ -268,8 +266,7 @@ test "a guest who goes home, and a story that's retired, aren't mistaken for the
   watch.run(21)
   leaver =
     watch.twin.guests.first_where(guest => guest.errand is :go_home(_)) else panic("one is leaving")
-  watch.tap(gown_of(leaver))
-  watch.run(1)
+  watch.follow(leaver.number)
   expect tab.texts(css(".guest h3")) == [names.of_guest(leaver.number)]
   expect tab.count(css(`.stories [aria-pressed="true"]`)) == 1
 
@@ -397,8 +394,7 @@ test "every tool can be used without a pointer" {
       }
       :glass => {
         watch.type_keys("aaae")
-        wine = watch.color_at(vec2(-3, -4) + vec2(1.1, -0.9))
-        expect wine.r > wine.b and wine.g > 170
+        expect watch.has_glass_at(vec2(-3, -4))
       }
       :look => {
         expect watch.tab.count(css(".guest")) == 0

@@ -261,12 +261,11 @@ fn Host.tap_glass(edit self, at: Vec2) -> Size {
 
 // Whether the glass is seen, the edge of its hush, and a halo around the giver.
 fn shown_of_toast(watch: Watch, at: Vec2, giver: Size) -> List<Bool> {
-  wine = watch.color_at(at + vec2(1.1, -0.9))
   edge = List.filled_by(12, hour => at + direction(F32(hour) * 0.52) * 16)
   moonlit = [edge, watch.halo_of(giver, 1.1)].map(places => places.count(place => {
     color = watch.color_at(place)
     color.b > 200 and color.g > 140
   }))
 
-  [wine.r > wine.b and wine.g > 170, moonlit[0] >= 7, moonlit[1] >= 7]
+  [watch.has_glass_at(at), moonlit[0] >= 7, moonlit[1] >= 7]
 }

@@ -171,6 +171,12 @@ pub fn Watch.has_paper_at(self, place: Vec2) -> Bool {
   color.r > color.g > color.b > 90 and color.r - color.b < 90
 }
 
+// A glass of pale gold champagne stands a little to one side of where it was tapped.
+pub fn Watch.has_glass_at(self, place: Vec2) -> Bool {
+  wine = @color_at(place + vec2(1.1, -0.9))
+  wine.r > wine.b and wine.g > 170
+}
+
 // A snack is only a few pixels wide, and only its rim is pastry.
 pub fn Watch.has_pastry_near(self, place: Vec2) -> Bool {
   List

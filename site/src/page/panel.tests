@@ -1,7 +1,7 @@
 import test_tabs { BoundingBox, BrowserTab, css, open_blank_tab, open_tab, wait }
 import ../party/names
 import ../rules/ids { GuestId, name_count }
-import ../watching { Watch, gown_of }
+import ../watching { Watch }
 import ./portrait
 
 with test_tabs
@@ -55,8 +55,7 @@ test "a guest's whole card and the tally are in sight, and each story can still 
   set_time_limit(5m)
   var watch = Watch()
   watch.tab.click("Look")
-  watch.tap(gown_of(watch.plain_guests()[20]))
-  watch.run(1)
+  watch.follow(watch.plain_guests()[20].number)
   for (width, height) in [(960, 600), (1280, 800)] {
     watch.tab.resize(width, height)
     expect_card_in_sight(watch.tab, width, height)
@@ -71,14 +70,13 @@ test "in any window from 960 by 600 up, the tally is in sight, and so is the wor
   tab = watch.tab
   tab.click("Look")
   watch.run(1)
-  tab.press("p")
+  watch.toggle_pause()
   wordiest = List.filled_by(guest_count, id => GuestId(id)).max_by(id => {
     card = portrait.of(watch.twin, id)
     card.doing.size + card.friends.size
   }) else panic("there are guests")
 
-  watch.tap(gown_of(watch.twin.guests[wordiest]))
-  wait(250ms)
+  watch.follow(wordiest)
   expect tab.is_visible(portrait.of(watch.twin, wordiest).doing)
 
   for has_card in [true, false] {
@@ -102,8 +100,7 @@ test "three favors and the score are in sight on a phone, and beside a card in a
   tab.click("Look")
   watch.run(51 * 4)
   watch.toggle_pause()
-  watch.tap(gown_of(watch.twin.guests[0]))
-  watch.run(1)
+  watch.follow(0)
   for (width, height) in [(390, 800), (960, 600), (1050, 721), (1199, 600), (1920, 1200)] {
     tab.resize(width, height)
     expect_favors_in_sight(tab, width, height)
@@ -122,8 +119,7 @@ test "the card of a guest whose favor was missed says so, and still fits" {
   watch.run(70 * 4)
   watch.toggle_pause()
   asker = watch.twin.favors.offenses[0].guest.find(watch.twin) else panic("they haven't left yet")
-  watch.tap(gown_of(watch.twin.guests[asker]))
-  watch.run(1)
+  watch.follow(asker)
   expect tab.texts(css(".guest h3")) == ["Aunt Lindqvist"]
   expect tab.is_visible("Offended by a missed favor")
   expect tab.is_visible("1 granted, 1 missed, run of 0")
