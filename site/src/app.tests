@@ -95,6 +95,19 @@ test "the viewer carries a tray, and moves a screen" {
   expect not watch.has_paper_at(watch.twin.screens[6].along * 0.22)
 }
 
+test "a double click with Snacks serves two trays" {
+  set_time_limit(5m)
+  var watch = Watch(evening: 3)
+  watch.tab.set_frame_rate(20)
+  watch.run(1)
+  expect watch.tab.has_text(css(".tally"), "36 snacks served")
+  watch.tap(vec2(5, 5))
+  wait(150ms)
+  watch.tap(vec2(5, 5))
+  watch.run(2)
+  expect watch.tab.has_text(css(".tally"), "108 snacks served")
+}
+
 test "a tapped glass pales the floor around it, and puts out the hearts of the rings there" {
   set_time_limit(5m)
   var watch = Watch()

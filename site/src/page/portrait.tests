@@ -1,9 +1,10 @@
 import shading { vec2 }
 import ../party/fixtures { add_circle, ask, empty_floor, miss_all, replace_guest }
+import ../party/guest { Hearing }
 import ../party/marks
 import ../party/names
 import ../party/opening
-import ../party/toast { Toast }
+import ../party/toast { Toast, toast_power }
 import ../rules/ids { guest_count }
 
 test "a portrait says what a guest is doing" {
@@ -20,6 +21,32 @@ test "a portrait says what a guest is doing" {
 
   party.rings[id].power = 5
   expect doing(party, 0) == "Shouting “The duchess and the lost will”"
+}
+
+test "a portrait tells small talk from a toast" {
+  var party = empty_floor()
+  id = add_circle(edit party, 0, 4, vec2(0, 0))
+  party.circles.give_floor(0)
+  expect of(party, 0).doing == "Making small talk"
+
+  party.toast = Toast { at: vec2(0, 0), giver: 0 }
+  (party.rings[id].story, party.rings[id].power) = (1, toast_power)
+  expect of(party, 0).doing == "Toasting with “The duchess and the lost will”"
+}
+
+test "a snack shows on the portrait of a guest who hears nothing new, but not of one who can't hear" {
+  (hearing, has_snack, words) = each(
+    (Hearing.drowned, true, "Can't hear a word"),
+    (Hearing.familiar, true, "Enjoying a snack"),
+    (Hearing.familiar, false, "Has heard all this before"),
+  )
+
+  var party = empty_floor()
+  _ = add_circle(edit party, 0, 4, vec2(0, 0))
+  party.guests[1].hearing = hearing
+  party.snacks.refill(0)
+  if has_snack { expect party.snacks.offer(0, 1) }
+  expect of(party, 1).doing == words
 }
 
 test "a portrait says that a guest is offended, and not that the newcomer in their place is" {

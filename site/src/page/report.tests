@@ -1,6 +1,6 @@
 import shading { vec2 }
 import ../party/acoustics { Voice }
-import ../party/fixtures { add_circle, empty_floor, run_for, stand_at_a_door }
+import ../party/fixtures { add_circle, empty_floor, play_until, run_for, stand_at_a_door }
 import ../party/host
 import ../party/toast { Toast }
 
@@ -58,4 +58,19 @@ test "a toast is reported by its own story, even if a newcomer has just retired 
   stand_at_a_door(edit party, 50)
   run_for(edit party, 1)
   expect toast_news(party) == "399 guests learned “The bishop and the goose” from Lady Ashby."
+}
+
+test "in evening 4, the newcomer Judge Vane toasts with the story that he wears by now" {
+  set_time_limit(5m)
+  var party = Party(4)
+  play_until(edit party, 16.0)
+  expect arrival_news(party, 0) == ["Judge Vane arrives with “The mayor and the pearls”."]
+  host.perform(edit party, :tap_glass(vec2(24.7, 1)))
+  play_until(edit party, 24.5)
+  expect toast_news(party) == "6 guests learned “The twins and the soufflé” from Judge Vane."
+}
+
+test "the Noise gauge changes its word at 18, 38 and 60 percent" {
+  expect [17, 18, 37, 38, 59, 60].map(din => Text(din_word(din)))
+    == ["Murmur", "Chatter", "Chatter", "Clamor", "Clamor", "Roar"]
 }

@@ -1,8 +1,9 @@
 import shading { vec2 }
+import ../page/report
 import ../rules/ids { guest_count, story_count }
 import ./doors { places }
 import ./fixtures {
-  add_circle, ask, empty_floor, miss_all, page_step, play_until, run_for, since_opening,
+  add_circle, ask, empty_floor, miss_all, outcome_of, page_step, play_until, run_for, since_opening,
 }
 import ./host
 import ./names
@@ -235,4 +236,75 @@ test "in evening 3, Judge Tanaka gives up his cab when a screen covers the door"
   judge = call_for(edit party, 315)
   play_until(edit party, 36.0)
   expect party.cab == :given_up(judge)
+}
+
+test "in evening 3, a cab at 76 seconds brings Mr. Blythe six seconds ahead of Admiral Ashby" {
+  set_time_limit(5m)
+  var party = Party(3), notices = List<(Text, Text)>()
+  play_until(edit party, 76.0)
+  _ = call_for(edit party, 369)
+  while since_opening(party) < 90.0 {
+    announced = party.doors.arrivals
+    party.step(page_step)
+    for news in report.arrival_news(party, announced) {
+      notices.push((since_opening(party).to_fixed(2), news))
+    }
+  }
+
+  expect notices == [
+    ("81.75", "Mr. Blythe arrives with “The pilot and the tuba”."),
+    ("87.75", "Admiral Ashby arrives with “The bishop and the love letter”."),
+  ]
+
+  play_until(edit party, 120.0)
+  figures = report.of(party)
+  expect figures.circles == 57
+  expect figures.stories.map(line => line.known_by) == [6, 14, 10, 44, 243, 277, 208, 197]
+}
+
+test "in evening 3, Admiral Vane waits out Lady Thistle's hush, and that isn't counted as walking" {
+  set_time_limit(5m)
+  var party = Party(3)
+  play_until(edit party, 55.0)
+  host.perform(edit party, :tap_glass(vec2(-2, 10)))
+  expect party.toast?.giver.map(giver => report.name_of(party, giver)) == "Lady Thistle"
+
+  play_until(edit party, 57.0)
+  admiral = call_for(edit party, 369)
+  expect party.circles.circle_of(369) is not none
+  play_until(edit party, 57.25)
+  expect party.circles.circle_of(369) is none
+  while since_opening(party) < 63.99 {
+    expect party.toast is not none and distance(party.guests[369].at, vec2(-6.1, 14.3)) < 0.1
+
+    // This is the clock that runs to 30 seconds.
+    expect party.guests[369].settled == 0
+    party.step(page_step)
+  }
+
+  play_until(edit party, 64.05)
+  expect party.toast is none
+  play_until(edit party, 70.0)
+  expect admiral.find(party) is none and party.cab == :idle
+}
+
+test "a favor whose story leaves by cab with its only teller stays open, and is missed" {
+  var party = empty_floor()
+  party.guests[0].at = vec2(0, -16)
+  party.lore.admit(0, 2)
+  story = marks.of_story(party, 2)
+  favor = ask(edit party, 9, :story(story))
+  expect party.favors.seconds_left(favor) == 60
+
+  teller = call_for(edit party, 0)
+  run_for(edit party, 5)
+  expect teller.find(party) is none and story.find(party) == 2
+  expect party.lore.count_who_know(2) == 0
+
+  for _ in 0..55 * 4 {
+    expect party.favors.open.has(favor)
+    party.step(0.25)
+  }
+
+  expect outcome_of(party, favor) == :missed and party.favors.has_offended(favor.asker)
 }

@@ -1,6 +1,6 @@
 import shading { vec2 }
 import ./dice { Dice }
-import ./fixtures { empty_floor, page_step, run_for }
+import ./fixtures { empty_floor, page_step, play_steps, run_for }
 import ./guest { Guest }
 import ./screen
 
@@ -20,6 +20,20 @@ test "each press on open floor brings another full tray, and a press on a tray t
   run_for(edit party, 1)
   expect party.snacks.served == 72
   expect distance(party.trays[0].at, vec2(0, -18.75)) < 0.01
+}
+
+test "in evening 3, a second click 150 milliseconds after the first fetches a second tray" {
+  var party = Party(3)
+  expect party.snacks.served == 36
+  for _ in 0..2 {
+    perform(edit party, :take_tray(vec2(5, 5)))
+    perform(edit party, :let_go)
+    play_steps(edit party, 9)
+  }
+
+  play_steps(edit party, 60)
+  expect party.trays.count(tray => distance(tray.at, vec2(5, 5)) < 0.01) == 2
+  expect party.snacks.served == 108
 }
 
 test "a tray that's picked up is topped up, even if another is emptier" {

@@ -61,6 +61,27 @@ test "the toast goes to the nearest guest who's in a circle and isn't eating" {
   expect party.toast?.giver == 1 and party.circles.is_speaking(1)
 }
 
+test "if everyone in reach is eating, the first to finish gives the toast" {
+  var party = empty_floor()
+  _ = add_circle(edit party, 0, 4, vec2(0, 0))
+  party.snacks.refill(0)
+  for id in 0..4 { expect party.snacks.offer(0, id) }
+
+  // A snack lasts 12 seconds, so this one has 3 to go.
+  party.guests[2].snack_time = -9.0
+  host.perform(edit party, :tap_glass(party.guests[0].at))
+  for _ in 0..=3 * 4 {
+    expect party.toast is some(toast) and toast.giver is none and party.voices.is_empty()
+    party.step(0.25)
+  }
+
+  for _ in 0..5 * 4 {
+    expect party.toast?.giver == 2
+    expect party.voices.map(voice => (voice.teller, voice.power)) == [(2, toast_power)]
+    party.step(0.25)
+  }
+}
+
 test "a tap on the head of one of three guests gives that one the toast" {
   var party = empty_floor()
   _ = add_circle(edit party, 0, 3, vec2(0, 0))
