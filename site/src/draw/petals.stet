@@ -5,9 +5,9 @@ import shading {
   Quad, Rgb, Rgba, Vec2, black, cos, mix, random, saturate, smoothstep, srgb, vec2, white,
 }
 import ../party/doors
+import ../party/easing { ease }
 import ../party/party { Party }
 import ../party/ring { petal_length }
-import ../party/walking { ease }
 import ../rules/ids { GuestId, StoryId }
 import ../rules/stories { parts_per_story }
 import ./light { Shot, lamplight, shadow_slant }

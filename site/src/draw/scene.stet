@@ -4,10 +4,10 @@ import browser
 import gpu
 import graphics { Frame, RenderPass }
 import shading { Camera2d, mix }
+import ../party/easing { ease }
 import ../party/host
 import ../party/party { Party }
 import ../party/screen { Screen, screen_count }
-import ../party/walking { ease }
 import ../rules/ids { circle_count, guest_count }
 import ./bores
 import ./floor

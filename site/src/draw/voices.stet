@@ -4,12 +4,12 @@ import graphics { RenderPass }
 import shading {
   Quad, Rgb, Rgba, Vec2, black, exp, fract, mix, random, sin, smoothstep, sqrt, white,
 }
+import ../party/easing { ease }
 import ../party/party { Party }
 import ../party/room
 import ../party/screen { Screen, muffling, screen_count }
 import ../party/talk { loudest_voice }
 import ../party/toast { toast_power }
-import ../party/walking { ease }
 import ../rules/ids { CircleId, StoryId }
 import ./light { Shot }
 import ./palette

@@ -3,13 +3,13 @@ import shading { Vec2 }
 import ../rules/ids { TrayId, tray_count }
 import ../rules/snacks { Snacks, snacks_per_tray }
 import ./cabs
+import ./easing { ease }
 import ./marks { GuestMark }
 import ./party { Party }
 import ./room { distance, keep_inside }
 import ./screen { Screen, screen_count }
 import ./toast { tap_glass }
 import ./trays { tray_radius }
-import ./walking { ease }
 
 // In meters a second. A screen that moved much faster would jump over guests and not sweep them.
 const screen_speed: F32 = 20

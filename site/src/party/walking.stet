@@ -1,6 +1,7 @@
 // Moves the rings and the guests across the floor.
-import shading { Vec2, direction, exp, mix }
+import shading { Vec2, direction, mix }
 import ../rules/ids { CircleId, GuestId, guest_count }
+import ./easing { ease }
 import ./guest { Errand, Guest }
 import ./homeward
 import ./party { Party }
@@ -122,9 +123,6 @@ fn avoid(offset: Vec2, radius: F32, ahead: Vec2) -> Vec2 {
   around = away.perpendicular() * (if away.perpendicular().dot(ahead) < 0 { -1 } else { 1 })
   (away + around * max(-away.dot(ahead), 0)) * min((radius - offset.length()) * 1.6, 1.5)
 }
-
-// The share of a gap that closes in this time. A higher rate closes it sooner.
-pub fn ease(seconds: F32, rate: F32) -> F32 { 1 - exp(-seconds * rate) }
 
 // In a hush, a guest turns to look, and steps back from their ring to make room for their gown.
 fn attend(edit party: Party, id: GuestId, place: Vec2, seconds: F32) {
