@@ -7,7 +7,7 @@ import ./guest { Guest }
 import ./marks { GuestMark }
 import ./party { Party }
 import ./promises
-import ./room { distance, half_size }
+import ./room { distance, door_reach, half_size }
 import ./toast { is_toasting }
 import ./wants { Wants }
 
@@ -81,7 +81,7 @@ pub fn come_and_go(edit party: Party) {
 pub fn door_beside(at: Vec2) -> Vec2? {
   claim (result is not none) == any door in places { distance(at, door) < 1 }
 
-  places.first_where(door => distance(at, door) < 1)
+  places.first_where(door => distance(at, door) < door_reach)
 }
 
 // Where a newcomer first stands.

@@ -1,13 +1,15 @@
 // How a guest who's going home gets to their door. Any other errand is soon given up for another,
 // but this one may cross half the room, past several screens and the circles beside them.
 import shading { Vec2, clamp }
-import ./room { distance, limit }
-import ./screen { Screen, half_length }
-import ./walking { bars_way, is_closed, sides }
+import ./room { distance, door_reach, limit }
+import ./screen { Screen, half_length, sides }
 
 // These are in meters. A way passes a screen's end by at least `berth`, and turns just beyond that.
 const berth: F32 = 0.6
 const turning_point = half_length + berth + 0.05
+
+// This is a little less than a door's reach, so a guest who gets this near is sure to go out.
+const last_stretch = door_reach * 0.9
 
 // Within this many meters of a screen, a step aside could pin a guest against it.
 const elbow_room: F32 = 1.2
@@ -51,21 +53,19 @@ pub fn next_stop(screens: [Screen], from: Vec2, door: Vec2) -> Vec2? {
 }
 
 fn is_clear(screens: [Screen], from: Vec2, to: Vec2) -> Bool {
-  not screens.any(screen => bars_way(screen, from, to, berth: berth))
+  not screens.any(screen => screen.bars_way(from, to, berth: berth))
 }
 
 // A guest goes out from a little way off, so the last stretch only has to be in sight.
 fn leads_out(screens: [Screen], from: Vec2, door: Vec2) -> Bool {
-  doorstep = door + limit(from - door, 0.9)
+  doorstep = door + limit(from - door, last_stretch)
   is_clear(screens, from, doorstep) and not screens.any(screen => screen.blocks(doorstep, door))
 }
 
 // There's one past each end that a wall or another screen doesn't crowd.
 fn turning_points(screens: [Screen]) -> List<Vec2> {
   points = screens.flat_map(screen => {
-    sides
-      .filter(side => not is_closed(screen, side))
-      .map(side => screen.point(side * turning_point))
+    sides.filter(side => not screen.is_closed(side)).map(side => screen.point(side * turning_point))
   })
 
   points.filter(point => screens.all(screen => screen.offset_of(point).length() > berth))

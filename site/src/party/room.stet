@@ -3,6 +3,9 @@ import shading { Vec2, clamp, vec2 }
 
 pub const half_size = vec2(29, 20)
 
+// A guest goes out once they're nearer to a door than this, with no screen between.
+pub const door_reach: F32 = 1
+
 // The nearest place that's at least `margin` from every wall.
 pub fn keep_inside(at: Vec2, margin: F32) -> Vec2 {
   (x, y) = (half_size.x - margin, half_size.y - margin)

@@ -1,12 +1,18 @@
 // A folding screen, which muffles the sounds that cross it and stands in the guests' way.
 import shading { Vec2, clamp, direction, mix, saturate, sign, vec2 }
-import ./room { distance, keep_inside, limit }
+import ./room { distance, inset, keep_inside, limit }
 
 pub const screen_count = 7
 pub const half_length: F32 = 3.5
 
 // The share of a sound that gets past a screen.
 pub const leak: F32 = 0.08
+
+// A guest needs this many meters to pass between a screen and a wall.
+const narrowest_gap: F32 = 1
+
+// The two ways along a screen.
+pub const sides: [F32; 2] = [-1, 1]
 
 // `along` is a unit vector.
 pub data Screen { center: Vec2, along: Vec2 }
@@ -33,6 +39,20 @@ pub fn Screen.blocks(self, from: Vec2, to: Vec2) -> Bool {
   end = @distance_across(to)
   if start * end >= 0 { return false }
   mix(@distance_along(from), @distance_along(to), start / (start - end)).abs() <= half_length
+}
+
+// Whether a guest can't walk straight between two places. The gap between a closed end and the wall
+// is as good as more screen, and so is the `berth` that's given to an open end.
+pub fn Screen.bars_way(self, from: Vec2, to: Vec2, berth: F32 = 0) -> Bool {
+  sides.any(side => {
+    extra = if @is_closed(side) { narrowest_gap } else { berth }
+    Screen { ..self, center: @point(side * extra) }.blocks(from, to)
+  })
+}
+
+// Whether this end is too near a wall for a guest to pass.
+pub fn Screen.is_closed(self, side: F32) -> Bool {
+  inset(@point(side * half_length)) < narrowest_gap
 }
 
 // These run for every voice, ear and screen in each beat, so they avoid making vectors.

@@ -2,7 +2,6 @@ import ./acoustics
 import ./fixtures { add_circle, empty_floor }
 import ./guest { Guest }
 import ./mingling
-import ./room { distance, inset }
 import ./walking
 
 test "a screen muffles only the sounds that cross it" {

@@ -6,19 +6,13 @@ import ./guest { Errand, Guest }
 import ./homeward
 import ./party { Party }
 import ./ring { Ring, radius_for }
-import ./room { distance, inset, keep_inside, limit }
-import ./screen { Screen, half_length }
+import ./room { distance, keep_inside, limit }
+import ./screen { Screen, half_length, sides }
 import ./toast { center_of_attention }
 import ./trays { tray_radius }
 
 // In meters a second.
 const walking_speed: F32 = 1.7
-
-// A guest needs this many meters to pass between a screen and a wall.
-const narrowest_gap: F32 = 1
-
-// The two ways along a screen.
-pub const sides: [F32; 2] = [-1, 1]
 
 pub fn step(edit party: Party, seconds: F32) {
   for id in party.circles.occupied() {
@@ -43,16 +37,31 @@ pub fn step(edit party: Party, seconds: F32) {
   }
 }
 
-// A guest on an errand heads for its end, and swerves around whatever is in the way.
+// The velocity of a guest who's on an errand. There are two ways to walk, and this chooses one.
 fn steer(party: Party, id: GuestId, circles: [CircleId], wanderers: [GuestId]) -> Vec2 {
   guest = party.guests[id]
-  way_home = match guest.errand {
-    :go_home(door) => homeward.next_stop(party.screens, guest.at, door)
-    else => none
+
+  // A guest who's going home plans past all the screens, and presses on through any crowd.
+  if guest.errand is :go_home(door)
+      and homeward.next_stop(party.screens, guest.at, door) is some(stop) {
+    swerve = swerve_of(party, guest, limit(stop - guest.at, 1), circles, wanderers)
+    return homeward.press_on(party.screens, guest.at, stop, swerve) * walking_speed
   }
 
-  stop = way_home else way_around(party.screens, guest.at, destination(party, guest.errand))
-  ahead = limit(stop - guest.at, 1)
+  // Anyone else takes one screen at a time, and a crowd can bring them to a stop. That includes a
+  // guest who's going home but is shut in, who keeps trying until they give up.
+  ahead = limit(way_around(party.screens, guest.at, destination(party, guest.errand)) - guest.at, 1)
+  limit(ahead + swerve_of(party, guest, ahead, circles, wanderers), 1) * walking_speed
+}
+
+// How the circles, the other walkers and the trays push aside a guest who's heading this way.
+fn swerve_of(
+  party: Party,
+  guest: Guest,
+  ahead: Vec2,
+  circles: [CircleId],
+  wanderers: [GuestId],
+) -> Vec2 {
   var swerve = Vec2.zero()
   for circle in circles {
     if guest.errand == :join(circle) { continue }
@@ -68,8 +77,7 @@ fn steer(party: Party, id: GuestId, circles: [CircleId], wanderers: [GuestId]) -
     swerve += avoid(guest.at - tray.at, tray_radius + 1.1, ahead)
   }
 
-  if way_home is none { return limit(ahead + swerve, 1) * walking_speed }
-  homeward.press_on(party.screens, guest.at, stop, swerve) * walking_speed
+  swerve
 }
 
 fn destination(party: Party, errand: Errand) -> Vec2 {
@@ -82,27 +90,14 @@ fn destination(party: Party, errand: Errand) -> Vec2 {
 
 // If a screen is in the way, the way lies past whichever of its open ends makes the shorter walk.
 fn way_around(screens: [Screen], from: Vec2, to: Vec2) -> Vec2 {
-  in_the_way = screens.filter(screen => bars_way(screen, from, to))
+  in_the_way = screens.filter(screen => screen.bars_way(from, to))
   screen = in_the_way.min_by(screen => screen.offset_of(from).length()) else return to
   side = sides.min_by(side => {
     corner = screen.point(side * (half_length + 1))
-    (is_closed(screen, side), distance(from, corner) + distance(corner, to))
+    (screen.is_closed(side), distance(from, corner) + distance(corner, to))
   }) else panic("a screen has ends")
 
   screen.point(side * (half_length + 1))
-}
-
-// The gap between a closed end and the wall is as good as more screen, and so is the `berth` that's
-// given to an open end.
-pub fn bars_way(screen: Screen, from: Vec2, to: Vec2, berth: F32 = 0) -> Bool {
-  sides.any(side => {
-    extra = if is_closed(screen, side) { narrowest_gap } else { berth }
-    Screen { ..screen, center: screen.point(side * extra) }.blocks(from, to)
-  })
-}
-
-pub fn is_closed(screen: Screen, side: F32) -> Bool {
-  inset(screen.point(side * half_length)) < narrowest_gap
 }
 
 // A screen is solid, and one that's moved sweeps guests along.

@@ -2,6 +2,7 @@ import shading { vec2 }
 import ./dice { Dice }
 import ./fixtures { empty_floor, page_step, run_for }
 import ./opening
+import ./room { inset }
 import ./screen { screen_count, standing }
 
 // The screen is dragged as near to the top wall as `depth` says, and at any angle.
