@@ -8,7 +8,7 @@ import ./page/portrait
 import ./page/report
 import ./page/tools { Tool }
 import ./party/doors
-import ./party/fixtures { play_steps }
+import ./party/fixtures { latest_newcomer, play_steps }
 import ./party/names
 import ./rules/ids { StoryId }
 import ./watching { Watch, gown_of }
@@ -172,9 +172,9 @@ test "later on, the carpet has faint rosettes where circles stood, and a newcome
   contrasts = left.map(rosette => watch.thread_contrast(rosette.center)).sorted()
   expect contrasts[0] > 35 and contrasts[2] < 70
 
-  (newcomer, story) = watch.twin.doors.newcomer else panic("someone arrives in the first minute")
-  rim = watch.halo_of(newcomer, 1.3)
-  expect rim.count(at => watch.brightness_at(at) > 280 and watch.story_at(at) == story) >= 7
+  newcomer = latest_newcomer(watch.twin) else panic("someone arrives in the first minute")
+  rim = watch.halo_of(newcomer.guest, 1.3).filter(at => watch.brightness_at(at) > 280)
+  expect rim.count(at => watch.story_at(at) == newcomer.story) >= 7
 
   snacks = watch.twin.snacks
   expect snacks.eaten > 36

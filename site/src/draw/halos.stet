@@ -4,9 +4,10 @@
 import gpu
 import graphics { RenderPass }
 import shading { Quad, Rgb, Rgba, Vec2, cos, exp, fract, saturate, smoothstep, white }
+import ../party/doors
 import ../party/party { Party }
 import ../party/wants { friends_of }
-import ../rules/ids { GuestId, StoryId, guest_count, story_count }
+import ../rules/ids { GuestId, StoryId, guest_count }
 import ./focus { Focus }
 import ./glass { moonlight }
 import ./light { Shot, gold, to_segment }
@@ -24,12 +25,11 @@ fn around(party: Party, id: GuestId, color: Rgb, radius: F32) -> Halo {
 }
 
 fn of_newcomers(party: Party) -> List<Halo> {
-  List.filled_by(story_count, story => StoryId(story)).filter_map(story => {
-    newcomer = try party.doors.tales[story].bringer?.find(party)
-    age = party.doors.age_of(story, party.time)
+  doors.newcomers(party).filter_map(newcomer => {
+    age = party.doors.age_of(newcomer.story, party.time)
     if age > fanfare { return none }
-    color = palette.color_of(story) * saturate(F32(fanfare - age) / 5)
-    around(party, newcomer, color, 1.3 + exp(F32(age) * -1.5) * 5)
+    color = palette.color_of(newcomer.story) * saturate(F32(fanfare - age) / 5)
+    around(party, newcomer.guest, color, 1.3 + exp(F32(age) * -1.5) * 5)
   })
 }
 

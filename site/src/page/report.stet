@@ -1,4 +1,5 @@
 // What the panel says about the party.
+import ../party/doors
 import ../party/marks { StoryMark }
 import ../party/names
 import ../party/party { Party }
@@ -71,14 +72,11 @@ pub table din_word(din: Int) -> Str {
 }
 
 // A cab and a farewell can bring two newcomers between one report and the next, so this tells of
-// each who has come since the first `announced`.
+// each who has come since the first `announced`, in order.
 pub fn arrival_news(party: Party, announced: Size) -> List<Text> {
-  newcomers = List
-    .filled_by(guest_count, id => GuestId(id))
-    .filter(id => party.guests[id].number >= guest_count + announced)
-  newcomers.sorted_by(id => party.guests[id].number).map(id => {
-    story = story_count + party.guests[id].number - guest_count
-    "{name_of(party, id)} arrives with “{names.of_story(story)}”."
+  unannounced = doors.newcomers(party).filter(newcomer => newcomer.arrival >= announced)
+  unannounced.sorted_by(newcomer => newcomer.arrival).map(newcomer => {
+    "{name_of(party, newcomer.guest)} arrives with “{title_of(party, newcomer.story)}”."
   })
 }
 

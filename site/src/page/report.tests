@@ -1,6 +1,8 @@
 import shading { vec2 }
 import ../party/acoustics { Voice }
-import ../party/fixtures { add_circle, empty_floor, play_until, run_for, stand_at_a_door }
+import ../party/fixtures {
+  add_circle, empty_floor, play_until, replace_guest, run_for, stand_at_a_door,
+}
 import ../party/host
 import ../party/toast { Toast }
 
@@ -36,6 +38,15 @@ test "two newcomers who come a beat apart are both reported, in order and once" 
   ]
 
   expect arrival_news(party, 1) == arrival_news(party, 0)[1..] and arrival_news(party, 2).is_empty()
+}
+
+test "newcomers are reported in order when the stories' colors start over" {
+  var party = empty_floor()
+  for id in 0..9 { replace_guest(edit party, id) }
+  expect arrival_news(party, 7) == [
+    "{name_of(party, 7)} arrives with “The spy and the balloon”.",
+    "{name_of(party, 8)} arrives with “The twins and the wrong train”.",
+  ]
 }
 
 test "a toast is reported only once it's over" {

@@ -22,19 +22,28 @@ pub const places = [
 const between_farewells = 40.0
 const youth = 120.0
 
-// A story's `number` counts all the stories of the evening, and gives it its title. The first
-// stories have no `bringer`.
+// A story's `number` counts all the stories of the evening, and gives it its title. Its `bringer`
+// is the only record of who came in with it, and the first stories have none.
 pub data Tale { number: Size, since: F64, bringer: GuestMark? = none }
 
 pub data Doors {
   tales: List<Tale> = List.filled_by(story_count, number => Tale { number, since: -youth }),
   arrivals: Size = 0,
   next_farewell: F64 = 35.0,
-  // The last guest to arrive, and the story that they brought.
-  newcomer: (GuestId, StoryId)? = none,
 } where tales.size == story_count
 
 pub fn Doors.age_of(self, story: StoryId, now: F64) -> F64 { now - @tales[story].since }
+
+// `arrival` counts the newcomers who came before this one.
+pub data Newcomer { guest: GuestId, story: StoryId, arrival: Size }
+
+// The guests who brought the stories that are going around, unless they've gone home since.
+pub fn newcomers(party: Party) -> List<Newcomer> {
+  List.filled_by(story_count, story => StoryId(story)).filter_map(story => {
+    tale = party.doors.tales[story]
+    Newcomer { guest: try tale.bringer?.find(party), story, arrival: tale.number - story_count }
+  })
+}
 
 pub fn come_and_go(edit party: Party) {
   claim promises.arrives_only_at_a_door(old party, party)
@@ -66,8 +75,8 @@ pub fn come_and_go(edit party: Party) {
     send_home(edit party, places[party.dice.below(places.size)])
   }
 
-  // If two guests reach their doors in one beat, the second waits for the next. Otherwise the page
-  // would never hear of the first newcomer.
+  // If two guests reach their doors in one beat, the second waits for the next. A beat promises
+  // at most one newcomer.
   for id in 0..guest_count {
     guest = party.guests[id]
     if guest.errand is :go_home(_) and door_beside(guest.at) is some(door) {
@@ -144,7 +153,6 @@ fn welcome(edit party: Party, id: GuestId, door: Vec2) {
   edit doors = party.doors
   doors.tales[story] = Tale { number: story_count + doors.arrivals, since: party.time, bringer }
   doors.arrivals += 1
-  doors.newcomer = (id, story)
 }
 
 // Its wearers change into the freshest story that they have left, and its tellers make small talk.

@@ -1,5 +1,7 @@
 import ../rules/ids { name_count }
-import ./fixtures { add_circle, ask, empty_floor, miss_all, run_for, set_full_tray, set_tray }
+import ./fixtures {
+  add_circle, ask, empty_floor, miss_all, replace_guest, run_for, set_full_tray, set_tray,
+}
 import ./mingling
 import ./names
 import ./trays
@@ -17,6 +19,10 @@ fn about_to_leave() -> Party {
   party
 }
 
+fn arrived(party: Party) -> List<(GuestId, StoryId)> {
+  newcomers(party).map(newcomer => (newcomer.guest, newcomer.story))
+}
+
 test "a weary guest goes home, and a newcomer brings a story that only they know" {
   var party = about_to_leave()
   party.lore.admit(3, 1)
@@ -25,7 +31,7 @@ test "a weary guest goes home, and a newcomer brings a story that only they know
     if party.doors.arrivals == 0 { party.step(0.25) }
   }
 
-  expect party.doors.newcomer == some((3, 0)) and party.guests[3].number == 400
+  expect arrived(party) == [(3, 0)] and party.guests[3].number == 400
   expect party.lore.known_to(3) == [0] and party.lore.count_who_know(0) == 1
   expect party.doors.tales[0].number == 8
 
@@ -46,9 +52,19 @@ test "two guests who reach their doors together are replaced a beat apart" {
   party.guests[50] = Guest { at: places[1] - vec2(0.9, 0), errand: :go_home(places[1]) }
   party.guests[60] = Guest { at: places[3] + vec2(0.9, 0), errand: :go_home(places[3]) }
   come_and_go(edit party)
-  expect party.doors.newcomer == some((50, 0)) and party.guests[50].at == vec2(28.6, 0)
+  expect arrived(party) == [(50, 0)] and party.guests[50].at == vec2(28.6, 0)
   come_and_go(edit party)
-  expect party.doors.newcomer == some((60, 1)) and party.guests[60].at == vec2(-28.6, 0)
+  expect arrived(party) == [(50, 0), (60, 1)] and party.guests[60].at == vec2(-28.6, 0)
+}
+
+test "newcomers are listed for as long as they stay and their stories go around" {
+  var party = empty_floor()
+  expect arrived(party).is_empty()
+
+  // The ninth retires the story of the first, and takes the place of the third.
+  for id in [90, 80, 70, 60, 50, 40, 30, 20, 70] { replace_guest(edit party, id) }
+  expect arrived(party) == [(70, 0), (80, 1), (60, 3), (50, 4), (40, 5), (30, 6), (20, 7)]
+  expect newcomers(party).map(newcomer => newcomer.arrival) == [8, 1, 3, 4, 5, 6, 7]
 }
 
 test "a guest is replaced only if they're going home, and have reached a real door" {

@@ -5,7 +5,7 @@ import shading { Vec2, direction, vec2 }
 import ../page/evening { step_seconds }
 import ../rules/ids { CircleId, GuestId, TrayId, guest_count, tray_count }
 import ./dice { Dice }
-import ./doors { Doors }
+import ./doors { Doors, Newcomer }
 import ./favors { Favor, Wish }
 import ./guest { Guest }
 import ./guest_book { Outcome }
@@ -72,6 +72,10 @@ pub fn stand_at_a_door(edit party: Party, id: GuestId) {
 pub fn replace_guest(edit party: Party, id: GuestId) {
   stand_at_a_door(edit party, id)
   doors.come_and_go(edit party)
+}
+
+pub fn latest_newcomer(party: Party) -> Newcomer? {
+  doors.newcomers(party).max_by(newcomer => newcomer.arrival)
 }
 
 // This takes one step for each beat, which is quick.

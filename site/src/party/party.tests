@@ -1,7 +1,7 @@
 // Whole evenings, with and without a host who meddles.
 import shading { vec2 }
 import ../rules/ids { story_count }
-import ./fixtures { add_circle, empty_floor, page_step, run_for }
+import ./fixtures { add_circle, empty_floor, latest_newcomer, page_step, run_for }
 import ./host { Act }
 import ./marks { GuestMark }
 import ./room
@@ -76,7 +76,7 @@ test "the rules hold through an evening of cabs for the guests who are hardest t
     host.perform(edit party, any_act(edit dice))
     choices = [
       party.toast?.giver,
-      party.doors.newcomer?.0,
+      latest_newcomer(party)?.guest,
       party.favors.open.last()?.asker.find(party),
       party.favors.offenses.last()?.guest.find(party),
       everyone.first_where(id => party.snacks.in_hand[id]),

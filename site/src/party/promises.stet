@@ -101,7 +101,9 @@ pub spec fn arrives_only_at_a_door(before: Party, after: Party) -> Bool {
 
 // The guest who has walked in, and the story that they brought.
 spec fn arrival(before: Party, after: Party) -> (GuestId, StoryId)? {
-  if after.doors.arrivals == before.doors.arrivals { none } else { after.doors.newcomer }
+  if after.doors.arrivals == before.doors.arrivals { return none }
+  fresh = StoryId(before.doors.arrivals % story_count)
+  after.doors.tales[fresh].bringer?.find(after).map(newcomer => (newcomer, fresh))
 }
 
 // A newcomer knows the story that they bring and no other, and nobody else knows any of it.

@@ -1,5 +1,5 @@
 import shading { direction, vec2 }
-import ./fixtures { add_circle, empty_floor, play_until, run_for }
+import ./fixtures { add_circle, empty_floor, latest_newcomer, play_until, run_for }
 import ./guest { Guest }
 import ./host
 import ./opening
@@ -104,7 +104,7 @@ test "whoever is tapped gives the toast, with the story they wore" (seed: u8, gu
 
   host.perform(edit party, :tap_glass(at))
   run_for(edit party, 2)
-  is_retired = party.doors.newcomer?.1 == worn
+  is_retired = latest_newcomer(party)?.story == worn
   told = if is_retired { none } else { worn }
   expect party.voices.any(voice => {
     voice.teller == guest and voice.story == told and voice.power == toast_power
