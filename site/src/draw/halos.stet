@@ -7,7 +7,7 @@ import shading { Quad, Rgb, Rgba, Vec2, cos, exp, fract, saturate, smoothstep, w
 import ../party/doors
 import ../party/party { Party }
 import ../party/wants { friends_of }
-import ../rules/ids { GuestId, StoryId, guest_count }
+import ../rules/ids { GuestId, StoryId, guest_ids }
 import ./focus { Focus }
 import ./glass { moonlight }
 import ./light { Shot, gold, to_segment }
@@ -43,8 +43,7 @@ fn of_followed(party: Party, followed: GuestId?) -> List<Halo> {
 
 fn of_wearers(party: Party, wanted: StoryId?) -> List<Halo> {
   if wanted is none { return [] }
-  List
-    .filled_by(guest_count, id => GuestId(id))
+  guest_ids
     .filter(id => party.guests[id].wearing == wanted)
     .map(id => around(party, id, palette.color_of(wanted).mix(white, 0.6), 0.6))
 }

@@ -1,6 +1,6 @@
 import test_tabs { BoundingBox, BrowserTab, css, open_blank_tab, open_tab, wait }
 import ../party/names
-import ../rules/ids { GuestId, name_count }
+import ../rules/ids { GuestId, guest_ids, name_count }
 import ../watching { Watch }
 import ./portrait
 
@@ -71,7 +71,7 @@ test "in any window from 960 by 600 up, the tally is in sight, and so is the wor
   tab.click("Look")
   watch.run(1)
   watch.toggle_pause()
-  wordiest = List.filled_by(guest_count, id => GuestId(id)).max_by(id => {
+  wordiest = guest_ids.max_by(id => {
     card = portrait.of(watch.twin, id)
     card.doing.size + card.friends.size
   }) else panic("there are guests")

@@ -1,5 +1,5 @@
 // Who asks the next favor, and for what.
-import ../rules/ids { GuestId, StoryId, guest_count, story_count }
+import ../rules/ids { GuestId, StoryId, guest_ids, story_ids }
 import ./cabs { has_cab }
 import ./favors { Kind, Wish }
 import ./marks
@@ -43,7 +43,7 @@ fn requests_of(party: Party, kind: Kind) -> List<Request> {
     can_be_named(party, request.asker) and names_freely(party, request.wish)
   }
 
-  available = List.filled_by(guest_count, id => GuestId(id)).filter(id => can_be_named(party, id))
+  available = guest_ids.filter(id => can_be_named(party, id))
   willing = available.filter(id => not party.favors.has_offended(marks.of_guest(party, id)))
   willing.flat_map(asker => {
     wishes_of(party, asker, kind, available).map(wish => Request { asker, wish })
@@ -70,8 +70,7 @@ fn wishes_of(party: Party, asker: GuestId, kind: Kind, others: [GuestId]) -> Lis
 
   match kind {
     :snack => if is_hungry(party, asker) and tempting(party, asker) is none { [:snack] } else { [] }
-    :story => List
-      .filled_by(story_count, story => StoryId(story))
+    :story => story_ids
       .filter(story => would_ask_for(party, asker, story))
       .map(story => Wish.story(marks.of_story(party, story)))
     :shelter => others

@@ -1,6 +1,6 @@
 import shading { vec2 }
 import ../page/report
-import ../rules/ids { guest_count, story_count }
+import ../rules/ids { guest_count, guest_ids, story_count }
 import ./doors { places }
 import ./fixtures {
   add_circle, ask, empty_floor, miss_all, outcome_of, page_step, play_until, run_for, since_opening,
@@ -17,9 +17,7 @@ fn call_for(edit party: Party, id: GuestId) -> GuestMark {
 }
 
 fn leavers(party: Party) -> List<GuestId> {
-  List
-    .filled_by(guest_count, id => GuestId(id))
-    .filter(id => party.guests[id].errand is :go_home(_))
+  guest_ids.filter(id => party.guests[id].errand is :go_home(_))
 }
 
 fn titles(party: Party) -> List<Text> { party.doors.tales.map(tale => names.of_story(tale.number)) }
@@ -209,7 +207,7 @@ test "in evening 3, each guest behind a screen that stands alone gets around it 
   }
 
   play_until(edit party, 10.0)
-  behind = List.filled_by(guest_count, id => GuestId(id)).filter(id => {
+  behind = guest_ids.filter(id => {
     at = party.guests[id].at
     door = places.min_by(place => distance(at, place)) else panic("there are doors")
     party.screens[6].blocks(at, door) and offer_to(party, id) == :available

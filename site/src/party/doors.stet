@@ -1,7 +1,7 @@
 // Why the party never ends. Now and then a weary guest goes home, and a newcomer walks in at the
 // same door with a fresh story, which takes over the color of the oldest.
 import shading { Vec2, vec2 }
-import ../rules/ids { GuestId, StoryId, guest_count, story_count }
+import ../rules/ids { GuestId, StoryId, guest_count, guest_ids, story_count, story_ids }
 import ./cabs { has_cab }
 import ./guest { Guest }
 import ./marks { GuestMark }
@@ -39,7 +39,7 @@ pub data Newcomer { guest: GuestId, story: StoryId, arrival: Size }
 
 // The guests who brought the stories that are going around, unless they've gone home since.
 pub fn newcomers(party: Party) -> List<Newcomer> {
-  List.filled_by(story_count, story => StoryId(story)).filter_map(story => {
+  story_ids.filter_map(story => {
     tale = party.doors.tales[story]
     Newcomer { guest: try tale.bringer?.find(party), story, arrival: tale.number - story_count }
   })
@@ -99,7 +99,7 @@ pub fn just_inside(door: Vec2) -> Vec2 { door - door.normalize_or_zero() * 0.4 }
 // Nobody leaves with a snack, so none is carried out of the room. The weariest guest leaves by this
 // door, unless one who's offended goes in their place.
 fn send_home(edit party: Party, door: Vec2) {
-  free_to_go = List.filled_by(guest_count, id => GuestId(id)).filter(id => {
+  free_to_go = guest_ids.filter(id => {
     has_news = party.guests[id].wearing is some(story) and is_young(party, story)
     has_floor = party.circles.is_speaking(id) or is_toasting(party, id)
     is_named = party.favors.names(marks.of_guest(party, id))
@@ -131,7 +131,8 @@ fn say_farewell(edit party: Party, id: GuestId, door: Vec2) {
 
 fn is_young(party: Party, story: StoryId) -> Bool { party.doors.age_of(story, party.time) < youth }
 
-// The newcomer takes over the number of the guest who left, and with it their friends.
+// The newcomer takes over the id of the guest who left, and with it their friends, but gets a new
+// number. So does their story.
 fn welcome(edit party: Party, id: GuestId, door: Vec2) {
   story: StoryId = party.doors.arrivals % story_count
   forget(edit party, story)

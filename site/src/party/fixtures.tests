@@ -36,7 +36,7 @@ pub fn empty_floor() -> Party {
   }
 }
 
-// Stands `size` guests in a circle, beginning with the guest numbered `first` on its right.
+// Stands `size` guests in a circle, with ids from `first` up, and that guest on its right.
 pub fn add_circle(edit party: Party, first: GuestId, size: Size, center: Vec2) -> CircleId {
   id = party.circles.vacant() else panic("no test needs that many circles")
   party.rings[id] = Ring { center, radius: radius_for(size) }

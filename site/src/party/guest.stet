@@ -5,7 +5,7 @@ import ../rules/ids { CircleId, GuestId, StoryId, TrayId }
 import ./wants { Wants }
 
 pub data Guest {
-  // This counts all the guests of the evening.
+  // This counts all the guests of the evening. Only the first guests' numbers match their ids.
   number: Size = 0,
   at: Vec2,
   velocity: Vec2 = Vec2.zero(),

@@ -84,7 +84,7 @@ fn story_near(at: Vec2) -> StoryId {
   nearest
 }
 
-// Stories whose numbers are close have similar colors, so they're kept apart.
+// Stories whose ids are close have similar colors, so they're kept apart.
 fn home_of(story: StoryId) -> Vec2 {
   direction(tau * F32(story * 3) / F32(story_count) + 0.3) * vec2(19, 14)
 }

@@ -1,7 +1,7 @@
 // The whole party. The modules beside this one each move a part of it on.
 import shading { Vec2 }
 import ../rules/circles { Circles }
-import ../rules/ids { GuestId, circle_count, guest_count, story_count }
+import ../rules/ids { GuestId, circle_count, guest_count, guest_ids, story_count }
 import ../rules/roster { Roster }
 import ../rules/snacks { Snacks }
 import ../rules/stories { Lore }
@@ -213,6 +213,6 @@ pub fn Party.is_screened(self, from: Vec2, to: Vec2) -> Bool {
 // Whom a tap here is meant for, with any tool: the guest whose gown is at this place, or near it.
 pub fn Party.guest_at(self, at: Vec2) -> GuestId? {
   gaps = @guests.map(guest => distance(guest.at - guest.facing * 0.5, at))
-  nearest = try List.filled_by(guest_count, id => GuestId(id)).min_by(id => gaps[id])
+  nearest = try guest_ids.min_by(id => gaps[id])
   if gaps[nearest] < 1.2 { nearest } else { none }
 }

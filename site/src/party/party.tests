@@ -1,6 +1,6 @@
 // Whole evenings, with and without a host who meddles.
 import shading { vec2 }
-import ../rules/ids { story_count }
+import ../rules/ids { guest_ids, story_count }
 import ./fixtures { add_circle, empty_floor, latest_newcomer, page_step, run_for }
 import ./host { Act }
 import ./marks { GuestMark }
@@ -71,7 +71,6 @@ test "the rules hold through an evening of cabs for the guests who are hardest t
   set_time_limit(5m)
   var party = Party(each(1, 2)), dice = Dice(4), audit = Audit { step: beat_seconds }
   var called = List<GuestMark>()
-  everyone = List.filled_by(guest_count, id => GuestId(id))
   for _ in 0..100 {
     host.perform(edit party, any_act(edit dice))
     choices = [
@@ -79,8 +78,8 @@ test "the rules hold through an evening of cabs for the guests who are hardest t
       latest_newcomer(party)?.guest,
       party.favors.open.last()?.asker.find(party),
       party.favors.offenses.last()?.guest.find(party),
-      everyone.first_where(id => party.snacks.in_hand[id]),
-      everyone.first_where(id => party.circles.is_speaking(id)),
+      guest_ids.first_where(id => party.snacks.in_hand[id]),
+      guest_ids.first_where(id => party.circles.is_speaking(id)),
     ]
 
     if choices[dice.below(choices.size)] is some(id) {
@@ -117,7 +116,7 @@ fn expect_in_order(party: Party) {
     expect guest.at.is_finite() and guest.facing.is_finite() and room.inset(guest.at) > 0
     expect guest.wearing is none or (guest.wearing is some(story) and party.lore.knows(id, story))
 
-    // A newcomer takes over this number, and mustn't inherit a snack or a place in a circle.
+    // A newcomer takes over this id, and mustn't inherit a snack or a place in a circle.
     if guest.errand is :go_home(_) {
       expect not party.snacks.in_hand[id] and party.circles.circle_of(id) is none
     }

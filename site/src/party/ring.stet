@@ -1,4 +1,4 @@
-// Where a circle stands on the floor. The rules keep its members, under the same number.
+// Where a circle stands on the floor. The rules keep its members, under the same id.
 import shading { Vec2 }
 import ../rules/ids { StoryId }
 

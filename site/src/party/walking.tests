@@ -1,6 +1,8 @@
 import shading { vec2 }
+import ../rules/ids { guest_ids }
 import ./dice { Dice }
 import ./fixtures { empty_floor, page_step, run_for }
+import ./marks
 import ./opening
 import ./room { inset }
 import ./screen { screen_count, standing }
@@ -67,7 +69,7 @@ fn crowded_maze(seed: Int) -> Party {
 // there.
 fn stranded(take party: Party, step: F32) -> List<GuestId> {
   door = vec2(0, 20)
-  behind = List.filled_by(guest_count, id => GuestId(id)).filter(id => {
+  behind = guest_ids.filter(id => {
     at = party.guests[id].at
     distance(at, door) < 22 and party.is_screened(at, door)
   })
@@ -78,8 +80,9 @@ fn stranded(take party: Party, step: F32) -> List<GuestId> {
     party.guests[id].set_off(:go_home(door))
   }
 
+  sent = leavers.map(id => marks.of_guest(party, id))
   while leavers.any(id => party.guests[id].errand is :go_home(_)) { party.step(step) }
-  leavers.filter(id => party.guests[id].number == id)
+  sent.filter_map(guest => guest.find(party))
 }
 
 test "guests who are going home get past any lone screens, circles and trays in time" (seed: u16) {

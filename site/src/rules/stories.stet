@@ -1,6 +1,6 @@
 // Who knows which story. A guest may walk in with one, and after that `listen` is the only way to
 // learn any more.
-import ./ids { GuestId, StoryId, guest_count, story_count }
+import ./ids { GuestId, StoryId, guest_count, story_count, story_ids }
 
 // A story is known once this many of its parts have been heard.
 pub const parts_per_story = 20
@@ -51,7 +51,7 @@ pub fn Lore.knows(self, guest: GuestId, story: StoryId) -> Bool {
 }
 
 pub fn Lore.known_to(self, guest: GuestId) -> List<StoryId> {
-  List.filled_by(story_count, story => StoryId(story)).filter(story => @knows(guest, story))
+  story_ids.filter(story => @knows(guest, story))
 }
 
 pub fn Lore.count_who_know(self, story: StoryId) -> Size {
@@ -92,7 +92,7 @@ spec fn is_told_clearly(lore: Lore, story: StoryId, sounds: [Sound]) -> Bool {
   }
 }
 
-// A newcomer takes over the number of a guest who has gone home, and knows just the one story.
+// A newcomer takes over the id of a guest who has gone home, and knows just the one story.
 pub fn Lore.admit(edit self, newcomer: GuestId, brought: StoryId) {
   claim every guest in 0..guest_count {
     every story in 0..story_count {
@@ -111,7 +111,7 @@ pub fn Lore.admit(edit self, newcomer: GuestId, brought: StoryId) {
   @heard[newcomer][brought] = parts_per_story
 }
 
-// Everyone forgets a story that has gone stale, which frees its number for a new one.
+// Everyone forgets a story that has gone stale, which frees its id for a new one.
 pub fn Lore.forget(edit self, stale: StoryId) {
   claim every guest in 0..guest_count {
     every story in 0..story_count {
