@@ -9,9 +9,8 @@ import ./page/report
 import ./page/tools { Tool }
 import ./party/doors
 import ./party/fixtures { latest_newcomer, play_steps }
-import ./party/names
 import ./rules/ids { StoryId }
-import ./watching { Watch, gown_of }
+import ./watching { Watch }
 
 with test_tabs
 
@@ -33,9 +32,9 @@ test "the picture shows the guests, their talk, the screens and the food" {
 
 // Each guest is a petal in the color of their story, on a dark carpet.
 fn expect_petals(watch: Watch) {
-  for guest in watch.plain_guests()[..30] {
-    expect watch.brightness_at(gown_of(guest)) > 300
-    expect watch.story_at(gown_of(guest)) == guest.wearing
+  for id in watch.plain_guests()[..30] {
+    expect watch.brightness_at(watch.gown_of(id)) > 300
+    expect watch.story_at(watch.gown_of(id)) == watch.twin.guests[id].wearing
   }
 
   for place in watch.bare_places()[..5] { expect 30 < watch.brightness_at(place) < 300 }
@@ -212,9 +211,9 @@ test "the lenses show who knows a story, where it's loud, and the carpet alone" 
 
 fn expect_spotlight(watch: Watch, story: StoryId) {
   var lit = 0
-  for guest in watch.plain_guests() {
-    gown = gown_of(guest)
-    if watch.twin.lore.knows(guest.number, story) {
+  for id in watch.plain_guests() {
+    gown = watch.gown_of(id)
+    if watch.twin.lore.knows(id, story) {
       expect watch.brightness_at(gown) > 300 and watch.story_at(gown) == story
       lit += 1
     } else {
@@ -236,12 +235,12 @@ fn expect_noise_map(watch: Watch) {
 test "the viewer follows a guest, who gets a halo and a card" {
   set_time_limit(5m)
   var watch = Watch()
-  id = watch.plain_guests()[20].number
+  id = watch.plain_guests()[20]
   watch.tab.click("Look")
   watch.follow(id)
   watch.draw()
   shown = portrait.of(watch.twin, id)
-  expect watch.tab.texts(css(".guest h3")) == [names.of_guest(id)]
+  expect watch.tab.texts(css(".guest h3")) == [watch.name_of(id)]
   expect watch.tab.is_visible(shown.doing) and watch.tab.is_visible("Friends with {shown.friends}")
   expect watch.tab.count(css(".guest .swatch")) == watch.twin.lore.known_to(id).size
   expect watch.halo_of(id, 0.95).count(at => watch.color_at(at).b > 130) >= 9
@@ -267,7 +266,7 @@ test "a tap picks the guest who's under it, even one who's walking away" {
 
   watch.tap(hems[walker])
   watch.run(2)
-  expect watch.tab.texts(css(".guest h3")) == [names.of_guest(walker)]
+  expect watch.tab.texts(css(".guest h3")) == [watch.name_of(walker)]
 }
 
 test "a guest who goes home, and a story that's retired, aren't mistaken for the new ones" {
@@ -277,19 +276,19 @@ test "a guest who goes home, and a story that's retired, aren't mistaken for the
   tab.click("Show who knows The bishop and the goose")
   tab.click("Look")
   watch.run(21)
-  leaver =
-    watch.twin.guests.first_where(guest => guest.errand is :go_home(_)) else panic("one is leaving")
-  watch.follow(leaver.number)
-  expect tab.texts(css(".guest h3")) == [names.of_guest(leaver.number)]
+  leaver = watch.leaver()
+  name = watch.name_of(leaver)
+  watch.follow(leaver)
+  expect tab.texts(css(".guest h3")) == [name]
   expect tab.count(css(`.stories [aria-pressed="true"]`)) == 1
 
   while watch.twin.doors.arrivals == 0 { watch.run(1) }
   watch.run(3)
   expect tab.texts(css(".guest h3")).is_empty()
-  expect tab.has_text(css(".toasts"), "{names.of_guest(leaver.number)} has gone home.")
+  expect tab.has_text(css(".toasts"), "{name} has gone home.")
   expect tab.count(css(`.stories [aria-pressed="true"]`)) == 0
   watch.draw()
-  for guest in watch.plain_guests()[..10] { expect watch.brightness_at(gown_of(guest)) > 300 }
+  for id in watch.plain_guests()[..10] { expect watch.brightness_at(watch.gown_of(id)) > 300 }
 }
 
 test "the keys choose tools, pause the party and open the help" {

@@ -1,13 +1,13 @@
 // What the picture shows of the host's acts while the party is paused.
 import shading { Vec2, direction, vec2 }
 import test_tabs { css, role }
-import ./page/report
 import ./party/fixtures { page_step }
 import ./party/host { Act }
 import ./party/party { Party }
 import ./party/room
 import ./party/screen { Screen, half_length }
-import ./watching { Watch, gown_of }
+import ./rules/ids { GuestId, guest_ids }
+import ./watching { Watch }
 
 with test_tabs
 
@@ -80,7 +80,7 @@ test "in a pause, a tray is shown where it's set down, and follows a drag" {
   set_time_limit(5m)
   var host = paused_host()
   (first, last, corner) = (vec2(6, 4), vec2(16, 4), vec2(26.5, 17.5))
-  gowns = host.watch.plain_guests()[..8].map(gown_of)
+  gowns = host.watch.plain_guests()[..8].map(id => host.watch.gown_of(id))
   host.watch.draw()
   before = gowns.map(gown => host.watch.color_at(gown))
 
@@ -211,7 +211,7 @@ test "in a pause, the last glass is shown with its hush, and its giver is marked
   host.go_on(7)
   expect shown_of_toast(host.watch, second, giver) == [true, false, false]
   host.watch.run(26)
-  expect host.watch.tab.has_text(css(".toasts"), "from {report.name_of(host.watch.twin, giver)}.")
+  expect host.watch.tab.has_text(css(".toasts"), "from {host.watch.name_of(giver)}.")
 }
 
 test "in a hush, a glass on a petal marks the guest whom Look follows there, and they give the toast" {
@@ -224,24 +224,24 @@ test "in a hush, a glass on a petal marks the guest whom Look follows there, and
 
   // This gown lies nearer to a neighbor's head than to its owner's, and its whole hush is in view.
   twin = copy watch.twin
-  guest = twin.guests.first_where(one => {
-    one.at.x.abs() < 13
-      and one.at.y.abs() < 4
-      and twin.circles.circle_of(one.number) is not none
-      and not twin.snacks.in_hand[one.number]
-      and twin.guest_at(gown_of(one)) == one.number
-      and twin.guests.any(other => (other.at - gown_of(one)).length() < 0.4)
+  guest = guest_ids.first_where(id => {
+    twin.guests[id].at.x.abs() < 13
+      and twin.guests[id].at.y.abs() < 4
+      and twin.circles.circle_of(id) is not none
+      and not twin.snacks.in_hand[id]
+      and twin.guest_at(watch.gown_of(id)) == id
+      and twin.guests.any(other => (other.at - watch.gown_of(id)).length() < 0.4)
   }) else panic("a hush turns gowns across heads")
 
-  name = report.name_of(twin, guest.number)
+  (name, gown) = (watch.name_of(guest), watch.gown_of(guest))
   watch.tab.click("Look")
-  watch.follow(guest.number)
+  watch.follow(guest)
   expect watch.tab.texts(css(".guest h3")) == [name]
   watch.tab.click("Stop following")
   watch.tab.click("Glass")
-  watch.tap(gown_of(guest))
+  watch.tap(gown)
   watch.draw()
-  expect shown_of_toast(watch, gown_of(guest), guest.number)[2]
+  expect shown_of_toast(watch, gown, guest)[2]
 
   watch.toggle_pause()
   watch.run(34)
@@ -250,17 +250,17 @@ test "in a hush, a glass on a petal marks the guest whom Look follows there, and
 
 // Returns the guest who's tapped, or else nearest. In a party that has just opened, they're in a
 // circle and not eating.
-fn Host.tap_glass(edit self, at: Vec2) -> Size {
+fn Host.tap_glass(edit self, at: Vec2) -> GuestId {
   @press(at, :tap_glass(at))
   if @device != :keys { @let_go() }
   @watch.draw()
   nearest =
-    @watch.twin.guests.min_by(guest => (guest.at - at).length()) else panic("there are guests")
-  @watch.twin.guest_at(at) else nearest.number
+    guest_ids.min_by(id => (@watch.twin.guests[id].at - at).length()) else panic("there are guests")
+  @watch.twin.guest_at(at) else nearest
 }
 
 // Whether the glass is seen, the edge of its hush, and a halo around the giver.
-fn shown_of_toast(watch: Watch, at: Vec2, giver: Size) -> List<Bool> {
+fn shown_of_toast(watch: Watch, at: Vec2, giver: GuestId) -> List<Bool> {
   edge = List.filled_by(12, hour => at + direction(F32(hour) * 0.52) * 16)
   moonlit = [edge, watch.halo_of(giver, 1.1)].map(places => places.count(place => {
     color = watch.color_at(place)

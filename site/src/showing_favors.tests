@@ -2,6 +2,7 @@
 import shading { Vec2, direction, vec2 }
 import test_tabs { css, role }
 import ./party/favors { Favor, kind_of }
+import ./rules/ids { GuestId }
 import ./watching { Watch }
 
 with test_tabs
@@ -92,19 +93,18 @@ test "picking a story's favor marks those who wear it, and not those who only kn
   watch.tab.click(css(".favor.kind-story"))
   watch.run(3)
   watch.draw()
-  knowers = watch.plain_guests().filter(guest => watch.twin.lore.knows(guest.number, story))
-  wearers = knowers.filter(guest => guest.wearing == story)[..4]
-  expect wearers.all(guest => is_marked(watch, guest.number))
-  expect not knowers
-    .filter(guest => guest.wearing != story)[..4]
-    .any(guest => is_marked(watch, guest.number))
+  knowers = watch.plain_guests().filter(guest => watch.twin.lore.knows(guest, story))
+  wearers = knowers.filter(guest => watch.twin.guests[guest].wearing == story)[..4]
+  expect wearers.all(guest => is_marked(watch, guest))
+  others = knowers.filter(guest => watch.twin.guests[guest].wearing != story)[..4]
+  expect not others.any(guest => is_marked(watch, guest))
 
   watch.tab.press("5")
   watch.draw()
-  expect not wearers.any(guest => is_marked(watch, guest.number))
+  expect not wearers.any(guest => is_marked(watch, guest))
 }
 
-fn is_marked(watch: Watch, guest: Size) -> Bool {
+fn is_marked(watch: Watch, guest: GuestId) -> Bool {
   watch.halo_of(guest, 0.6).count(at => watch.brightness_at(at) > 450) >= 10
 }
 

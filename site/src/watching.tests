@@ -4,11 +4,11 @@ import shading { Vec2, Vec3, direction, vec2, vec3 }
 import test_tabs { BrowserTab, TestColor, css, open_blank_tab, wait }
 import ./draw/palette
 import ./party/fixtures { play_steps }
-import ./party/guest { Guest }
 import ./party/host { Act }
 import ./party/marks
+import ./party/names
 import ./party/party { Party }
-import ./rules/ids { GuestId }
+import ./rules/ids { GuestId, guest_ids }
 
 // A test that moves the view says where it should now be: which place is in the `middle` of the
 // canvas, and how many times it's enlarged.
@@ -100,7 +100,7 @@ pub fn Watch.tap(edit self, place: Vec2, doing: Act? = none) {
 // The Look tool has to be in hand.
 pub fn Watch.follow(edit self, id: GuestId) {
   @catch_up()
-  @tap(gown_of(@twin.guests[id]))
+  @tap(@gown_of(id))
   @run(1)
 }
 
@@ -192,27 +192,36 @@ pub fn Watch.thread_contrast(self, center: Vec2) -> Int {
   levels[39] - levels[0]
 }
 
-pub fn gown_of(guest: Guest) -> Vec2 { guest.at - guest.facing * 0.75 }
+pub fn Watch.name_of(self, id: GuestId) -> Text { names.of_guest(@twin.roster.name_of(id)) }
+
+pub fn Watch.gown_of(self, id: GuestId) -> Vec2 {
+  @twin.guests[id].at - @twin.guests[id].facing * 0.75
+}
 
 // Twelve places on a circle around the guest.
-pub fn Watch.halo_of(self, id: Size, radius: F32) -> List<Vec2> {
+pub fn Watch.halo_of(self, id: GuestId, radius: F32) -> List<Vec2> {
   guest = @twin.guests[id]
   List.filled_by(12, hour => guest.at - guest.facing * 0.5 + direction(F32(hour) * 0.52) * radius)
 }
 
 // The guests who are standing still in one color, with nobody else's gown over theirs.
-pub fn Watch.plain_guests(self) -> List<Guest> {
-  @twin.guests.filter(guest => {
+pub fn Watch.plain_guests(self) -> List<GuestId> {
+  guest_ids.filter(id => {
+    guest = @twin.guests[id]
     guest.learning is none
       and guest.hearing is :familiar
       and guest.wants.quiet < 0.1
-      and @twin.guests.count(other => (gown_of(other) - gown_of(guest)).length() < 0.8) == 1
+      and guest_ids.count(other => (@gown_of(other) - @gown_of(id)).length() < 0.8) == 1
   })
+}
+
+pub fn Watch.leaver(self) -> GuestId {
+  guest_ids.first_where(id => @twin.guests[id].errand is :go_home(_)) else panic("one is leaving")
 }
 
 // Whether no guest covers this very spot.
 pub fn Watch.is_uncovered(self, place: Vec2) -> Bool {
-  @twin.guests.all(guest => (gown_of(guest) - place).length() > 1)
+  guest_ids.all(id => (@gown_of(id) - place).length() > 1)
 }
 
 // Whether nothing stands on or near this part of the carpet.

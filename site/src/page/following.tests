@@ -3,7 +3,7 @@ import shading { vec2 }
 import test_tabs { css }
 import ../party/room { distance }
 import ../rules/ids { GuestId }
-import ../watching { Watch, gown_of }
+import ../watching { Watch }
 
 with test_tabs
 
@@ -61,23 +61,23 @@ test "G calls one cab however often it's pressed, and other cards say whom it's 
   }
 
   expect tab.texts(css(".cab")) == ["Leaving by cab"]
-  other = watch.plain_guests()[20].number
+  other = watch.plain_guests()[20]
   watch.follow(other)
   expect tab.is_disabled("The cab is for Admiral Vane")
   tab.press("g")
   while watch.twin.cab != :idle { watch.run(1) }
   watch.run(2)
-  expect tab.texts(css(".guest h3")) == [names.of_guest(other)]
+  expect tab.texts(css(".guest h3")) == [watch.name_of(other)]
   expect not tab.is_disabled("Call a cab") and newcomers_shown(watch) == 3
 
   watch.follow(admiral)
-  newcomer = names.of_guest(watch.twin.roster.name_of(admiral))
+  newcomer = watch.name_of(admiral)
   watch.run(10 * 4)
   expect tab.texts(css(".guest h3")) == [newcomer] and tab.is_visible("Call a cab")
   expect newcomers_shown(watch) == 3
   watch.follow(other)
   watch.call_cab(other)
-  expect tab.texts(css(".guest h3, .cab")) == [names.of_guest(other), "Leaving by cab"]
+  expect tab.texts(css(".guest h3, .cab")) == [watch.name_of(other), "Leaving by cab"]
 }
 
 test "in a pause the card shows a call at once, and its guest waits for the party to go on" {
@@ -110,13 +110,13 @@ test "each time that a guest is kept from their door, a notice says so and their
   watch.drag(vec2(-20, -9.4), vec2(0, 20), :take_screen(vec2(-20, -9.4)))
   tab.click("Look")
   watch.run(8)
-  trapped = watch.plain_guests().min_by(guest => distance(guest.at, vec2(0, 16)))
+  trapped = watch.plain_guests().min_by(id => distance(watch.twin.guests[id].at, vec2(0, 16)))
     else panic("there are guests")
-  watch.follow(trapped.number)
-  name = names.of_guest(trapped.number)
+  watch.follow(trapped)
+  name = watch.name_of(trapped)
   notice = "{name} couldn't reach the door, and has given up on the cab."
   for _ in 0..2 {
-    watch.call_cab(trapped.number)
+    watch.call_cab(trapped)
     watch.run(29 * 4)
     expect tab.is_visible("Leaving by cab") and not tab.has_text(css(".toasts"), notice)
     watch.run(4)
@@ -131,9 +131,7 @@ test "G calls no cab for a guest who's going home, is in a favor, or is just bei
   tab = watch.tab
   tab.click("Look")
   watch.run(21)
-  leaver =
-    watch.twin.guests.first_where(guest => guest.errand is :go_home(_)) else panic("one is leaving")
-  watch.follow(leaver.number)
+  watch.follow(watch.leaver())
   tab.press("g")
   watch.run(1)
   expect tab.count(css(".guest")) == 1 and tab.count(css(".cab")) == 0
@@ -145,12 +143,12 @@ test "G calls no cab for a guest who's going home, is in a favor, or is just bei
   expect tab.is_disabled("No cab until their favor ends")
 
   // No time passes between the tap on another guest and the key.
-  watch.follow(watch.plain_guests()[20].number)
+  watch.follow(watch.plain_guests()[20])
   expect tab.texts(css(".cab")) == ["Call a cab"]
   next = watch.plain_guests()[30]
-  watch.tap(gown_of(next))
+  watch.tap(watch.gown_of(next))
   tab.press("g")
-  expect tab.texts(css(".guest h3, .cab")) == [names.of_guest(next.number), "Leaving by cab"]
+  expect tab.texts(css(".guest h3, .cab")) == [watch.name_of(next), "Leaving by cab"]
 
   tab.press("?")
   expect tab.has_text(css(".help .shortcuts"), "Call a cab")

@@ -55,7 +55,7 @@ test "a guest's whole card and the tally are in sight, and each story can still 
   set_time_limit(5m)
   var watch = Watch()
   watch.tab.click("Look")
-  watch.follow(watch.plain_guests()[20].number)
+  watch.follow(watch.plain_guests()[20])
   for (width, height) in [(960, 600), (1280, 800)] {
     watch.tab.resize(width, height)
     expect_card_in_sight(watch.tab, width, height)
