@@ -14,7 +14,6 @@ import ./page/lenses { Lenses }
 import ./page/panel { Gauges, Stories, Tally }
 import ./page/stage { Stage }
 import ./page/tools { Toolbar }
-import ./party/host
 
 // The words on the page are brought up to date this often, in milliseconds.
 const between_reports = 200.0
@@ -45,12 +44,7 @@ task play {
   loop {
     now = await Window.next_frame()
     seconds = (now - replace(edit last_frame, now)) / 1000.0
-    for act in stage.take_acts() {
-      tonight.perform(
-        if tonight.scene.is_paused { host.as_meant_in_a_pause(tonight.party, act) } else { act }
-      )
-    }
-
+    for act in stage.take_acts() { tonight.perform(act) }
     following.settle_tap(tonight.party)
     favor_bar.settle_pick(tonight.party)
     if @has_gpu == true {

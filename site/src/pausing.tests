@@ -98,7 +98,8 @@ test "in a pause, a tray is shown where it's set down, and follows a drag" {
 
   // It can be picked up again where it's shown, and no other tray is sent for.
   host.let_go()
-  host.press(last, :take_shown_tray(1, last))
+  host.press(last, :take_tray(last))
+  expect host.watch.twin.hand.holding == :tray(1)
   host.drag(first)
   host.let_go()
   host.watch.draw()
@@ -118,12 +119,14 @@ test "in a pause, a press where a tray came from sets down another" {
   host.press(from, :take_tray(from))
   host.drag(to)
   host.let_go()
-  host.press(to, :take_shown_tray(0, to))
+  host.press(to, :take_tray(to))
+  expect host.watch.twin.hand.holding == :tray(0)
   host.let_go()
   host.watch.run(1)
   expect host.watch.tab.is_visible("36 snacks served = 36 held + 0 eaten")
 
-  host.press(from, :take_shown_tray(2, from))
+  host.press(from, :take_tray(from))
+  expect host.watch.twin.hand.holding == :tray(2)
   host.let_go()
   host.watch.draw()
   expect host.watch.has_pastry_near(from) and host.watch.has_pastry_near(to)

@@ -57,7 +57,7 @@ pub fn Watch.toggle_pause(edit self) {
 // Does to the twin what a step of the test is about to do to the page.
 pub fn Watch.mirror(edit self, act: Act) {
   @catch_up()
-  host.perform(edit @twin, act)
+  host.perform(edit @twin, act, is_paused: @is_paused)
 }
 
 // Runs one more beat, and draws it.

@@ -6,7 +6,7 @@ import shading { Quad, Rgb, Rgba, Vec2, cos, direction, fract, smoothstep, sqrt,
 import ../party/guest { Guest }
 import ../party/party { Party }
 import ../party/room
-import ../party/trays { Tray, eating_seconds, scent_range, tray_radius }
+import ../party/trays { eating_seconds, scent_range, tray_radius }
 import ../rules/ids { tray_count }
 import ../rules/snacks { snacks_per_tray }
 import ./light { Shot, gold, shadow_slant }
@@ -21,14 +21,9 @@ const golden_angle: F32 = 2.39996
 // `fullness` runs from 0 to 1.
 data Platter { at: Vec2, fullness: F32 }
 
-// In a pause, a tray is shown where it's going.
-fn shown_at(tray: Tray, is_paused: Bool) -> Vec2 {
-  if is_paused { tray.goal } else { tray.at }
-}
-
 fn platters(party: Party, is_paused: Bool) -> List<Platter> {
   List.filled_by(tray_count, tray => Platter {
-    at: shown_at(party.trays[tray], is_paused),
+    at: party.trays[tray].shown_at(is_paused),
     fullness: F32(party.snacks.on_tray[tray]) / F32(snacks_per_tray),
   })
 }
@@ -67,7 +62,7 @@ pub data Snack { at: Vec2, radius: F32, topping: Rgb }
 pub fn snacks(party: Party, is_paused: Bool) -> List<Snack> {
   var all = List<Snack>()
   for tray, left in party.snacks.on_tray {
-    center = shown_at(party.trays[tray], is_paused)
+    center = party.trays[tray].shown_at(is_paused)
     for place in 0..left {
       offset = direction(F32(place) * golden_angle) * (sqrt(F32(place) + 0.4) * 0.138)
       all.push(Snack { at: center + offset, radius: 0.11, topping: topping(place) })

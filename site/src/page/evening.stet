@@ -65,7 +65,7 @@ pub fn Evening.new(seed: Int) -> Evening {
 pub fn Evening.perform(edit self, act: Act) {
   claim leaves_guests_alone(old @party, @party)
 
-  host.perform(edit @party, act)
+  host.perform(edit @party, act, is_paused: @scene.is_paused)
 }
 
 // The picture eases in the viewer's time, so that a lens still fades in while the party is paused.

@@ -38,6 +38,18 @@ test "an act reaches the party, even while it's paused" {
   expect evening.party.snacks.served == 36 and evening.party.time == 0.0
 }
 
+test "a second press picks up a tray that's on its way only if the evening is paused" {
+  (pace, served) = each((0.0, 36), (1.0, 72))
+  var evening = Evening { party: empty_floor(), scene: Scene(empty_floor()) }
+  for _ in 0..2 {
+    evening.perform(:take_tray(vec2(0, 0)))
+    evening.perform(:let_go)
+    evening.advance(0.15, pace, Focus {})
+  }
+
+  expect evening.party.snacks.served == served
+}
+
 test "a screen that's dragged during a pause goes there when the party goes on" {
   var evening = Evening { party: empty_floor(), scene: Scene(empty_floor()) }
   for act in [Act.take_screen(vec2(25, 19.5)), :move_to(vec2(10, 10)), :let_go] {

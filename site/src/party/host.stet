@@ -24,7 +24,6 @@ const tray_reach: F32 = tray_radius + 0.5
 
 pub type Act =
   | take_tray(at: Vec2)
-  | take_shown_tray(tray: TrayId, at: Vec2)
   | take_screen(at: Vec2)
   | move_to(at: Vec2)
   | let_go
@@ -43,11 +42,12 @@ pub data Hand {
   pulls: [Pull?; screen_count] = [none; screen_count],
 }
 
-pub fn perform(edit party: Party, act: Act) {
+// A pause changes only which tray a press is on.
+pub fn perform(edit party: Party, act: Act, is_paused: Bool = false) {
   // The host only arranges the room. No act moves, renames or teaches anyone, or changes a circle.
   claim identical(party.lore, old party.lore) and identical(party.circles, old party.circles)
   claim identical(party.guests, old party.guests) and identical(party.roster, old party.roster)
-  claim if act is :take_tray(_) | :take_shown_tray(_, _) {
+  claim if act is :take_tray(_) {
     party.hand.holding is :tray(tray) and is_topped_up(old party.snacks, party.snacks, tray)
   } else {
     identical(party.snacks, old party.snacks)
@@ -83,9 +83,7 @@ pub fn perform(edit party: Party, act: Act) {
   }
 
   match act {
-    :take_tray(at) =>
-      hold_tray(edit party, tray_for(party, at, party.trays.map(tray => tray.at)), at)
-    :take_shown_tray(tray, at) => hold_tray(edit party, tray, at)
+    :take_tray(at) => take_tray(edit party, at, is_paused)
     :take_screen(at) => take_screen(edit party, at)
     :move_to(at) => party.hand.at = at
     :let_go => party.hand.holding = :nothing
@@ -119,25 +117,19 @@ spec fn is_topped_up(before: Snacks, after: Snacks, tray: TrayId) -> Bool {
     }
 }
 
-// With the trays at these places, a press picks up the one that's under it, or else sends for the
-// emptiest.
-fn tray_for(party: Party, at: Vec2, places: [Vec2]) -> TrayId {
-  all = List.filled_by(tray_count, tray => TrayId(tray))
-  nearest_first = all.sorted_by(tray => distance(places[tray], at))
-  if distance(places[nearest_first[0]], at) < tray_reach { return nearest_first[0] }
-  nearest_first.min_by(tray => party.snacks.on_tray[tray]) else panic("there are trays")
-}
-
 // A tray is filled whenever it's picked up.
-fn hold_tray(edit party: Party, tray: TrayId, at: Vec2) {
+fn take_tray(edit party: Party, at: Vec2, is_paused: Bool) {
+  tray = tray_for(party, at, is_paused)
   party.snacks.refill(tray)
   (party.hand.at, party.hand.holding) = (at, :tray(tray))
 }
 
-// A pause shows each tray at its goal before it gets there, and a press goes by what's shown.
-pub fn as_meant_in_a_pause(party: Party, act: Act) -> Act {
-  :take_tray(at) = act else return act
-  :take_shown_tray(tray_for(party, at, party.trays.map(tray => tray.goal)), at)
+// A press picks up the tray that's shown under it, or else sends for the emptiest.
+fn tray_for(party: Party, at: Vec2, is_paused: Bool) -> TrayId {
+  gaps = party.trays.map(tray => distance(tray.shown_at(is_paused), at))
+  nearest_first = List.filled_by(tray_count, tray => TrayId(tray)).sorted_by(tray => gaps[tray])
+  if gaps[nearest_first[0]] < tray_reach { return nearest_first[0] }
+  nearest_first.min_by(tray => party.snacks.on_tray[tray]) else panic("there are trays")
 }
 
 // The hand takes the nearest part of the nearest screen, however far away that is.

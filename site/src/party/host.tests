@@ -54,21 +54,23 @@ test "in a pause, a press on a tray that's been set down takes it as a press whe
   perform(edit by_its_place, :take_tray(party.trays[0].at))
   perform(edit by_its_place, :move_to(vec2(1, 5)))
 
-  perform(edit party, as_meant_in_a_pause(party, :take_tray(vec2(1, 5))))
+  perform(edit party, :take_tray(vec2(1, 5)), is_paused: true)
   expect party.trays == by_its_place.trays and party.hand == by_its_place.hand
   expect party.snacks.served == 36
 
-  // Other tools' presses are left as they are.
-  for act in [Act.take_screen(vec2(1, 5)), :tap_glass(vec2(1, 5))] {
-    expect as_meant_in_a_pause(party, act) == act
-  }
-
-  // So is the meaning of one that's just off the tray, or on another that hasn't moved.
-  for act in [Act.take_tray(vec2(2.6, 5)), :take_tray(party.trays[2].at)] {
+  // A pause makes no difference to other tools' presses, or to one that's just off the tray, or on
+  // another that hasn't moved.
+  for act in [
+    Act.take_screen(vec2(1, 5)),
+    :tap_glass(vec2(1, 5)),
+    :take_tray(vec2(2.6, 5)),
+    :take_tray(party.trays[2].at),
+  ] {
     var paused = copy party, running = copy party
-    perform(edit paused, as_meant_in_a_pause(party, act))
+    perform(edit paused, act, is_paused: true)
     perform(edit running, act)
     expect paused.trays == running.trays and paused.hand == running.hand
+    expect paused.toast == running.toast and paused.snacks == running.snacks
   }
 }
 
@@ -76,13 +78,13 @@ test "in a pause, the spot that a tray was moved from is open floor" {
   var party = Party(3)
   (from, to) = (vec2(-8, -7), vec2(12, -7))
   for (press, drag) in [(from, to), (to, to)] {
-    perform(edit party, as_meant_in_a_pause(party, :take_tray(press)))
+    perform(edit party, :take_tray(press), is_paused: true)
     expect party.hand.holding == :tray(0) and party.snacks.on_tray == [36, 0, 0, 0]
     perform(edit party, :move_to(drag))
     perform(edit party, :let_go)
   }
 
-  perform(edit party, as_meant_in_a_pause(party, :take_tray(from)))
+  perform(edit party, :take_tray(from), is_paused: true)
   expect party.snacks.on_tray == [36, 0, 36, 0]
   expect party.trays[0].goal == to and party.trays[2].goal == from
 }

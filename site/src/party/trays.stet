@@ -26,6 +26,11 @@ pub fn at_first() -> List<Tray> {
 
 pub fn Tray.has_arrived(self) -> Bool { distance(@at, @goal) < 2 }
 
+// In a pause, a tray is shown where it's going.
+pub fn Tray.shown_at(self, is_paused: Bool) -> Vec2 {
+  if is_paused { @goal } else { @at }
+}
+
 pub fn is_hungry(party: Party, guest: GuestId) -> Bool {
   is_leaving = party.guests[guest].errand is :go_home(_)
   wants_one = has_appetite(party, guest) or has_asked_for_a_snack(party, guest)
