@@ -1,9 +1,9 @@
 // The viewer's hand in the room, and what it does there.
 import shading { Vec2 }
 import ../rules/ids { TrayId, tray_count }
-import ../rules/snacks { Snacks, snacks_per_tray }
 import ./cabs
 import ./easing { ease }
+import ./host_promises
 import ./marks { GuestMark }
 import ./party { Party }
 import ./room { distance, keep_inside }
@@ -44,43 +44,11 @@ pub data Hand {
 
 // A pause changes only which tray a press is on.
 pub fn perform(edit party: Party, act: Act, is_paused: Bool = false) {
-  // The host only arranges the room. No act moves, renames or teaches anyone, or changes a circle.
-  claim identical(party.lore, old party.lore) and identical(party.circles, old party.circles)
-  claim identical(party.guests, old party.guests) and identical(party.roster, old party.roster)
-  claim if act is :take_tray(_) {
-    party.hand.holding is :tray(tray) and is_topped_up(old party.snacks, party.snacks, tray)
-  } else {
-    identical(party.snacks, old party.snacks)
-  }
-
-  // No act asks, grants or misses a favor, or changes its time. Only the switch withdraws any.
-  claim party.favors.now == old party.favors.now and party.favors.asked == old party.favors.asked
-  claim if act == :switch_favors(false) {
-    party.favors.open.is_empty()
-      and party.favors.book.withdrawn
-        == old party.favors.book.withdrawn + old party.favors.open.size
-  } else {
-    party.favors.open == old party.favors.open
-  }
-
-  claim party.favors.book.granted == old party.favors.book.granted
-
-  // A call offends nobody, and leaves the run as it is. No other act touches the cab.
-  claim if act is :call_cab(guest) {
-    party.cab == (if can_have_a_cab(old party, guest) { :called(guest) } else { old party.cab })
-      and identical(party.favors, old party.favors)
-  } else {
-    party.cab == old party.cab
-  }
-
-  // The glass and Look agree on whom the host tapped.
-  claim if act is :tap_glass(at) and (old party).guest_at(at) is some(id) {
-    if party.circles.circle_of(id) is not none and not party.snacks.in_hand[id] {
-      party.toast is some(toast)
-        and toast.giver == id
-        and toast.story?.find(party) == party.guests[id].wearing
-    }
-  }
+  claim host_promises.only_arranges_the_room(old party, party)
+  claim host_promises.serves_only_the_tray_taken(old party, party, act)
+  claim host_promises.only_the_switch_ends_favors(old party, party, act)
+  claim host_promises.takes_only_a_fair_call(old party, party, act)
+  claim host_promises.glass_agrees_with_look(old party, party, act)
 
   match act {
     :take_tray(at) => take_tray(edit party, at, is_paused)
@@ -97,24 +65,6 @@ pub fn perform(edit party: Party, act: Act, is_paused: Bool = false) {
     :screen(id, grip) => party.hand.pulls[id] = Pull { grip, toward: party.hand.at }
     :nothing => {}
   }
-}
-
-// No other call is under way, and the guest is here, isn't going home and is in no open favor.
-spec fn can_have_a_cab(party: Party, guest: GuestMark) -> Bool {
-  party.cab is :idle | :given_up(_)
-    and guest.find(party) is some(id)
-    and party.guests[id].errand is not :go_home(_)
-    and not party.favors.names(marks.of_guest(party, id))
-}
-
-// This tray is full, what it lacked has been served, and every other snack is where it was.
-spec fn is_topped_up(before: Snacks, after: Snacks, tray: TrayId) -> Bool {
-  after.served == before.served + snacks_per_tray - before.on_tray[tray]
-    and after.eaten == before.eaten
-    and after.in_hand == before.in_hand
-    and every id in 0..tray_count {
-      after.on_tray[id] == if id == tray { snacks_per_tray } else { before.on_tray[id] }
-    }
 }
 
 // A tray is filled whenever it's picked up.
