@@ -20,7 +20,7 @@ const fanfare = 25.0
 data Halo { center: Vec2, color: Rgb, radius: F32, tether: Vec2 }
 
 fn around(party: Party, id: GuestId, color: Rgb, radius: F32) -> Halo {
-  center = party.guests[id].at - party.guests[id].facing * 0.5
+  center = party.guests[id].middle_of_gown()
   Halo { center, color, radius, tether: center }
 }
 

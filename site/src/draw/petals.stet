@@ -19,6 +19,10 @@ const head_radius: F32 = 0.15
 // The host chooses a toast by color, so a story that's only partly heard soaks no deeper than this.
 const deepest_tint: F32 = 0.4
 
+// Easing never quite reaches its goal, so a new color aims beyond the hem, which is at 1. It then
+// gets there in about a third of a second.
+const past_the_hem: F32 = 1.2
+
 const hair_hexes: [u32; 6] = [0x3a241a, 0x6a3c24, 0x221d28, 0xc99a54, 0x9a4420, 0xc4bfba]
 
 pub data Petal {
@@ -79,7 +83,7 @@ fn Petal.soak(edit self, party: Party, id: GuestId, seconds: F32) {
   worn = palette.color_of(guest.wearing)
   var goal: F32 = 0
   if @color != worn {
-    (@dye, goal) = (worn, 1.2)
+    (@dye, goal) = (worn, past_the_hem)
   } else if guest.learning is some(story) {
     @dye = palette.color_of(story)
     goal = deepest_tint * F32(party.lore.parts_heard(id, story)) / F32(parts_per_story)

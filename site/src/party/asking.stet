@@ -11,6 +11,12 @@ import ./trays { is_hungry, tempting }
 // The oldest stories may soon be retired, so nobody asks for them.
 const freshest_count = 6
 
+// These are in meters from the asker. The first two are for a story's nearest wearer.
+const least_gap_to_wearer: F32 = 12
+const most_gap_to_wearer: F32 = 25
+const least_gap_to_bore: F32 = 5
+const most_gap_to_bore: F32 = 10
+
 data Request { asker: GuestId, wish: Wish }
 
 pub fn ask_when_due(edit party: Party) {
@@ -87,12 +93,12 @@ fn would_ask_for(party: Party, asker: GuestId, story: StoryId) -> Bool {
     if guest.wearing == story { distance(guest.at, party.guests[asker].at) } else { none }
   })
 
-  gaps.any(gap => gap <= 25) and gaps.all(gap => gap >= 12)
+  gaps.any(gap => gap <= most_gap_to_wearer) and gaps.all(gap => gap >= least_gap_to_wearer)
 }
 
 fn is_bore_to(party: Party, asker: GuestId, other: GuestId) -> Bool {
   (here, there) = (party.guests[asker].at, party.guests[other].at)
   party.circles.circle_of(other) != party.circles.circle_of(asker)
-    and 5 <= distance(here, there) <= 10
+    and least_gap_to_bore <= distance(here, there) <= most_gap_to_bore
     and not party.is_screened(here, there)
 }

@@ -2,8 +2,7 @@
 // methods. Time is counted in whole beats, so that a tie is exact.
 import ./guest_book { Ending, GuestBook, Outcome }
 import ./marks { GuestMark, StoryMark }
-
-pub const beats_a_second = 4
+import ./party { beats_a_second }
 
 const before_first_asking = 10 * beats_a_second
 const between_askings = 20 * beats_a_second

@@ -32,6 +32,9 @@ pub data Guest {
 
 pub fn Guest.set_off(edit self, errand: Errand) { (@errand, @settled) = (errand, 0) }
 
+// A tap on a guest is measured from here, and a halo is drawn around it.
+pub fn Guest.middle_of_gown(self) -> Vec2 { @at - @facing * 0.5 }
+
 pub fn Guest.since_snack(self, now: F64) -> F32 { F32(now - @snack_time) }
 
 // Where a guest is going while they're in no circle.

@@ -32,7 +32,8 @@ import ./walking
 import ./wants
 
 // Bodies move at every step, but guests only listen and make up their minds once in each beat.
-pub const beat_seconds: F32 = 0.25
+pub const beats_a_second = 4
+pub const beat_seconds = 1 / F32(beats_a_second)
 
 // The party is well under way by the time that the viewer arrives.
 const beats_before_opening = 120
@@ -212,7 +213,7 @@ pub fn Party.is_screened(self, from: Vec2, to: Vec2) -> Bool {
 
 // Whom a tap here is meant for, with any tool: the guest whose gown is at this place, or near it.
 pub fn Party.guest_at(self, at: Vec2) -> GuestId? {
-  gaps = @guests.map(guest => distance(guest.at - guest.facing * 0.5, at))
+  gaps = @guests.map(guest => distance(guest.middle_of_gown(), at))
   nearest = try guest_ids.min_by(id => gaps[id])
   if gaps[nearest] < 1.2 { nearest } else { none }
 }
