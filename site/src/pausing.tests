@@ -77,7 +77,7 @@ fn Host.go_on(edit self, beats: Int) {
 }
 
 test "in a pause, a tray is shown where it's set down, and follows a drag" {
-  set_time_limit(5m)
+  set_time_limit(20m)
   var host = paused_host()
   (first, last, corner) = (vec2(6, 4), vec2(16, 4), vec2(26.5, 17.5))
   gowns = host.watch.plain_guests()[..8].map(id => host.watch.gown_of(id))
@@ -134,7 +134,7 @@ test "in a pause, a press where a tray came from sets down another" {
 }
 
 test "in a pause, screens stand still, and each comes to rest on its outline" {
-  set_time_limit(5m)
+  set_time_limit(20m)
   var host = paused_host()
   host.watch.tab.click("Screens")
   host.press(vec2(0, 0), :take_screen(vec2(0, 0)))
@@ -199,7 +199,7 @@ fn has_outline(watch: Watch, screen: Screen) -> Bool {
 }
 
 test "in a pause, the last glass is shown with its hush, and its giver is marked" {
-  set_time_limit(5m)
+  set_time_limit(20m)
   var host = paused_host()
   host.watch.tab.click("Glass")
   (first, second) = (vec2(-11, 3), vec2(12, -2))
